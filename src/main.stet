@@ -1,0 +1,40 @@
+// An account service that links sign-in identities, merges accounts and splits them again.
+// NOTES.md lists what must always hold, and README.md says what checks each rule.
+import cores
+import settings
+import system
+import server/config
+import server/http
+import server/saved_state
+import ./access
+import ./routes/sign_ins
+import ./state { database }
+
+fn add_routes(edit router: http.Router<Text>) {
+  sign_ins.add_routes(edit router)
+  router.health("/healthz", () => true)
+}
+
+fn main() {
+  system.private_file_modes()  // This keeps the machine's other users from reading what's saved.
+  host = settings.host("HOST") else "127.0.0.1"
+  port = settings.port("PORT") else 8080
+  tokens = access.Tokens.from_env()
+  http_config = http.Config { max_body: 65_536 }
+
+  // Check the settings first, since opening the data may upgrade it, and that can't be undone.
+  http_config.validate(host)
+  with saved_state.Store = database.open() {
+    cores.each(config.core_count(port), _ => {
+      http.serve(
+        host,
+        port,
+        http_config,
+        request => tokens.identify(request),
+        http.coded_errors,
+        add_routes,
+        store: database.upkeep(),
+      )
+    })
+  }
+}

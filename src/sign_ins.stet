@@ -1,0 +1,35 @@
+// What happens when the front end reports that someone has signed in.
+import error
+import json { Json }
+import server/saved_state { Tx }
+import ./state { AccountId, Address, Identity, IdentityId, Label, State }
+
+pub type Addresses = List<Address> where it.size <= 10, "can have at most 10 addresses"
+
+// `employer` decides who may reclaim the identity, so a personal identity has to send it as null.
+pub data Report is Json { issuer: Label, subject: Label, employer: Label??, addresses: Addresses }
+
+// Returns the identity in the report. A new one starts in an account of its own, whatever its
+// addresses are.
+pub fn recognize(edit state: State, edit tx: Tx, report: Report) -> IdentityId {
+  employer = error.check_field("employer", report.employer, "is needed, and may be null")
+  if state.identities.find(it => it.login, (report.issuer, report.subject)) is some((id, known)) {
+    if known.employer != employer {
+      fail error.conflict("An identity's employer can't change.", code: "employer_changed")
+    }
+
+    state.identities.put(id, Identity { ..known, addresses: report.addresses })
+    return id
+  }
+
+  id = IdentityId(tx.new_id())
+  state.identities.insert(id, Identity {
+    issuer: report.issuer,
+    subject: report.subject,
+    employer,
+    addresses: report.addresses,
+    own_account: AccountId(tx.new_id()),
+  })
+
+  id
+}
