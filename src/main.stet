@@ -7,11 +7,13 @@ import server/config
 import server/http
 import server/saved_state
 import ./access
+import ./routes/accounts
 import ./routes/sign_ins
 import ./state { database }
 
 fn add_routes(edit router: http.Router<Text>) {
   sign_ins.add_routes(edit router)
+  accounts.add_routes(edit router)
   router.health("/healthz", () => true)
 }
 

@@ -1,8 +1,9 @@
 // What happens when the front end reports that someone has signed in.
+import codec
 import error
 import json { Json }
 import server/saved_state { Tx }
-import ./state { AccountId, Address, Identity, IdentityId, Label, State }
+import ./state { AccountId, Address, Identity, IdentityId, Label, Session, State }
 
 pub type Addresses = List<Address> where it.size <= 10, "can have at most 10 addresses"
 
@@ -32,4 +33,19 @@ pub fn recognize(edit state: State, edit tx: Tx, report: Report) -> IdentityId {
   })
 
   id
+}
+
+// Returns the new session's id.
+pub fn start_session(edit state: State, edit tx: Tx, identity: IdentityId, hash: [u8]) -> Text {
+  // Each sign-in clears away more old sessions than it adds, so they can't pile up.
+  _ = state.sessions.remove_range_by(it => it.ends, :before(tx.now), limit: 10)
+  id = tx.new_id()
+  state.sessions.insert(id, Session { identity, token_hash: codec.hex(hash), started: tx.now })
+  id
+}
+
+// Returns the id of the session whose token has this hash, unless it has ended.
+pub fn find_session(state: State, hash: [u8], now: Moment) -> Text? {
+  (id, session) = try state.sessions.find(it => it.token_hash, codec.hex(hash))
+  if now < session.ends() { id } else { none }
 }

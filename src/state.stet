@@ -1,4 +1,5 @@
 // The stored data, and the rules that every change to it has to pass.
+import error
 import server/account
 import server/saved_state { Tx }
 import server/store
@@ -28,18 +29,59 @@ IdentityIndexes is store.Indexes<IdentityId, Identity> {
   }
 }
 
+// One sign-in by a customer. The customer's requests are made in its id's name.
+pub data Session { identity: IdentityId, token_hash: Text, started: Moment }
+
+const session_length = 12h
+
+pub fn Session.ends(self) -> Moment { @started + session_length }
+
+pub data SessionIndexes {
+  token_hash: store.Index<Text>,
+  identity: store.Index<IdentityId>,
+  ends: store.Index<Moment>,
+}
+
+SessionIndexes is store.Indexes<Text, Session> {
+  fn add_keys(edit self, _id: Text, session: Session) {
+    @token_hash.add_unique(session.token_hash)
+    @identity.add(session.identity)
+    @ends.add(session.ends())
+  }
+}
+
+// The kinds of caller, as `tx.role` has them. They aren't ranks.
+pub const customer_role = 0
+pub const front_end_role = 1
+pub const staff_role = 2
+
 pub data State {
   identities: store.Table<IdentityId, Identity, store.InMemory, IdentityIndexes> = store.Table(),
+  sessions: store.Table<Text, Session, store.InMemory, SessionIndexes> = store.Table(),
 }
 
 pub State is store.Tables
 
 pub const database = saved_state.Database<State>.new()
 
+// Identities are never removed, so an id that's in another row always finds one.
+pub fn State.identity(self, id: IdentityId) -> Identity {
+  @identities.get(id) else panic("an identity is missing")
+}
+
+// Fails with 401 if the session ended while its request was on the way.
+pub fn State.session(self, id: Str) -> Session {
+  @sessions.get(id) else fail error.new(401, "Sign in again.", code: "session_ended")
+}
+
 pub State is saved_state.Stored {
+  fn check_caller(self, user: saved_state.AppUser, _now: Moment) {
+    if user.role == customer_role { _ = @session(user.id) }
+  }
+
   fn rules(before: State, after: State, edit tx: Tx) {
     // A new table won't compile until it's listed here.
-    State { identities } = after
+    State { identities, sessions: _ } = after
 
     identities_last = identities.all_changes(before.identities, (_, old_row, new_row) => {
       was = old_row else return true

@@ -1,17 +1,7 @@
-// These tests run the real server on a simulated network, disk and clock.
-import server/scenarios { TestClient, anonymous, as_user, kill, start }
+import server/scenarios { anonymous, kill, move_clock, start, stored_rows }
+import ../scenes { at_home, at_work, front_end, staff, with_server }
 
 with scenarios
-
-const front_end_token = "front-end-token-for-tests"
-
-fn with_server(scene: fn()) {
-  scenarios.run(main, settings: ["FRONT_END_TOKENS=web:{front_end_token}"], scene)
-}
-
-fn front_end() -> TestClient {
-  as_user("front end").with_header("authorization", "Bearer {front_end_token}")
-}
 
 const ann_at_work = `{"issuer":"sso","subject":"ann","employer":"acme","addresses":["a@acme.test"]}`
 
@@ -31,6 +21,8 @@ test "an identity is known by its issuer and subject, even after a crash" {
 test "only the front end reports sign-ins" {
   with_server(() => {
     expect anonymous().post("/sign-ins", ann_at_work).status() == 401
+    expect staff().post("/sign-ins", ann_at_work).status() == 403
+    expect at_home("ann").client.post("/sign-ins", ann_at_work).status() == 403
   })
 }
 
@@ -43,5 +35,21 @@ test "a report has to name the identity's employer, which never changes" {
 
     unsaid = ann_at_work.replace(`"employer":"acme",`, "")
     expect front_end().post("/sign-ins", unsaid).text_at("field") == "employer"
+  })
+}
+
+test "a session ends when the customer signs out, or after 12 hours" {
+  with_server(() => {
+    (phone, laptop) = (at_home("ann"), at_home("ann"))
+    expect phone.client.delete("/me/session").status() == 204
+    expect phone.client.get("/me").status() == 401
+
+    move_clock(11h + 59m)
+    expect laptop.client.get("/me").status() == 200
+    move_clock(1m)
+    expect laptop.client.get("/me").status() == 401
+
+    _ = at_work("bo")
+    expect stored_rows("sessions").size == 1
   })
 }

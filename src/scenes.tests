@@ -1,0 +1,38 @@
+// Helpers for the tests that run the real server on a simulated network, disk and clock.
+import json
+import server/scenarios { TestClient, as_user }
+import ./main
+
+const front_end_token = "front-end-token-for-tests"
+const staff_token = "staff-token-for-tests"
+
+pub fn with_server(scene: fn()) {
+  tokens = ["FRONT_END_TOKENS=web:{front_end_token}", "STAFF_TOKENS=sam:{staff_token}"]
+  scenarios.run(main.main, settings: tokens, scene)
+}
+
+fn bearer(name: Str, token: Str) -> TestClient {
+  as_user(name).with_header("authorization", "Bearer {token}")
+}
+
+pub fn front_end() -> TestClient { bearer("front end", front_end_token) }
+pub fn staff() -> TestClient { bearer("staff", staff_token) }
+
+// One sign-in. `account` is the id that the identity's account had then.
+pub data Person { client: TestClient, token: Text, identity: Text, account: Text }
+
+pub fn sign_in(issuer: Str, subject: Str, employer: Str?, addresses: List<Text>) -> Person {
+  report = json.object().put("issuer", issuer).put("subject", subject).put("addresses", addresses)
+  whose = if employer is some(name) { json.quote(name) } else { "null" }
+  reply = front_end().post("/sign-ins", "\{\"employer\":{whose},{report.finish()[1..]}")
+  token = reply.text_at("token")
+  Person {
+    client: bearer("{subject} at {issuer}", token),
+    token,
+    identity: reply.text_at("identity"),
+    account: reply.text_at("account"),
+  }
+}
+
+pub fn at_home(name: Str) -> Person { sign_in("mail", name, none, ["{name}@mail.test"]) }
+pub fn at_work(name: Str) -> Person { sign_in("sso", name, "acme", ["{name}@acme.test"]) }
