@@ -1,6 +1,7 @@
 // Accounts aren't stored. Each is worked out from its identities when it's needed.
 import error
-import ./state { AccountId, IdentityId, State }
+import ./state { State }
+import ./values { AccountId, IdentityId }
 
 pub data Account { identities: List<IdentityId> }
 

@@ -8,12 +8,16 @@ import server/http
 import server/saved_state
 import ./access
 import ./routes/accounts
+import ./routes/history
+import ./routes/memberships
 import ./routes/sign_ins
 import ./state { database }
 
 fn add_routes(edit router: http.Router<Text>) {
   sign_ins.add_routes(edit router)
   accounts.add_routes(edit router)
+  memberships.add_routes(edit router)
+  history.add_routes(edit router)
   router.health("/healthz", () => true)
 }
 

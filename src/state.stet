@@ -1,15 +1,9 @@
 // The stored data, and the rules that every change to it has to pass.
 import error
-import server/account
 import server/saved_state { Tx }
 import server/store
-
-pub type IdentityId = distinct Text
-pub type AccountId = distinct Text
-
-// An issuer, a subject or an employer, spelled exactly as the front end reports it.
-pub type Label = Text where 1 <= it.size <= 255
-pub type Address = Text where account.is_email(it), "must be an email address"
+import ./events { Event }
+import ./values { AccountId, Address, IdentityId, Label, Name, Role, Stamp }
 
 // One way to sign in. It's known by its issuer and subject, and never by an address.
 pub data Identity {
@@ -50,6 +44,9 @@ SessionIndexes is store.Indexes<Text, Session> {
   }
 }
 
+// A role in a group. It's stored under the identity that it came through.
+pub data Membership { role: Role, granted_by: Text, granted_at: Moment }
+
 // The kinds of caller, as `tx.role` has them. They aren't ranks.
 pub const customer_role = 0
 pub const front_end_role = 1
@@ -58,6 +55,8 @@ pub const staff_role = 2
 pub data State {
   identities: store.Table<IdentityId, Identity, store.InMemory, IdentityIndexes> = store.Table(),
   sessions: store.Table<Text, Session, store.InMemory, SessionIndexes> = store.Table(),
+  memberships: store.Table<(IdentityId, Name), Membership> = store.Table(),
+  history: store.Table<(IdentityId, Stamp), Event> = store.Table(),
 }
 
 pub State is store.Tables
@@ -81,7 +80,7 @@ pub State is saved_state.Stored {
 
   fn rules(before: State, after: State, edit tx: Tx) {
     // A new table won't compile until it's listed here.
-    State { identities, sessions: _ } = after
+    State { identities, sessions: _, memberships, history } = after
 
     identities_last = identities.all_changes(before.identities, (_, old_row, new_row) => {
       was = old_row else return true
@@ -93,5 +92,15 @@ pub State is saved_state.Stored {
     })
 
     tx.guard_rule("an identity keeps its login, its employer and its account id", identities_last)
+
+    by_staff = memberships.all_changes(before.memberships, (_, _, _) => tx.role == staff_role)
+    tx.guard_rule("only staff change memberships", by_staff)
+
+    is_recorded = memberships.all_changes(before.memberships, ((identity, _), _, _) => {
+      history.count_under(identity) > before.history.count_under(identity)
+    })
+
+    tx.guard_rule("every change is in its identity's history", is_recorded)
+    tx.guard_rule("history is never rewritten", history.all_old_rows(before.history, _ => false))
   }
 }

@@ -4,7 +4,8 @@ import server/http { Request }
 import server/verbs { Verbs }
 import ../access { Customer, Staff }
 import ../accounts
-import ../state { database, AccountId, Label }
+import ../state { database }
+import ../values { AccountId, Label }
 import ./views { AccountView }
 
 pub fn add_routes(edit router: http.Router<Text>) {

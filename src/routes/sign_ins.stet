@@ -6,7 +6,8 @@ import server/verbs { Verbs }
 import ../access { Customer, FrontEnd }
 import ../accounts
 import ../sign_ins { Report }
-import ../state { database, AccountId, IdentityId }
+import ../state { database }
+import ../values { AccountId, IdentityId }
 
 pub fn add_routes(edit router: http.Router<Text>) {
   router.write("POST /sign-ins", sign_in)

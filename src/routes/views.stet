@@ -1,7 +1,10 @@
-// An account as callers see it.
+// The requests and replies that several routes share.
 import json { Json }
+import server/http
 import ../accounts { Account }
-import ../state { AccountId, IdentityId, State }
+import ../memberships { Access }
+import ../state { State }
+import ../values { AccountId, IdentityId, PageSize }
 
 data IdentityView {
   id: IdentityId,
@@ -13,13 +16,19 @@ data IdentityView {
 
 IdentityView is Json { writes_null = true }
 
-pub data AccountView { id: AccountId, identities: List<IdentityView> }
+pub data AccountView {
+  id: AccountId,
+  identities: List<IdentityView>,
+  memberships: Map<Text, Access>,
+}
+
 pub AccountView is Json
 
 pub fn AccountView.of(state: State, account: Account) -> AccountView {
   AccountView {
     id: account.id(state),
     identities: account.identities.map(id => identity_view(state, id)),
+    memberships: memberships.of_account(state, account),
   }
 }
 
@@ -33,3 +42,9 @@ fn identity_view(state: State, id: IdentityId) -> IdentityView {
     addresses: identity.addresses,
   }
 }
+
+// `from` is the `next` of the page before.
+pub data Paging is http.Query { from: Text?, limit: PageSize = 50 }
+
+pub data Listing<T> { items: List<T>, next: Text? }
+pub Listing<T: Json> is Json { writes_null = true }

@@ -1,0 +1,13 @@
+// The entries of an identity's history. They're stored, and are also sent to callers as they are.
+import json { Json }
+import ./values { Name, Role }
+
+// `by` is "customer", or the name of one of the staff.
+pub data Event { at: Moment, by: Text, what: What }
+
+pub type What = membership_changed(MembershipChange)
+pub What is Json { tag = :member("type") }
+
+// `was` is none for a new membership, and `now` is none for one that was revoked.
+pub data MembershipChange { group: Name, was: Role?, now: Role? }
+pub MembershipChange is Json { writes_null = true }

@@ -1,0 +1,32 @@
+// What has happened to each identity. An account's history is that of its identities together.
+import server/saved_state { Tx }
+import server/store { Page }
+import ./accounts { Account }
+import ./events { Event, What }
+import ./pages
+import ./state { customer_role, State }
+import ./values { IdentityId, PageSize, Stamp }
+
+pub fn actor(tx: Tx) -> Text {
+  if tx.role == customer_role { "customer" } else { tx.user_id }
+}
+
+pub fn record(edit state: State, edit tx: Tx, identity: IdentityId, take what: What) {
+  state.history.insert((identity, tx.new_id()), Event { at: tx.now, by: actor(tx), what })
+}
+
+pub data Entry { id: Stamp, identity: IdentityId, event: Event }
+
+// Returns the newest entries that are older than `cursor`.
+pub fn page(state: State, account: Account, cursor: Stamp?, limit: PageSize) -> Page<Entry> {
+  var entries = List<Entry>()
+  for identity in account.identities {
+    rows = state.history.all().under(identity).before(cursor.map(id => (identity, id)))
+    for ((_, id), event) in rows.reversed().limit(limit + 1).to_list() {
+      entries.push(Entry { id, identity, event })
+    }
+  }
+
+  entries.sort_with((a, b) => a.id > b.id)
+  pages.first_of(entries, limit, entry => entry.id)
+}

@@ -1,0 +1,51 @@
+// Roles in groups. Each is granted through one identity, and counts for whichever account that
+// identity is in.
+import error
+import server/saved_state { Tx }
+import ./accounts { Account }
+import ./events { MembershipChange }
+import ./history
+import ./state { Membership, State }
+import ./values { IdentityId, Name, Role }
+
+pub const max_per_identity = 500
+
+pub fn grant(edit state: State, edit tx: Tx, identity: IdentityId, group: Name, role: Role) {
+  if not state.identities.has(identity) { fail error.not_found() }
+  was = state.memberships.get((identity, group))?.role
+  if was == role { return }
+  if was is none and state.memberships.count_under(identity) >= max_per_identity {
+    fail error.conflict("That identity has too many memberships.", code: "too_many_memberships")
+  }
+
+  membership = Membership { role, granted_by: history.actor(tx), granted_at: tx.now }
+  state.memberships.put((identity, group), membership)
+  change = MembershipChange { group, was, now: role }
+  history.record(edit state, edit tx, identity, :membership_changed(change))
+}
+
+pub fn revoke(edit state: State, edit tx: Tx, identity: IdentityId, group: Name) {
+  was = error.found(state.memberships.get((identity, group))).role
+  state.memberships.remove((identity, group))
+  change = MembershipChange { group, was, now: none }
+  history.record(edit state, edit tx, identity, :membership_changed(change))
+}
+
+pub data Grant { identity: IdentityId, role: Role, granted_by: Text, granted_at: Moment }
+
+// An account's place in one group. `role` is the highest of those in `grants`.
+pub data Access { role: Role, grants: List<Grant> }
+
+pub fn of_account(state: State, account: Account) -> Map<Text, Access> {
+  var groups = Map<Text, Access>()
+  for identity in account.identities {
+    for ((_, group), membership) in state.memberships.all().under(identity).to_list() {
+      Membership { role, granted_by, granted_at } = membership
+      edit access = groups.get_or_insert(group, Access { role, grants: [] })
+      if role.rank > access.role.rank { access.role = role }
+      access.grants.push(Grant { identity, role, granted_by, granted_at })
+    }
+  }
+
+  groups
+}

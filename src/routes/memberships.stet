@@ -1,0 +1,37 @@
+// Granting and revoking. These name an identity and not an account, so that every membership has
+// an identity to leave with.
+import json { Json }
+import server/http { Request, Response }
+import server/verbs { Verbs }
+import ../access { Staff }
+import ../memberships
+import ../state { database }
+import ../values { IdentityId, Name, Role }
+
+pub fn add_routes(edit router: http.Router<Text>) {
+  router.write("PUT /identities/:identity/memberships/:group", grant)
+  router.write("DELETE /identities/:identity/memberships/:group", revoke)
+}
+
+data NewRole is Json { role: Role }
+
+fn grant(
+  staff: Staff,
+  request: Request,
+  identity: IdentityId,
+  group: Name,
+  new: NewRole,
+) -> Response {
+  database.write(request, staff.caller, (state, tx) => {
+    memberships.grant(edit state, edit tx, identity, group, new.role)
+    http.empty(204)
+  })
+}
+
+fn revoke(staff: Staff, request: Request, identity: IdentityId, group: Name) -> Response {
+  database.write(request, staff.caller, (state, tx) => {
+    tx.allow_when_full()
+    memberships.revoke(edit state, edit tx, identity, group)
+    http.empty(204)
+  })
+}

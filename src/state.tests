@@ -1,0 +1,70 @@
+// These tests break each rule in `State.rules` on purpose. The routes never do, so nothing else
+// would notice if a rule were weakened or removed.
+import ./events { MembershipChange }
+
+const ann = IdentityId("ann")
+const bo = IdentityId("bo")
+
+fn record(edit state: State, identity: IdentityId, id: Stamp) {
+  what = events.What.membership_changed(MembershipChange { group: "wiki", was: none, now: :owner })
+  state.history.put((identity, id), Event { at: Moment.epoch(), by: "test", what })
+}
+
+// Ann and Bo have each just signed in, with a session that has their name.
+fn two_people() -> State {
+  var state = State {}
+  for name in ["ann", "bo"] {
+    id = IdentityId(name)
+    identity = Identity {
+      issuer: "mail",
+      subject: name,
+      employer: none,
+      addresses: [],
+      own_account: AccountId(name),
+    }
+
+    state.identities.insert(id, identity)
+    state.sessions.insert(name, Session { identity: id, token_hash: name, started: Moment.epoch() })
+    record(edit state, id, "1")
+  }
+
+  state
+}
+
+// Returns the name of the rule that this edit breaks, or "" if it's allowed.
+fn broken(before: State, caller: Str, role: Int, make_edit: fn(edit State)) -> Text {
+  var after = copy before, tx = saved_state.fake_tx(caller, Moment.epoch(), role)
+  make_edit(edit after)
+  saved_state.run_rules(before, after, edit tx)
+  tx.broken_rule.map(rule => "{rule.text()}") else ""
+}
+
+fn broken_by_staff(make_edit: fn(edit State)) -> Text {
+  broken(two_people(), "staff:sam", staff_role, make_edit)
+}
+
+fn grant_to_ann(edit state: State, recorded_under: IdentityId) {
+  membership = Membership { role: :owner, granted_by: "test", granted_at: Moment.epoch() }
+  state.memberships.put((ann, "wiki"), membership)
+  record(edit state, recorded_under, "2")
+}
+
+test "an identity keeps its login, its employer and its account id" {
+  rule = "an identity keeps its login, its employer and its account id"
+  expect broken_by_staff(state => state.identities.remove(ann)) == rule
+  employed = Identity { ..two_people().identity(ann), employer: "acme" }
+  expect broken_by_staff(state => state.identities.put(ann, employed)) == rule
+}
+
+test "only staff change memberships" {
+  expect broken_by_staff(state => grant_to_ann(edit state, ann)) == ""
+  role = each(customer_role, front_end_role)
+  expect broken(two_people(), "ann", role, state => grant_to_ann(edit state, ann))
+    == "only staff change memberships"
+}
+
+test "history is complete, and is never rewritten" {
+  expect broken_by_staff(state => grant_to_ann(edit state, bo))
+    == "every change is in its identity's history"
+  expect broken_by_staff(state => state.history.remove((ann, "1"))) == "history is never rewritten"
+}
