@@ -41,3 +41,12 @@ pub fn give_role(person: Person, group: Str, role: Str) {
   body = json.object().put("role", role).finish()
   expect staff().put("/identities/{person.identity}/memberships/{group}", body).status() == 204
 }
+
+pub fn Person.set(self, name: Str, value: Str) {
+  body = json.object().put("value", value).finish()
+  expect @client.put("/me/settings/{name}", body).status() == 204
+}
+
+pub fn Person.value_of(self, name: Str) -> Text {
+  @client.get("/me").text_at("settings.{name}.value")
+}

@@ -3,7 +3,7 @@ import error
 import server/saved_state { Tx }
 import server/store
 import ./events { Event }
-import ./values { AccountId, Address, IdentityId, Label, Name, Role, Stamp }
+import ./values { AccountId, Address, IdentityId, Label, Name, Role, Stamp, Value }
 
 // One way to sign in. It's known by its issuer and subject, and never by an address.
 pub data Identity {
@@ -47,6 +47,9 @@ SessionIndexes is store.Indexes<Text, Session> {
 // A role in a group. It's stored under the identity that it came through.
 pub data Membership { role: Role, granted_by: Text, granted_at: Moment }
 
+// A setting's value. It's stored under the identity that it came through.
+pub data Setting { value: Value, changed_at: Moment }
+
 // The kinds of caller, as `tx.role` has them. They aren't ranks.
 pub const customer_role = 0
 pub const front_end_role = 1
@@ -56,6 +59,7 @@ pub data State {
   identities: store.Table<IdentityId, Identity, store.InMemory, IdentityIndexes> = store.Table(),
   sessions: store.Table<Text, Session, store.InMemory, SessionIndexes> = store.Table(),
   memberships: store.Table<(IdentityId, Name), Membership> = store.Table(),
+  settings: store.Table<(IdentityId, Name), Setting> = store.Table(),
   history: store.Table<(IdentityId, Stamp), Event> = store.Table(),
 }
 
@@ -80,7 +84,7 @@ pub State is saved_state.Stored {
 
   fn rules(before: State, after: State, edit tx: Tx) {
     // A new table won't compile until it's listed here.
-    State { identities, sessions: _, memberships, history } = after
+    State { identities, sessions: _, memberships, settings, history } = after
 
     identities_last = identities.all_changes(before.identities, (_, old_row, new_row) => {
       was = old_row else return true
@@ -96,11 +100,22 @@ pub State is saved_state.Stored {
     by_staff = memberships.all_changes(before.memberships, (_, _, _) => tx.role == staff_role)
     tx.guard_rule("only staff change memberships", by_staff)
 
-    is_recorded = memberships.all_changes(before.memberships, ((identity, _), _, _) => {
-      history.count_under(identity) > before.history.count_under(identity)
+    by_holder = settings.all_changes(before.settings, ((identity, _), _, _) => {
+      before.sessions.get(tx.user_id)?.identity == identity
     })
+
+    tx.guard_rule("a setting is changed only by whoever is signed in as its identity", by_holder)
+
+    is_recorded = memberships.all_changes(
+      before.memberships,
+      ((id, _), _, _) => has_news(before, after, id),
+    ) and settings.all_changes(before.settings, ((id, _), _, _) => has_news(before, after, id))
 
     tx.guard_rule("every change is in its identity's history", is_recorded)
     tx.guard_rule("history is never rewritten", history.all_old_rows(before.history, _ => false))
   }
+}
+
+fn has_news(before: State, after: State, identity: IdentityId) -> Bool {
+  after.history.count_under(identity) > before.history.count_under(identity)
 }

@@ -68,3 +68,17 @@ test "history is complete, and is never rewritten" {
     == "every change is in its identity's history"
   expect broken_by_staff(state => state.history.remove((ann, "1"))) == "history is never rewritten"
 }
+
+fn set_for_ann(edit state: State, recorded_under: IdentityId) {
+  state.settings.put((ann, "theme"), Setting { value: "dark", changed_at: Moment.epoch() })
+  record(edit state, recorded_under, "2")
+}
+
+test "a setting is changed only by whoever is signed in as its identity, and is recorded" {
+  rule = "a setting is changed only by whoever is signed in as its identity"
+  expect broken(two_people(), "ann", customer_role, state => set_for_ann(edit state, ann)) == ""
+  expect broken(two_people(), "bo", customer_role, state => set_for_ann(edit state, ann)) == rule
+  expect broken_by_staff(state => set_for_ann(edit state, ann)) == rule
+  expect broken(two_people(), "ann", customer_role, state => set_for_ann(edit state, bo))
+    == "every change is in its identity's history"
+}

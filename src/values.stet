@@ -20,6 +20,8 @@ fn is_name(text: Str) -> Bool {
   text.bytes.all(byte => byte is 'a'..='z' | '0'..='9' | '.' | '_' | '-' | ':')
 }
 
+pub type Value = Text where it.size <= 1000
+
 pub table Role | rank: Int {
   viewer       | 1
   member       | 2

@@ -3,7 +3,8 @@ import json { Json }
 import server/http
 import ../accounts { Account }
 import ../memberships { Access }
-import ../state { State }
+import ../settings
+import ../state { Setting, State }
 import ../values { AccountId, IdentityId, PageSize }
 
 data IdentityView {
@@ -16,10 +17,13 @@ data IdentityView {
 
 IdentityView is Json { writes_null = true }
 
+data SettingView { value: Text, identity: IdentityId, changed_at: Moment }
+
 pub data AccountView {
   id: AccountId,
   identities: List<IdentityView>,
   memberships: Map<Text, Access>,
+  settings: Map<Text, SettingView>,
 }
 
 pub AccountView is Json
@@ -29,6 +33,7 @@ pub fn AccountView.of(state: State, account: Account) -> AccountView {
     id: account.id(state),
     identities: account.identities.map(id => identity_view(state, id)),
     memberships: memberships.of_account(state, account),
+    settings: setting_views(state, account),
   }
 }
 
@@ -41,6 +46,16 @@ fn identity_view(state: State, id: IdentityId) -> IdentityView {
     employer: identity.employer,
     addresses: identity.addresses,
   }
+}
+
+fn setting_views(state: State, account: Account) -> Map<Text, SettingView> {
+  var views = Map<Text, SettingView>()
+  for name, held in settings.of_account(state, account) {
+    Setting { value, changed_at } = held.setting
+    views[name] = SettingView { value, identity: held.identity, changed_at }
+  }
+
+  views
 }
 
 // `from` is the `next` of the page before.

@@ -1,0 +1,38 @@
+import server/scenarios
+import ../scenes { at_home, with_server }
+
+with scenarios
+
+test "a setting shows where it came from, and its changes are in the history" {
+  with_server(() => {
+    ann = at_home("ann")
+    ann.set("theme", "dark")
+    ann.set("theme", "light")
+    expect ann.value_of("theme") == "light"
+    expect ann.client.get("/me").text_at("settings.theme.identity") == ann.identity
+    expect at_home("bo").client.get("/me").json_at("settings") == "\{}"
+
+    for _ in 0..2 {
+      expect ann.client.delete("/me/settings/theme").status() == 204
+    }
+
+    expect ann.client.get("/me").json_at("settings") == "\{}"
+    history = ann.client.get("/me/history")
+    expect history.int_at("items.size") == 3
+    expect history.json_at("items.0.what")
+      == `{"type":"setting_changed","name":"theme","was":"light","now":null}`
+  })
+}
+
+test "an identity at its limit can change or remove a setting, but can't add one" {
+  with_server(() => {
+    ann = at_home("ann")
+    for i in 0..settings.max_per_identity { ann.set("s{i}", "a") }
+    refused = ann.client.put("/me/settings/extra", `{"value":"a"}`)
+    expect refused.text_at("error") == "too_many_settings"
+
+    ann.set("s0", "b")
+    expect ann.client.delete("/me/settings/s1").status() == 204
+    ann.set("extra", "a")
+  })
+}
