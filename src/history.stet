@@ -11,8 +11,17 @@ pub fn actor(tx: Tx) -> Text {
   if tx.role == customer_role { "customer" } else { tx.user_id }
 }
 
-pub fn record(edit state: State, edit tx: Tx, identity: IdentityId, take what: What) {
-  state.history.insert((identity, tx.new_id()), Event { at: tx.now, by: actor(tx), what })
+pub fn record(edit state: State, edit tx: Tx, identity: IdentityId, what: What) {
+  record_for_all(edit state, edit tx, [identity], what)
+}
+
+// Each of them gets a copy under the same id, so that it shows once while they're in one account,
+// and on each side after a split.
+pub fn record_for_all(edit state: State, edit tx: Tx, identities: [IdentityId], what: What) {
+  id = tx.new_id()
+  for identity in identities {
+    state.history.insert((identity, id), Event { at: tx.now, by: actor(tx), what })
+  }
 }
 
 pub data Entry { id: Stamp, identity: IdentityId, event: Event }
@@ -28,5 +37,6 @@ pub fn page(state: State, account: Account, cursor: Stamp?, limit: PageSize) -> 
   }
 
   entries.sort_with((a, b) => a.id > b.id)
+  entries.dedup_by(entry => entry.id)
   pages.first_of(entries, limit, entry => entry.id)
 }

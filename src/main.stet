@@ -10,6 +10,7 @@ import ./access
 import ./routes/accounts
 import ./routes/history
 import ./routes/memberships
+import ./routes/merges
 import ./routes/settings as setting_routes
 import ./routes/sign_ins
 import ./state { database }
@@ -19,6 +20,7 @@ fn add_routes(edit router: http.Router<Text>) {
   accounts.add_routes(edit router)
   memberships.add_routes(edit router)
   setting_routes.add_routes(edit router)
+  merges.add_routes(edit router)
   history.add_routes(edit router)
   router.health("/healthz", () => true)
 }

@@ -1,6 +1,6 @@
 // Helpers for the tests that run the real server on a simulated network, disk and clock.
 import json
-import server/scenarios { TestClient, as_user }
+import server/scenarios { Reply, TestClient, as_user }
 import ./main
 
 const front_end_token = "front-end-token-for-tests"
@@ -50,3 +50,12 @@ pub fn Person.set(self, name: Str, value: Str) {
 pub fn Person.value_of(self, name: Str) -> Text {
   @client.get("/me").text_at("settings.{name}.value")
 }
+
+pub fn Person.try_merge(self, other: Person) -> Reply {
+  @client.post("/me/merges", json.object().put("other_token", other.token).finish())
+}
+
+// Returns the merge's id.
+pub fn Person.merge(self, other: Person) -> Text { @try_merge(other).text_at("id") }
+
+pub fn Person.identity_count(self) -> Int { @client.get("/me").int_at("identities.size") }

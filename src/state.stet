@@ -24,7 +24,12 @@ IdentityIndexes is store.Indexes<IdentityId, Identity> {
 }
 
 // One sign-in by a customer. The customer's requests are made in its id's name.
-pub data Session { identity: IdentityId, token_hash: Text, started: Moment }
+pub data Session {
+  identity: IdentityId,
+  token_hash: Text,
+  started: Moment,
+  has_proved_a_merge: Bool = false,
+}
 
 const session_length = 12h
 
@@ -44,6 +49,25 @@ SessionIndexes is store.Indexes<Text, Session> {
   }
 }
 
+// A merge that hasn't been undone. It joins the two identities that the customer signed in with.
+pub data Link { first: End, second: End, made_at: Moment }
+pub data End { identity: IdentityId, session: Text }
+
+pub fn Link.ends(self) -> List<IdentityId> { [@first.identity, @second.identity] }
+
+pub fn Link.across_from(self, end: IdentityId) -> IdentityId {
+  if @first.identity == end { @second.identity } else { @first.identity }
+}
+
+pub data LinkIndexes { end: store.Index<IdentityId> }
+
+LinkIndexes is store.Indexes<Stamp, Link> {
+  fn add_keys(edit self, _id: Stamp, link: Link) {
+    @end.add(link.first.identity)
+    @end.add(link.second.identity)
+  }
+}
+
 // A role in a group. It's stored under the identity that it came through.
 pub data Membership { role: Role, granted_by: Text, granted_at: Moment }
 
@@ -58,6 +82,7 @@ pub const staff_role = 2
 pub data State {
   identities: store.Table<IdentityId, Identity, store.InMemory, IdentityIndexes> = store.Table(),
   sessions: store.Table<Text, Session, store.InMemory, SessionIndexes> = store.Table(),
+  links: store.Table<Stamp, Link, store.InMemory, LinkIndexes> = store.Table(),
   memberships: store.Table<(IdentityId, Name), Membership> = store.Table(),
   settings: store.Table<(IdentityId, Name), Setting> = store.Table(),
   history: store.Table<(IdentityId, Stamp), Event> = store.Table(),
@@ -84,7 +109,7 @@ pub State is saved_state.Stored {
 
   fn rules(before: State, after: State, edit tx: Tx) {
     // A new table won't compile until it's listed here.
-    State { identities, sessions: _, memberships, settings, history } = after
+    State { identities, sessions: _, links, memberships, settings, history } = after
 
     identities_last = identities.all_changes(before.identities, (_, old_row, new_row) => {
       was = old_row else return true
@@ -96,6 +121,17 @@ pub State is saved_state.Stored {
     })
 
     tx.guard_rule("an identity keeps its login, its employer and its account id", identities_last)
+
+    control_proved = links.all_changes(before.links, (_, old_row, new_row) => {
+      link = new_row else return true
+      old_row is none
+        and link.first.session == tx.user_id
+        and link.first.identity != link.second.identity
+        and uses_up_proof(before, after, link.first, tx.now)
+        and uses_up_proof(before, after, link.second, tx.now)
+    })
+
+    tx.guard_rule("a merge takes a new sign-in to each account", control_proved)
 
     by_staff = memberships.all_changes(before.memberships, (_, _, _) => tx.role == staff_role)
     tx.guard_rule("only staff change memberships", by_staff)
@@ -109,7 +145,13 @@ pub State is saved_state.Stored {
     is_recorded = memberships.all_changes(
       before.memberships,
       ((id, _), _, _) => has_news(before, after, id),
-    ) and settings.all_changes(before.settings, ((id, _), _, _) => has_news(before, after, id))
+    )
+      and settings.all_changes(before.settings, ((id, _), _, _) => has_news(before, after, id))
+      and links.all_changes(before.links, (_, old_row, new_row) => {
+        link = (new_row else old_row) else return true
+        has_news(before, after, link.first.identity)
+          and has_news(before, after, link.second.identity)
+      })
 
     tx.guard_rule("every change is in its identity's history", is_recorded)
     tx.guard_rule("history is never rewritten", history.all_old_rows(before.history, _ => false))
@@ -118,4 +160,14 @@ pub State is saved_state.Stored {
 
 fn has_news(before: State, after: State, identity: IdentityId) -> Bool {
   after.history.count_under(identity) > before.history.count_under(identity)
+}
+
+// Whether the end's identity signed in within the last ten minutes, and this is the first merge
+// that the sign-in has been used for.
+fn uses_up_proof(before: State, after: State, end: End, now: Moment) -> Bool {
+  session = before.sessions.get(end.session) else return false
+  session.identity == end.identity
+    and session.started <= now < session.started + 10m
+    and not session.has_proved_a_merge
+    and after.sessions.get(end.session)?.has_proved_a_merge == true
 }

@@ -82,3 +82,33 @@ test "a setting is changed only by whoever is signed in as its identity, and is 
   expect broken(two_people(), "ann", customer_role, state => set_for_ann(edit state, bo))
     == "every change is in its identity's history"
 }
+
+fn link_ann_and_bo(edit state: State) {
+  (first, second) = (End { identity: ann, session: "ann" }, End { identity: bo, session: "bo" })
+  state.links.insert("2", Link { first, second, made_at: Moment.epoch() })
+  for end in [first, second] {
+    _ = state.sessions.update(end.session, session => { session.has_proved_a_merge = true })
+    record(edit state, end.identity, "2")
+  }
+}
+
+type BadProof = missing | used | stale | in_the_future | of_another_identity
+
+test "a merge takes a new sign-in to each account" {
+  expect broken(two_people(), "ann", customer_role, state => link_ann_and_bo(edit state)) == ""
+
+  var before = two_people()
+  id = each("ann", "bo")
+  good = before.session(id)
+  match each(BadProof.all) {
+    :missing => before.sessions.remove(id)
+    :used => before.sessions.put(id, Session { ..good, has_proved_a_merge: true })
+    :stale => before.sessions.put(id, Session { ..good, started: good.started - 10m })
+    :in_the_future => before.sessions.put(id, Session { ..good, started: good.started + 1s })
+    :of_another_identity => before.sessions.put(id, Session { ..good, identity: IdentityId("cy") })
+  }
+
+  rule = "a merge takes a new sign-in to each account"
+  expect broken(before, "ann", customer_role, state => link_ann_and_bo(edit state)) == rule
+  expect broken_by_staff(state => link_ann_and_bo(edit state)) == rule
+}

@@ -19,9 +19,12 @@ IdentityView is Json { writes_null = true }
 
 data SettingView { value: Text, identity: IdentityId, changed_at: Moment }
 
+data LinkView { id: Text, identities: List<IdentityId>, merged_at: Moment }
+
 pub data AccountView {
   id: AccountId,
   identities: List<IdentityView>,
+  merges: List<LinkView>,
   memberships: Map<Text, Access>,
   settings: Map<Text, SettingView>,
 }
@@ -32,6 +35,11 @@ pub fn AccountView.of(state: State, account: Account) -> AccountView {
   AccountView {
     id: account.id(state),
     identities: account.identities.map(id => identity_view(state, id)),
+    merges: account.links.map(((id, link)) => LinkView {
+      id,
+      identities: link.ends(),
+      merged_at: link.made_at,
+    }),
     memberships: memberships.of_account(state, account),
     settings: setting_views(state, account),
   }

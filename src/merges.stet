@@ -1,0 +1,62 @@
+// Merging two accounts, once the customer has proved that they control both.
+import error
+import server/saved_state { Tx }
+import ./accounts { Account }
+import ./events { Merged }
+import ./history
+import ./state { End, Link, Session, State }
+import ./values { Stamp }
+
+pub const max_identities = 10
+
+// Two accounts that may be merged. `mine` is that of the session that's asking.
+pub data Pair { mine: Account, other: Account, my_end: End, other_end: End }
+
+pub fn Pair.of(state: State, my_session: Str, other_session: Str, now: Moment) -> Pair {
+  my_end = proved_end(state, my_session, now)
+  other_end = proved_end(state, other_session, now)
+  mine = accounts.of_identity(state, my_end.identity)
+  if mine.identities.has(other_end.identity) {
+    fail error.conflict("Those are already one account.", code: "already_merged")
+  }
+
+  other = accounts.of_identity(state, other_end.identity)
+  if mine.identities.size + other.identities.size > max_identities {
+    fail error.conflict("The account would have too many identities.", code: "too_many_identities")
+  }
+
+  Pair { mine, other, my_end, other_end }
+}
+
+pub fn no_proof() -> error.Error {
+  error.forbidden("Sign in to both accounts again.", code: "proof_needed")
+}
+
+fn proved_end(state: State, id: Str, now: Moment) -> End {
+  session = state.sessions.get(id) else fail no_proof()
+  is_recent = session.started <= now and now - session.started < 10m
+  if session.has_proved_a_merge or not is_recent { fail no_proof() }
+  End { identity: session.identity, session: id }
+}
+
+// Merges the caller's account with that of `other_session`, and returns the merge's id.
+pub fn merge(edit state: State, edit tx: Tx, other_session: Str) -> Stamp {
+  pair = Pair.of(state, tx.user_id, other_session, tx.now)
+  link = Link { first: pair.my_end, second: pair.other_end, made_at: tx.now }
+  id = tx.new_id()
+  state.links.insert(id, link)
+  use_up(edit state, link.first)
+  use_up(edit state, link.second)
+
+  accounts = [pair.mine.id(state), pair.other.id(state)]
+  merged = Merged { merge: id, identities: link.ends(), accounts }
+  history.record_for_all(edit state, edit tx, link.ends(), :merged(merged))
+  id
+}
+
+fn use_up(edit state: State, end: End) {
+  state.sessions.put(end.session, Session {
+    ..state.session(end.session),
+    has_proved_a_merge: true,
+  })
+}

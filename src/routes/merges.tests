@@ -1,0 +1,71 @@
+import tasks
+import server/scenarios { move_clock }
+import ../scenes { at_home, at_work, give_role, sign_in, staff, with_server }
+
+with scenarios
+
+test "a matching address alone never merges two accounts" {
+  with_server(() => {
+    ann = at_home("ann")
+    twin = sign_in("social", "ann", none, ["ann@mail.test"])
+    expect twin.account != ann.account and ann.identity_count() == 1 and twin.identity_count() == 1
+  })
+}
+
+test "a merged account has all that both had, under the personal one's id" {
+  with_server(() => {
+    (work, home) = (at_work("ann"), at_home("ann"))
+    give_role(work, "wiki", "admin")
+    home.set("theme", "dark")
+    expect work.try_merge(home).text_at("account") == home.account
+
+    me = home.client.get("/me")
+    expect me.text_at("memberships.wiki.role") == "admin" and work.value_of("theme") == "dark"
+    expect work.client.get("/me").body == me.body
+    expect staff().get("/accounts/{work.account}").body == me.body
+    expect at_work("ann").account == home.account
+
+    history = home.client.get("/me/history")
+    expect history.int_at("items.size") == 3 and history.text_at("items.0.what.type") == "merged"
+  })
+}
+
+test "a merge is refused unless both sign-ins are real, recent and unused" {
+  with_server(() => {
+    earlier = at_home("ann")
+    move_clock(10m)
+    work = at_work("ann")
+    expect work.try_merge(earlier).text_at("error") == "proof_needed"
+    expect earlier.try_merge(work).text_at("error") == "proof_needed"
+    expect work.client.post("/me/merges", `{"other_token":"guess"}`).status() == 403
+
+    signed_out = at_home("ann")
+    _ = signed_out.client.delete("/me/session")
+    expect work.try_merge(signed_out).status() == 403
+    expect work.try_merge(work).text_at("error") == "already_merged"
+
+    home = at_home("ann")
+    move_clock(9m)
+    _ = work.merge(home)
+    expect at_home("bo").try_merge(home).status() == 403
+    expect at_home("bo").try_merge(work).status() == 403
+    expect at_home("ann").try_merge(at_work("ann")).text_at("error") == "already_merged"
+  })
+}
+
+test "an account has at most ten identities" {
+  with_server(() => {
+    for i in 1..10 { _ = at_home("ann").merge(at_work("ann{i}")) }
+    expect at_home("ann").try_merge(at_work("ann")).text_at("error") == "too_many_identities"
+    expect at_home("ann").identity_count() == 10
+  })
+}
+
+test "of three merges at once that would make a ring, two succeed" {
+  with_server(() => {
+    pairs = List.filled_by(3, i => (at_home("p{i}"), at_home("p{(i + 1) % 3}")))
+    statuses = simulate(only: [], () => tasks.map(pairs, ((a, b)) => a.try_merge(b).status()))
+    expect statuses.sorted() == [201, 201, 409]
+    expect pairs[0].0.client.get("/me").int_at("merges.size") == 2
+  })
+}
