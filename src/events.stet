@@ -9,6 +9,8 @@ pub type What =
   | membership_changed(MembershipChange)
   | setting_changed(SettingChange)
   | merged(Merged)
+  | setting_clash(SettingClash)
+  | membership_clash(MembershipClash)
 
 pub What is Json { tag = :member("type") }
 
@@ -22,3 +24,22 @@ pub SettingChange is Json { writes_null = true }
 
 // `identities` are the two that were signed in, and `accounts` are the ids that theirs had.
 pub data Merged { merge: Stamp, identities: List<IdentityId>, accounts: List<AccountId> }
+
+// `mine` is the account that asked for a merge.
+pub type Side = mine | other
+
+pub data Candidate { identity: IdentityId, value: Value }
+
+// `was_chosen` is false if the customer left it to the default.
+pub data SettingClash {
+  name: Name,
+  mine: Candidate,
+  other: Candidate,
+  kept: Side,
+  was_chosen: Bool,
+}
+
+pub SettingClash is Json
+
+pub data MembershipClash { group: Name, mine: Role, other: Role, kept: Side }
+pub MembershipClash is Json

@@ -36,8 +36,8 @@ pub data Grant { identity: IdentityId, role: Role, granted_by: Text, granted_at:
 // An account's place in one group. `role` is the highest of those in `grants`.
 pub data Access { role: Role, grants: List<Grant> }
 
-pub fn of_account(state: State, account: Account) -> Map<Text, Access> {
-  var groups = Map<Text, Access>()
+pub fn of_account(state: State, account: Account) -> Map<Name, Access> {
+  var groups = Map<Name, Access>()
   for identity in account.identities {
     for ((_, group), membership) in state.memberships.all().under(identity).to_list() {
       Membership { role, granted_by, granted_at } = membership

@@ -2,7 +2,8 @@
 import error
 import server/saved_state { Tx }
 import ./accounts { Account }
-import ./events { Merged }
+import ./clashes { Settlement }
+import ./events { Merged, Side }
 import ./history
 import ./state { End, Link, Session, State }
 import ./values { Stamp }
@@ -39,19 +40,40 @@ fn proved_end(state: State, id: Str, now: Moment) -> End {
   End { identity: session.identity, session: id }
 }
 
-// Merges the caller's account with that of `other_session`, and returns the merge's id.
-pub fn merge(edit state: State, edit tx: Tx, other_session: Str) -> Stamp {
+pub data Merge { id: Stamp, settlement: Settlement }
+
+// Merges the caller's account with that of `other_session`.
+pub fn merge(
+  edit state: State,
+  edit tx: Tx,
+  other_session: Str,
+  choices: Map<Text, Side>,
+) -> Merge {
   pair = Pair.of(state, tx.user_id, other_session, tx.now)
-  link = Link { first: pair.my_end, second: pair.other_end, made_at: tx.now }
+  settlement = clashes.settle(state, pair.mine, pair.other, choices)
+  link = Link { first: pair.my_end, second: pair.other_end, made_at: tx.now, kept: settlement.kept }
   id = tx.new_id()
   state.links.insert(id, link)
   use_up(edit state, link.first)
   use_up(edit state, link.second)
 
-  accounts = [pair.mine.id(state), pair.other.id(state)]
-  merged = Merged { merge: id, identities: link.ends(), accounts }
-  history.record_for_all(edit state, edit tx, link.ends(), :merged(merged))
-  id
+  ends = link.ends()
+  merged = Merged {
+    merge: id,
+    identities: ends,
+    accounts: [pair.mine.id(state), pair.other.id(state)],
+  }
+
+  history.record_for_all(edit state, edit tx, ends, :merged(merged))
+  for clash in settlement.settings {
+    history.record_for_all(edit state, edit tx, ends, :setting_clash(clash))
+  }
+
+  for clash in settlement.memberships {
+    history.record_for_all(edit state, edit tx, ends, :membership_clash(clash))
+  }
+
+  Merge { id, settlement }
 }
 
 fn use_up(edit state: State, end: End) {

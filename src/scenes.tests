@@ -59,3 +59,8 @@ pub fn Person.try_merge(self, other: Person) -> Reply {
 pub fn Person.merge(self, other: Person) -> Text { @try_merge(other).text_at("id") }
 
 pub fn Person.identity_count(self) -> Int { @client.get("/me").int_at("identities.size") }
+
+// `choices` is a JSON object.
+pub fn merge_body(other: Person, choices: Str) -> Text {
+  "\{\"other_token\":\"{other.token}\",\"choices\":{choices}}"
+}

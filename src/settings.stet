@@ -1,21 +1,44 @@
-// Settings. Each is stored under the identity that the customer was signed in with.
+// Settings. Each value is stored under the identity that the customer was signed in with, and is
+// only ever overwritten through that identity. Where an account's identities have several values
+// for one name, the one that was written, or kept by a merge, most recently is in use.
 import error
 import server/saved_state { Tx }
 import ./accounts { Account }
 import ./events { SettingChange }
 import ./history
 import ./state { Setting, State }
-import ./values { IdentityId, Name, Value }
+import ./values { IdentityId, Name, Stamp, Value }
 
 pub const max_per_identity = 100
 
-pub data Held { identity: IdentityId, setting: Setting }
+// One identity's value. `kept_by` is the latest merge that kept it since it was written.
+pub data Held { identity: IdentityId, setting: Setting, kept_by: Stamp? }
 
-pub fn of_account(state: State, account: Account) -> Map<Name, Held> {
-  var found = Map<Name, Held>()
+pub fn Held.in_use_since(self) -> Stamp { @kept_by else @setting.stamp }
+
+// All of an account's values for one name.
+pub data Resolved { in_use: Held, set_aside: List<Held> = [] }
+
+pub fn Resolved.value(self) -> Value? { @in_use.setting.value }
+
+pub fn of_account(state: State, account: Account) -> Map<Name, Resolved> {
+  var found = Map<Name, Resolved>()
   for identity in account.identities {
     for ((_, name), setting) in state.settings.all().under(identity).to_list() {
-      found[name] = Held { identity, setting }
+      keeper = account.links.last_where(((id, link)) => {
+        id > setting.stamp and link.kept.get(name) == identity
+      })
+
+      var held = Held { identity, setting, kept_by: keeper.map(((id, _)) => copy id) }
+      if edit found.get(name) is some(resolved) {
+        if held.in_use_since() > resolved.in_use.in_use_since() {
+          swap(edit held, edit resolved.in_use)
+        }
+
+        resolved.set_aside.push(held)
+      } else {
+        found[name] = Resolved { in_use: held }
+      }
     }
   }
 
@@ -24,18 +47,33 @@ pub fn of_account(state: State, account: Account) -> Map<Name, Held> {
 
 // Sets a value for the account that `identity` is in, or removes it if `value` is none.
 pub fn change(edit state: State, edit tx: Tx, identity: IdentityId, name: Name, value: Value?) {
-  was = state.settings.get((identity, name))?.value
-  if value is some(new) {
-    if was is none and state.settings.count_under(identity) >= max_per_identity {
-      fail error.conflict("That identity has too many settings.", code: "too_many_settings")
-    }
-
-    state.settings.put((identity, name), Setting { value: new, changed_at: tx.now })
-  } else {
-    if was is none { return }
-    state.settings.remove((identity, name))
+  account = accounts.of_identity(state, identity)
+  if value is none and not account.identities.any(id => has_value(state, id, name)) { return }
+  if value is not none and not has_room(state, identity, name) {
+    fail error.conflict("That identity has too many settings.", code: "too_many_settings")
   }
 
+  was = of_account(state, account).get(name)?.value()
+  state.settings.put((identity, name), Setting { value, stamp: tx.new_id(), changed_at: tx.now })
+  drop_idle_removals(edit state, account, identity)
   change = SettingChange { name, was, now: value }
   history.record(edit state, edit tx, identity, :setting_changed(change))
+}
+
+fn has_value(state: State, identity: IdentityId, name: Name) -> Bool {
+  state.settings.get((identity, name))?.value is not none
+}
+
+fn has_room(state: State, identity: IdentityId, name: Name) -> Bool {
+  own = state.settings.all().under(identity).values()
+  has_value(state, identity, name) or own.count(it => it.value is not none) < max_per_identity
+}
+
+// A removal needs a row only while it hides another identity's value.
+fn drop_idle_removals(edit state: State, account: Account, identity: IdentityId) {
+  for (_, name) in state.settings.all().under(identity).keys() {
+    if not account.identities.any(id => has_value(state, id, name)) {
+      state.settings.remove((identity, name))
+    }
+  }
 }

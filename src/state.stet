@@ -50,7 +50,8 @@ SessionIndexes is store.Indexes<Text, Session> {
 }
 
 // A merge that hasn't been undone. It joins the two identities that the customer signed in with.
-pub data Link { first: End, second: End, made_at: Moment }
+// `kept` says whose value each setting took.
+pub data Link { first: End, second: End, made_at: Moment, kept: Map<Name, IdentityId> = Map() }
 pub data End { identity: IdentityId, session: Text }
 
 pub fn Link.ends(self) -> List<IdentityId> { [@first.identity, @second.identity] }
@@ -71,8 +72,9 @@ LinkIndexes is store.Indexes<Stamp, Link> {
 // A role in a group. It's stored under the identity that it came through.
 pub data Membership { role: Role, granted_by: Text, granted_at: Moment }
 
-// A setting's value. It's stored under the identity that it came through.
-pub data Setting { value: Value, changed_at: Moment }
+// A setting's value. It's stored under the identity that it came through. None is a removal,
+// which hides the values of the account's other identities without erasing them.
+pub data Setting { value: Value?, stamp: Stamp, changed_at: Moment }
 
 // The kinds of caller, as `tx.role` has them. They aren't ranks.
 pub const customer_role = 0

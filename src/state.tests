@@ -70,7 +70,12 @@ test "history is complete, and is never rewritten" {
 }
 
 fn set_for_ann(edit state: State, recorded_under: IdentityId) {
-  state.settings.put((ann, "theme"), Setting { value: "dark", changed_at: Moment.epoch() })
+  state.settings.put((ann, "theme"), Setting {
+    value: "dark",
+    stamp: "2",
+    changed_at: Moment.epoch(),
+  })
+
   record(edit state, recorded_under, "2")
 }
 

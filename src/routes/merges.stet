@@ -5,21 +5,43 @@ import server/http { Created, Reply, Request, Response }
 import server/verbs { Verbs }
 import ../access { Customer }
 import ../accounts
+import ../clashes { Settlement }
+import ../events { MembershipClash, SettingClash, Side }
 import ../merges
 import ../sign_ins
 import ../state { database, State }
 import ../values { AccountId }
 
-pub fn add_routes(edit router: http.Router<Text>) { router.write("POST /me/merges", merge) }
+pub fn add_routes(edit router: http.Router<Text>) {
+  router.read("POST /me/merges/preview", preview)
+  router.write("POST /me/merges", merge)
+}
 
-data MergeRequest is Json { other_token: Text }
-data MergeView is Json { id: Text, account: AccountId }
+data MergeRequest is Json { other_token: Text, choices: Map<Text, Side> = Map() }
+data Clashes is Json { settings: List<SettingClash>, memberships: List<MembershipClash> }
+data MergeView is Json { id: Text, account: AccountId, clashes: Clashes }
+
+fn Clashes.of(settlement: Settlement) -> Clashes {
+  Clashes { settings: settlement.settings, memberships: settlement.memberships }
+}
+
+// This shows the other account's values, so it takes the same proof as a merge, but doesn't use it
+// up.
+fn preview(customer: Customer, request: Request, wanted: MergeRequest) -> Clashes {
+  now = Clock.now()
+  database.read(request, state => {
+    pair =
+      merges.Pair.of(state, customer.caller.id, session_of(state, wanted.other_token, now), now)
+    Clashes.of(clashes.settle(state, pair.mine, pair.other, wanted.choices))
+  })
+}
 
 fn merge(customer: Customer, request: Request, wanted: MergeRequest) -> Response {
   database.write(request, customer.caller, (state, tx) => {
     other = session_of(state, wanted.other_token, tx.now)
-    id = merges.merge(edit state, edit tx, other)
-    Created(MergeView { id, account: accounts.of_session(state, tx.user_id).id(state) }).respond()
+    made = merges.merge(edit state, edit tx, other, wanted.choices)
+    account = accounts.of_session(state, tx.user_id).id(state)
+    Created(MergeView { id: made.id, account, clashes: Clashes.of(made.settlement) }).respond()
   })
 }
 

@@ -1,6 +1,6 @@
 import tasks
 import server/scenarios { move_clock }
-import ../scenes { at_home, at_work, give_role, sign_in, staff, with_server }
+import ../scenes { at_home, at_work, give_role, merge_body, sign_in, staff, with_server }
 
 with scenarios
 
@@ -67,5 +67,70 @@ test "of three merges at once that would make a ring, two succeed" {
     statuses = simulate(only: [], () => tasks.map(pairs, ((a, b)) => a.try_merge(b).status()))
     expect statuses.sorted() == [201, 201, 409]
     expect pairs[0].0.client.get("/me").int_at("merges.size") == 2
+  })
+}
+
+test "a clash goes to the customer's choice, or else to the account in use, and is remembered" {
+  with_server(() => {
+    (home, work) = (at_home("ann"), at_work("ann"))
+    for name in ["language", "theme"] {
+      home.set(name, "home's")
+      work.set(name, "work's")
+    }
+
+    for person in [home, work] { person.set("zone", "UTC") }
+    preview = home.client.post("/me/merges/preview", merge_body(work, "\{}"))
+    expect preview.int_at("settings.size") == 2 and home.identity_count() == 1
+
+    stale = home.client.post("/me/merges", merge_body(work, `{"zone":"other"}`))
+    expect stale.text_at("error") == "no_such_clash"
+
+    id = home.client.post("/me/merges", merge_body(work, `{"theme":"other"}`)).text_at("id")
+    expect work.value_of("language") == "home's" and home.value_of("theme") == "work's"
+    me = home.client.get("/me")
+    expect me.text_at("settings.theme.kept_by_merge") == id
+    expect me.text_at("settings.theme.set_aside.0.value") == "home's"
+
+    history = work.client.get("/me/history")
+    expect history.text_at("items.0.what.kept") == "other"
+    expect history.json_at("items.0.what.was_chosen") == "true"
+    expect history.text_at("items.1.what.other.value") == "work's"
+    expect history.json_at("items.1.what.was_chosen") == "false"
+  })
+}
+
+test "where both are in a group, the higher role counts and both grants stay" {
+  with_server(() => {
+    (home, work) = (at_home("ann"), at_work("ann"))
+    give_role(home, "wiki", "viewer")
+    give_role(work, "wiki", "admin")
+    expect home.try_merge(work).json_at("clashes.memberships")
+      == `[{"group":"wiki","mine":"viewer","other":"admin","kept":"other"}]`
+
+    me = home.client.get("/me")
+    expect me.text_at("memberships.wiki.role") == "admin"
+    expect me.int_at("memberships.wiki.grants.size") == 2
+    expect home.client.get("/me/history").text_at("items.0.what.type") == "membership_clash"
+  })
+}
+
+test "a change through either identity is the whole account's" {
+  with_server(() => {
+    (home, work) = (at_home("ann"), at_work("ann"))
+    home.set("theme", "dark")
+    _ = home.merge(work)
+    work.set("theme", "light")
+    expect home.value_of("theme") == "light"
+
+    expect work.client.delete("/me/settings/theme").status() == 204
+    expect home.client.get("/me").json_at("settings") == "\{}"
+
+    // The removed value stays hidden through another merge, but doesn't hide one that's brought in.
+    _ = at_home("ann2").merge(at_home("ann"))
+    expect home.client.get("/me").json_at("settings") == "\{}"
+    third = at_home("ann3")
+    third.set("theme", "blue")
+    _ = at_home("ann").merge(third)
+    expect home.value_of("theme") == "blue"
   })
 }

@@ -1,11 +1,12 @@
 // The requests and replies that several routes share.
+import format
 import json { Json }
 import server/http
 import ../accounts { Account }
 import ../memberships { Access }
-import ../settings
-import ../state { Setting, State }
-import ../values { AccountId, IdentityId, PageSize }
+import ../settings { Held }
+import ../state { State }
+import ../values { AccountId, IdentityId, Name, PageSize }
 
 data IdentityView {
   id: IdentityId,
@@ -17,7 +18,14 @@ data IdentityView {
 
 IdentityView is Json { writes_null = true }
 
-data SettingView { value: Text, identity: IdentityId, changed_at: Moment }
+// `set_aside` has the values of the account's other identities, which a split would bring back.
+data SettingView {
+  in_use: format.Flat<ValueView>,
+  kept_by_merge: Text?,
+  set_aside: List<ValueView>,
+}
+
+data ValueView { value: Text, identity: IdentityId, changed_at: Moment }
 
 data LinkView { id: Text, identities: List<IdentityId>, merged_at: Moment }
 
@@ -25,7 +33,7 @@ pub data AccountView {
   id: AccountId,
   identities: List<IdentityView>,
   merges: List<LinkView>,
-  memberships: Map<Text, Access>,
+  memberships: Map<Name, Access>,
   settings: Map<Text, SettingView>,
 }
 
@@ -58,12 +66,22 @@ fn identity_view(state: State, id: IdentityId) -> IdentityView {
 
 fn setting_views(state: State, account: Account) -> Map<Text, SettingView> {
   var views = Map<Text, SettingView>()
-  for name, held in settings.of_account(state, account) {
-    Setting { value, changed_at } = held.setting
-    views[name] = SettingView { value, identity: held.identity, changed_at }
+  for name, resolved in settings.of_account(state, account) {
+    in_use = value_view(resolved.in_use) else continue
+    views[name] = SettingView {
+      in_use: format.Flat(in_use),
+      kept_by_merge: resolved.in_use.kept_by,
+      set_aside: resolved.set_aside.filter_map(value_view),
+    }
   }
 
   views
+}
+
+// Returns none for a removal.
+fn value_view(held: Held) -> ValueView? {
+  setting = held.setting
+  ValueView { value: try setting.value, identity: held.identity, changed_at: setting.changed_at }
 }
 
 // `from` is the `next` of the page before.
