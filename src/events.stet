@@ -11,6 +11,7 @@ pub type What =
   | merged(Merged)
   | setting_clash(SettingClash)
   | membership_clash(MembershipClash)
+  | split(Undone)
 
 pub What is Json { tag = :member("type") }
 
@@ -43,3 +44,5 @@ pub SettingClash is Json
 
 pub data MembershipClash { group: Name, mine: Role, other: Role, kept: Side }
 pub MembershipClash is Json
+
+pub data Undone { merge: Stamp, identities: List<IdentityId> }

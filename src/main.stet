@@ -13,6 +13,7 @@ import ./routes/memberships
 import ./routes/merges
 import ./routes/settings as setting_routes
 import ./routes/sign_ins
+import ./routes/splits
 import ./state { database }
 
 fn add_routes(edit router: http.Router<Text>) {
@@ -21,6 +22,7 @@ fn add_routes(edit router: http.Router<Text>) {
   memberships.add_routes(edit router)
   setting_routes.add_routes(edit router)
   merges.add_routes(edit router)
+  splits.add_routes(edit router)
   history.add_routes(edit router)
   router.health("/healthz", () => true)
 }

@@ -64,3 +64,5 @@ pub fn Person.identity_count(self) -> Int { @client.get("/me").int_at("identitie
 pub fn merge_body(other: Person, choices: Str) -> Text {
   "\{\"other_token\":\"{other.token}\",\"choices\":{choices}}"
 }
+
+pub fn Person.split(self, merge: Str) -> Reply { @client.post("/me/merges/{merge}/split", "") }

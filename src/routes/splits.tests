@@ -1,0 +1,53 @@
+import server/scenarios { kill, start }
+import ../scenes { at_home, at_work, give_role, merge_body, staff, with_server }
+
+with scenarios
+
+test "merging and then splitting restores both accounts exactly" {
+  with_server(() => {
+    (home, work) = (at_home("ann"), at_work("ann"))
+    for person in [home, work] {
+      for name in ["theme", "language", person.identity] { person.set(name, person.identity) }
+    }
+
+    give_role(home, "wiki", "viewer")
+    give_role(work, "wiki", "admin")
+    give_role(work, "payroll", "member")
+    originals = [home, work].map(person => person.client.get("/me").body)
+
+    id = home.client.post("/me/merges", merge_body(work, `{"theme":"other"}`)).text_at("id")
+    kill()
+    start([])
+    expect work.split(id).text_at("account") == work.account
+    expect [home, work].map(person => person.client.get("/me").body) == originals
+
+    for person in [home, work] {
+      expect person.client.get("/me/history").text_at("items.0.what.merge") == id
+    }
+
+    expect work.split(id).status() == 404
+  })
+}
+
+test "undoing an earlier merge leaves each identity with the one that it was proved beside" {
+  with_server(() => {
+    mistake = at_home("ann").merge(at_home("bo"))
+    _ = at_home("bo").merge(at_work("bo"))
+    _ = at_home("ann").merge(at_work("ann"))
+
+    parts = staff().post("/merges/{mistake}/split", "")
+    expect parts.text_at("accounts.0") == at_work("ann").account
+    expect parts.text_at("accounts.1") == at_work("bo").account
+    expect at_home("ann").identity_count() == 2 and at_home("bo").identity_count() == 2
+  })
+}
+
+test "a customer can't split someone else's account" {
+  with_server(() => {
+    id = at_home("ann").merge(at_work("ann"))
+    bo = at_home("bo")
+    expect bo.split(id).status() == 404
+    expect bo.client.post("/merges/{id}/split", "").status() == 403
+    expect at_home("ann").identity_count() == 2
+  })
+}
