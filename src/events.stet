@@ -12,6 +12,7 @@ pub type What =
   | setting_clash(SettingClash)
   | membership_clash(MembershipClash)
   | split(Undone)
+  | decided(Decided)
 
 pub What is Json { tag = :member("type") }
 
@@ -46,3 +47,15 @@ pub data MembershipClash { group: Name, mine: Role, other: Role, kept: Side }
 pub MembershipClash is Json
 
 pub data Undone { merge: Stamp, identities: List<IdentityId> }
+
+pub data Decided { decision: Stamp, question: Question, answer: Answer }
+pub type Answer = accept | decline
+
+pub type Question = setting(SettingQuestion)
+pub Question is Json { tag = :member("type") }
+
+// Should the account take the value that it had just before the split? None removes the setting.
+pub data SettingQuestion { name: Name, why: Why, offered: Value?, offered_from: IdentityId }
+pub SettingQuestion is Json { writes_null = true }
+
+pub type Why = changed_while_merged | clash_reopened

@@ -8,6 +8,7 @@ import server/http
 import server/saved_state
 import ./access
 import ./routes/accounts
+import ./routes/decisions
 import ./routes/history
 import ./routes/memberships
 import ./routes/merges
@@ -23,6 +24,7 @@ fn add_routes(edit router: http.Router<Text>) {
   setting_routes.add_routes(edit router)
   merges.add_routes(edit router)
   splits.add_routes(edit router)
+  decisions.add_routes(edit router)
   history.add_routes(edit router)
   router.health("/healthz", () => true)
 }

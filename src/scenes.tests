@@ -66,3 +66,5 @@ pub fn merge_body(other: Person, choices: Str) -> Text {
 }
 
 pub fn Person.split(self, merge: Str) -> Reply { @client.post("/me/merges/{merge}/split", "") }
+
+pub fn Person.decision_count(self) -> Int { @client.get("/me/decisions").int_at("items.size") }

@@ -46,7 +46,14 @@ pub fn of_account(state: State, account: Account) -> Map<Name, Resolved> {
 }
 
 // Sets a value for the account that `identity` is in, or removes it if `value` is none.
-pub fn change(edit state: State, edit tx: Tx, identity: IdentityId, name: Name, value: Value?) {
+pub fn change(
+  edit state: State,
+  edit tx: Tx,
+  identity: IdentityId,
+  name: Name,
+  value: Value?,
+  copied_from: IdentityId? = none,
+) {
   account = accounts.of_identity(state, identity)
   if value is none and not account.identities.any(id => has_value(state, id, name)) { return }
   if value is not none and not has_room(state, identity, name) {
@@ -54,7 +61,8 @@ pub fn change(edit state: State, edit tx: Tx, identity: IdentityId, name: Name, 
   }
 
   was = of_account(state, account).get(name)?.value()
-  state.settings.put((identity, name), Setting { value, stamp: tx.new_id(), changed_at: tx.now })
+  setting = Setting { value, stamp: tx.new_id(), changed_at: tx.now, copied_from }
+  state.settings.put((identity, name), setting)
   drop_idle_removals(edit state, account, identity)
   change = SettingChange { name, was, now: value }
   history.record(edit state, edit tx, identity, :setting_changed(change))

@@ -2,20 +2,31 @@
 import error
 import server/saved_state { Tx }
 import ./accounts { Account }
+import ./decisions { Open }
 import ./events { Undone }
 import ./history
+import ./settings
 import ./state { State }
 import ./values { Stamp }
 
-// The accounts that a split leaves.
-pub data Outcome { parts: List<Account> }
+// The accounts that a split leaves, and the decisions that it opened.
+pub data Outcome { parts: List<Account> = [], opened: List<Open> = [] }
 
 // Undoes one merge, which needn't be the latest. Each other merge stands, so an identity stays with
 // the one that it was signed in beside. Fails with 404 if there's no such merge, or it's undone.
 pub fn split(edit state: State, edit tx: Tx, merge: Stamp) -> Outcome {
   link = error.found(state.links.get(merge))
+  merged = settings.of_account(state, accounts.of_identity(state, link.first.identity))
   state.links.remove(merge)
   undone = Undone { merge, identities: link.ends() }
   history.record_for_all(edit state, edit tx, link.ends(), :split(undone))
-  Outcome { parts: link.ends().map(end => accounts.of_identity(state, end)) }
+
+  var outcome = Outcome {}
+  for end in link.ends() {
+    part = accounts.of_identity(state, end)
+    outcome.opened += decisions.ask_about_settings(edit state, edit tx, merge, merged, part)
+    outcome.parts.push(part)
+  }
+
+  outcome
 }

@@ -2,7 +2,7 @@
 import error
 import server/saved_state { Tx }
 import server/store
-import ./events { Event }
+import ./events { Event, Question }
 import ./values { AccountId, Address, IdentityId, Label, Name, Role, Stamp, Value }
 
 // One way to sign in. It's known by its issuer and subject, and never by an address.
@@ -74,7 +74,21 @@ pub data Membership { role: Role, granted_by: Text, granted_at: Moment }
 
 // A setting's value. It's stored under the identity that it came through. None is a removal,
 // which hides the values of the account's other identities without erasing them.
-pub data Setting { value: Value?, stamp: Stamp, changed_at: Moment }
+pub data Setting {
+  value: Value?,
+  stamp: Stamp,
+  changed_at: Moment,
+  copied_from: IdentityId? = none,  // Whose value it was, if a decision copied it.
+}
+
+// An open question that undoing `merge` left, about the account that `identity` is in.
+pub data Decision { identity: IdentityId, merge: Stamp, opened_at: Moment, question: Question }
+
+pub data DecisionIndexes { for_customer: store.Index<IdentityId> }
+
+DecisionIndexes is store.Indexes<Stamp, Decision> {
+  fn add_keys(edit self, _id: Stamp, decision: Decision) { @for_customer.add(decision.identity) }
+}
 
 // The kinds of caller, as `tx.role` has them. They aren't ranks.
 pub const customer_role = 0
@@ -87,6 +101,7 @@ pub data State {
   links: store.Table<Stamp, Link, store.InMemory, LinkIndexes> = store.Table(),
   memberships: store.Table<(IdentityId, Name), Membership> = store.Table(),
   settings: store.Table<(IdentityId, Name), Setting> = store.Table(),
+  decisions: store.Table<Stamp, Decision, store.InMemory, DecisionIndexes> = store.Table(),
   history: store.Table<(IdentityId, Stamp), Event> = store.Table(),
 }
 
@@ -111,7 +126,7 @@ pub State is saved_state.Stored {
 
   fn rules(before: State, after: State, edit tx: Tx) {
     // A new table won't compile until it's listed here.
-    State { identities, sessions: _, links, memberships, settings, history } = after
+    State { identities, sessions: _, links, memberships, settings, decisions: _, history } = after
 
     identities_last = identities.all_changes(before.identities, (_, old_row, new_row) => {
       was = old_row else return true

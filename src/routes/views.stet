@@ -3,9 +3,11 @@ import format
 import json { Json }
 import server/http
 import ../accounts { Account }
+import ../decisions { Open }
+import ../events { Question }
 import ../memberships { Access }
 import ../settings { Held }
-import ../state { State }
+import ../state { Decision, State }
 import ../values { AccountId, IdentityId, Name, PageSize }
 
 data IdentityView {
@@ -25,7 +27,7 @@ data SettingView {
   set_aside: List<ValueView>,
 }
 
-data ValueView { value: Text, identity: IdentityId, changed_at: Moment }
+data ValueView { value: Text, identity: IdentityId, changed_at: Moment, copied_from: IdentityId? }
 
 data LinkView { id: Text, identities: List<IdentityId>, merged_at: Moment }
 
@@ -81,7 +83,25 @@ fn setting_views(state: State, account: Account) -> Map<Text, SettingView> {
 // Returns none for a removal.
 fn value_view(held: Held) -> ValueView? {
   setting = held.setting
-  ValueView { value: try setting.value, identity: held.identity, changed_at: setting.changed_at }
+  ValueView {
+    value: try setting.value,
+    identity: held.identity,
+    changed_at: setting.changed_at,
+    copied_from: setting.copied_from,
+  }
+}
+
+pub data DecisionView is Json {
+  id: Text,
+  identity: IdentityId,
+  merge: Text,
+  opened_at: Moment,
+  question: Question,
+}
+
+pub fn DecisionView.of(open: Open) -> DecisionView {
+  Decision { identity, merge, opened_at, question } = open.decision
+  DecisionView { id: open.id, identity, merge, opened_at, question }
 }
 
 // `from` is the `next` of the page before.

@@ -1,0 +1,33 @@
+// Listing and answering the decisions that splits have left.
+import json { Json }
+import server/http { Request, Response }
+import server/verbs { Verbs }
+import ../access { Customer }
+import ../accounts
+import ../decisions
+import ../events { Answer }
+import ../state { database }
+import ./views { DecisionView, Listing, Paging }
+
+pub fn add_routes(edit router: http.Router<Text>) {
+  router.read("GET /me/decisions", list_own)
+  router.write("POST /me/decisions/:id", answer_own)
+}
+
+fn list_own(customer: Customer, request: Request, paging: Paging) -> Listing<DecisionView> {
+  database.read(request, state => {
+    account = accounts.of_session(state, customer.caller.id)
+    page = decisions.page(state, account, paging.from, paging.limit)
+    Listing { items: page.items.map(DecisionView.of), next: page.next }
+  })
+}
+
+data Given is Json { answer: Answer }
+
+fn answer_own(customer: Customer, request: Request, id: Text, given: Given) -> Response {
+  database.write(request, customer.caller, (state, tx) => {
+    identity = state.session(tx.user_id).identity
+    decisions.answer_as_customer(edit state, edit tx, identity, id, given.answer)
+    http.empty(204)
+  })
+}
