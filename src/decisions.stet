@@ -4,12 +4,13 @@ import error
 import server/saved_state { Tx }
 import server/store { Page }
 import ./accounts { Account }
-import ./events { Answer, Decided, Question, SettingQuestion, Why }
+import ./events { Answer, Decided, MembershipQuestion, Question, SettingQuestion, Why }
 import ./history
+import ./memberships
 import ./pages
 import ./settings { Resolved }
 import ./state { Decision, State }
-import ./values { IdentityId, Name, PageSize, Stamp }
+import ./values { IdentityId, Name, PageSize, Role, Stamp }
 
 pub data Open { id: Stamp, decision: Decision }
 
@@ -54,6 +55,36 @@ fn reason_to_ask(merge: Stamp, was: Resolved, own: Resolved?, part: Account) -> 
   none
 }
 
+// Asks staff about each membership that `holder` was granted while merged, and that `other` loses.
+// One that came through an employer's identity always leaves with it, so there's nothing to ask.
+pub fn ask_about_memberships(
+  edit state: State,
+  edit tx: Tx,
+  merge: Stamp,
+  holder: Account,
+  other: Account,
+) -> List<Open> {
+  var opened = List<Open>()
+  for identity in holder.identities.filter(id => state.identity(id).employer is none) {
+    for ((_, group), membership) in state.memberships.all().under(identity).to_list() {
+      first_granted = membership.first_granted
+      is_lost = not other.identities.any(id => state.memberships.has((id, group)))
+      if first_granted > merge and is_lost {
+        question = MembershipQuestion {
+          group,
+          first_granted,
+          held_by: identity,
+          move_to: other.identities[0],
+        }
+
+        opened.push(open(edit state, edit tx, identity, merge, :membership(question)))
+      }
+    }
+  }
+
+  opened
+}
+
 fn open(
   edit state: State,
   edit tx: Tx,
@@ -88,7 +119,7 @@ pub fn answer_as_customer(
   answer: Answer,
 ) {
   decision = error.found(state.decisions.get(id))
-  :setting(question) = decision.question
+  :setting(question) = decision.question else fail error.not_found()
   if not accounts.of_identity(state, identity).identities.has(decision.identity) {
     fail error.not_found()
   }
@@ -107,8 +138,37 @@ pub fn answer_as_customer(
   close(edit state, edit tx, Open { id, decision }, answer)
 }
 
+// Fails with 404 unless the decision is open, and is for staff.
+pub fn answer_as_staff(edit state: State, edit tx: Tx, id: Stamp, answer: Answer) {
+  decision = error.found(state.decisions.get(id))
+  :membership(question) = decision.question else fail error.not_found()
+  if answer is :accept {
+    role = role_to_move(state, question) else fail error.conflict(
+      "Things have changed, so this can only be declined.",
+      code: "out_of_date",
+    )
+    memberships.revoke(edit state, edit tx, question.held_by, question.group)
+    memberships.grant(edit state, edit tx, question.move_to, question.group, role)
+  }
+
+  close(edit state, edit tx, Open { id, decision }, answer)
+}
+
+// Returns none if a move would bring back a revoked membership, or overwrite a newer one.
+fn role_to_move(state: State, question: MembershipQuestion) -> Role? {
+  membership = try state.memberships.get((question.held_by, question.group))
+  if membership.first_granted != question.first_granted { return none }
+  if state.memberships.has((question.move_to, question.group)) { return none }
+  membership.role
+}
+
 fn close(edit state: State, edit tx: Tx, it: Open, answer: Answer) {
   state.decisions.remove(it.id)
   decided = Decided { decision: it.id, question: it.decision.question, answer }
-  history.record(edit state, edit tx, it.decision.identity, :decided(decided))
+  var affected: List<IdentityId> = [it.decision.identity]
+  if answer is :accept and it.decision.question is :membership(moved) {
+    affected.push(moved.move_to)
+  }
+
+  history.record_for_all(edit state, edit tx, affected, :decided(decided))
 }

@@ -51,7 +51,7 @@ pub data Undone { merge: Stamp, identities: List<IdentityId> }
 pub data Decided { decision: Stamp, question: Question, answer: Answer }
 pub type Answer = accept | decline
 
-pub type Question = setting(SettingQuestion)
+pub type Question = setting(SettingQuestion) | membership(MembershipQuestion)
 pub Question is Json { tag = :member("type") }
 
 // Should the account take the value that it had just before the split? None removes the setting.
@@ -59,3 +59,12 @@ pub data SettingQuestion { name: Name, why: Why, offered: Value?, offered_from: 
 pub SettingQuestion is Json { writes_null = true }
 
 pub type Why = changed_while_merged | clash_reopened
+
+// A membership was granted while two accounts were merged. Was it meant for the other one?
+// `first_granted` tells it from one that has been revoked and granted again.
+pub data MembershipQuestion {
+  group: Name,
+  first_granted: Stamp,
+  held_by: IdentityId,
+  move_to: IdentityId,
+}

@@ -12,13 +12,15 @@ pub const max_per_identity = 500
 
 pub fn grant(edit state: State, edit tx: Tx, identity: IdentityId, group: Name, role: Role) {
   if not state.identities.has(identity) { fail error.not_found() }
-  was = state.memberships.get((identity, group))?.role
+  earlier = state.memberships.get((identity, group))
+  was = earlier?.role
   if was == role { return }
   if was is none and state.memberships.count_under(identity) >= max_per_identity {
     fail error.conflict("That identity has too many memberships.", code: "too_many_memberships")
   }
 
-  membership = Membership { role, granted_by: history.actor(tx), granted_at: tx.now }
+  first_granted = earlier?.first_granted else tx.new_id()
+  membership = Membership { role, granted_by: history.actor(tx), granted_at: tx.now, first_granted }
   state.memberships.put((identity, group), membership)
   change = MembershipChange { group, was, now: role }
   history.record(edit state, edit tx, identity, :membership_changed(change))
@@ -40,7 +42,7 @@ pub fn of_account(state: State, account: Account) -> Map<Name, Access> {
   var groups = Map<Name, Access>()
   for identity in account.identities {
     for ((_, group), membership) in state.memberships.all().under(identity).to_list() {
-      Membership { role, granted_by, granted_at } = membership
+      Membership { role, granted_by, granted_at, .. } = membership
       edit access = groups.get_or_insert(group, Access { role, grants: [] })
       if role.rank > access.role.rank { access.role = role }
       access.grants.push(Grant { identity, role, granted_by, granted_at })

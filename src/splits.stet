@@ -21,12 +21,13 @@ pub fn split(edit state: State, edit tx: Tx, merge: Stamp) -> Outcome {
   undone = Undone { merge, identities: link.ends() }
   history.record_for_all(edit state, edit tx, link.ends(), :split(undone))
 
-  var outcome = Outcome {}
-  for end in link.ends() {
-    part = accounts.of_identity(state, end)
-    outcome.opened += decisions.ask_about_settings(edit state, edit tx, merge, merged, part)
-    outcome.parts.push(part)
+  first = accounts.of_identity(state, link.first.identity)
+  second = accounts.of_identity(state, link.second.identity)
+  var opened = List<Open>()
+  for (part, other) in [(first, second), (second, first)] {
+    opened += decisions.ask_about_settings(edit state, edit tx, merge, merged, part)
+    opened += decisions.ask_about_memberships(edit state, edit tx, merge, part, other)
   }
 
-  outcome
+  Outcome { parts: [first, second], opened }
 }

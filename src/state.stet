@@ -70,7 +70,12 @@ LinkIndexes is store.Indexes<Stamp, Link> {
 }
 
 // A role in a group. It's stored under the identity that it came through.
-pub data Membership { role: Role, granted_by: Text, granted_at: Moment }
+pub data Membership {
+  role: Role,
+  granted_by: Text,
+  granted_at: Moment,
+  first_granted: Stamp,  // A change of role leaves this as it is.
+}
 
 // A setting's value. It's stored under the identity that it came through. None is a removal,
 // which hides the values of the account's other identities without erasing them.
@@ -84,10 +89,15 @@ pub data Setting {
 // An open question that undoing `merge` left, about the account that `identity` is in.
 pub data Decision { identity: IdentityId, merge: Stamp, opened_at: Moment, question: Question }
 
-pub data DecisionIndexes { for_customer: store.Index<IdentityId> }
+pub data DecisionIndexes { for_customer: store.Index<IdentityId>, for_staff: store.Index<Stamp> }
 
 DecisionIndexes is store.Indexes<Stamp, Decision> {
-  fn add_keys(edit self, _id: Stamp, decision: Decision) { @for_customer.add(decision.identity) }
+  fn add_keys(edit self, id: Stamp, decision: Decision) {
+    match decision.question {
+      :setting(_) => @for_customer.add(decision.identity)
+      :membership(_) => @for_staff.add(id)
+    }
+  }
 }
 
 // The kinds of caller, as `tx.role` has them. They aren't ranks.

@@ -44,7 +44,13 @@ fn broken_by_staff(make_edit: fn(edit State)) -> Text {
 }
 
 fn grant_to_ann(edit state: State, recorded_under: IdentityId) {
-  membership = Membership { role: :owner, granted_by: "test", granted_at: Moment.epoch() }
+  membership = Membership {
+    role: :owner,
+    granted_by: "test",
+    granted_at: Moment.epoch(),
+    first_granted: "2",
+  }
+
   state.memberships.put((ann, "wiki"), membership)
   record(edit state, recorded_under, "2")
 }

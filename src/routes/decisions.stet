@@ -2,9 +2,9 @@
 import json { Json }
 import server/http { Request, Response }
 import server/verbs { Verbs }
-import ../access { Customer }
+import ../access { Customer, Staff }
 import ../accounts
-import ../decisions
+import ../decisions { Open }
 import ../events { Answer }
 import ../state { database }
 import ./views { DecisionView, Listing, Paging }
@@ -12,6 +12,8 @@ import ./views { DecisionView, Listing, Paging }
 pub fn add_routes(edit router: http.Router<Text>) {
   router.read("GET /me/decisions", list_own)
   router.write("POST /me/decisions/:id", answer_own)
+  router.read("GET /decisions", list)
+  router.write("POST /decisions/:id", answer)
 }
 
 fn list_own(customer: Customer, request: Request, paging: Paging) -> Listing<DecisionView> {
@@ -22,12 +24,30 @@ fn list_own(customer: Customer, request: Request, paging: Paging) -> Listing<Dec
   })
 }
 
+fn list(_: Staff, request: Request, paging: Paging) -> Listing<DecisionView> {
+  database.read(request, state => {
+    rows = state.decisions.all_by(it => it.for_staff)
+    page = rows.page(paging.from else "", paging.limit, (id, decision) => {
+      some(DecisionView.of(Open { id, decision }))
+    })
+
+    Listing { items: page.items, next: page.next }
+  })
+}
+
 data Given is Json { answer: Answer }
 
 fn answer_own(customer: Customer, request: Request, id: Text, given: Given) -> Response {
   database.write(request, customer.caller, (state, tx) => {
     identity = state.session(tx.user_id).identity
     decisions.answer_as_customer(edit state, edit tx, identity, id, given.answer)
+    http.empty(204)
+  })
+}
+
+fn answer(staff: Staff, request: Request, id: Text, given: Given) -> Response {
+  database.write(request, staff.caller, (state, tx) => {
+    decisions.answer_as_staff(edit state, edit tx, id, given.answer)
     http.empty(204)
   })
 }

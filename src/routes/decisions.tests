@@ -1,10 +1,10 @@
 import server/scenarios { Reply }
-import ../scenes { Person, at_home, at_work, with_server }
+import ../scenes { Person, at_home, at_work, give_role, staff, with_server }
 
 with scenarios
 
-fn Person.answer(self, id: Str, answer: Str) -> Reply {
-  @client.post("/me/decisions/{id}", json.object().put("answer", answer).finish())
+fn Person.answer(self, id: Str, given: Str) -> Reply {
+  @client.post("/me/decisions/{id}", json.object().put("answer", given).finish())
 }
 
 test "a later change stays with its identity, and the other side is asked about it" {
@@ -27,11 +27,11 @@ test "a later change stays with its identity, and the other side is asked about 
     last = home.client.get("/me/decisions?from={first.text_at("next")}")
     expect last.json_at("items.0") == asked.json_at("decisions.2")
 
-    for i, answer in ["accept", "decline", "accept"] {
+    for i, given in ["accept", "decline", "accept"] {
       id = asked.text_at("decisions.{i}.id")
-      expect work.answer(id, answer).status() == 404
-      expect home.answer(id, answer).status() == 204
-      expect home.answer(id, answer).status() == 404
+      expect work.answer(id, given).status() == 404
+      expect home.answer(id, given).status() == 204
+      expect home.answer(id, given).status() == 404
     }
 
     me = home.client.get("/me")
@@ -63,5 +63,56 @@ test "a clash is reopened if the value that settled it leaves" {
     asked = at_home("b").split(first)
     expect asked.text_at("decisions.0.question.why") == "clash_reopened"
     expect at_home("b").value_of("theme") == "c" and at_home("a").decision_count() == 0
+  })
+}
+
+const accept = `{"answer":"accept"}`
+
+test "staff decide about a personal membership that was granted while merged" {
+  with_server(() => {
+    (home, work) = (at_home("ann"), at_work("ann"))
+    give_role(home, "choir", "member")
+    merge = home.merge(work)
+    give_role(home, "choir", "admin")
+    give_role(home, "club", "member")
+    give_role(work, "payroll", "member")
+    expect home.split(merge).int_at("decisions.size") == 0
+
+    queue = staff().get("/decisions")
+    expect queue.int_at("items.size") == 1 and queue.text_at("items.0.question.group") == "club"
+    id = queue.text_at("items.0.id")
+    for person in [home, work] { expect person.answer(id, "accept").status() == 404 }
+    expect not work.client.get("/me").contains("club")
+
+    expect staff().post("/decisions/{id}", accept).status() == 204
+    expect work.client.get("/me").text_at("memberships.club.role") == "member"
+    expect not home.client.get("/me").contains("club")
+    expect work.client.get("/me/history").text_at("items.0.what.question.held_by") == home.identity
+    expect staff().get("/decisions").int_at("items.size") == 0
+  })
+}
+
+type Since = revoked | revoked_and_granted_again | granted_to_the_other
+
+test "a membership isn't moved if things have changed since the split" {
+  since = each(Since.all)
+  with_server(() => {
+    (home, work) = (at_home("ann"), at_work("ann"))
+    merge = home.merge(work)
+    give_role(home, "club", "member")
+    id = staff().post("/merges/{merge}/split", "").text_at("decisions.0.id")
+
+    path = "/identities/{home.identity}/memberships/club"
+    match since {
+      :revoked => _ = staff().delete(path)
+      :revoked_and_granted_again => {
+        _ = staff().delete(path)
+        give_role(home, "club", "owner")
+      }
+      :granted_to_the_other => give_role(work, "club", "owner")
+    }
+
+    expect staff().post("/decisions/{id}", accept).text_at("error") == "out_of_date"
+    expect staff().post("/decisions/{id}", `{"answer":"decline"}`).status() == 204
   })
 }

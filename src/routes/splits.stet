@@ -32,7 +32,10 @@ fn split_own(customer: Customer, request: Request, id: Text) -> Response {
     if not before.links.any(((merge, _)) => merge == id) { fail error.not_found() }
     outcome = splits.split(edit state, edit tx, id)
     own = accounts.of_session(state, tx.user_id)
-    asked = outcome.opened.filter(open => own.identities.has(open.decision.identity))
+    asked = outcome.opened.filter(open => {
+      open.decision.question is :setting(_) and own.identities.has(open.decision.identity)
+    })
+
     http.json_of(200, OwnPart { account: own.id(state), decisions: asked.map(DecisionView.of) })
   })
 }
