@@ -143,7 +143,7 @@ pub fn answer_as_staff(edit state: State, edit tx: Tx, id: Stamp, answer: Answer
   decision = error.found(state.decisions.get(id))
   :membership(question) = decision.question else fail error.not_found()
   if answer is :accept {
-    role = role_to_move(state, question) else fail error.conflict(
+    role = role_to_move(state, id, question) else fail error.conflict(
       "Things have changed, so this can only be declined.",
       code: "out_of_date",
     )
@@ -154,12 +154,25 @@ pub fn answer_as_staff(edit state: State, edit tx: Tx, id: Stamp, answer: Answer
   close(edit state, edit tx, Open { id, decision }, answer)
 }
 
-// Returns none if a move would bring back a revoked membership, or overwrite a newer one.
-fn role_to_move(state: State, question: MembershipQuestion) -> Role? {
+// Returns none if a move would bring back a revoked membership, overwrite a newer one, or give it
+// to an identity that has changed hands.
+fn role_to_move(state: State, asked: Stamp, question: MembershipQuestion) -> Role? {
+  if state.identity(question.move_to).was_reclaimed_after(asked) { return none }
   membership = try state.memberships.get((question.held_by, question.group))
   if membership.first_granted != question.first_granted { return none }
   if state.memberships.has((question.move_to, question.group)) { return none }
   membership.role
+}
+
+// A customer's decisions show their other identities' values, so they can't stay with one that's
+// reclaimed. With no `heir` they're declined, and each value is still where it came from.
+pub fn hand_over(edit state: State, edit tx: Tx, reclaimed: IdentityId, heir: IdentityId?) {
+  for (id, decision) in state.decisions.all_with_key(it => it.for_customer, reclaimed).to_list() {
+    match heir {
+      some(identity) => state.decisions.put(id, Decision { ..decision, identity })
+      none => close(edit state, edit tx, Open { id, decision }, :decline)
+    }
+  }
 }
 
 fn close(edit state: State, edit tx: Tx, it: Open, answer: Answer) {

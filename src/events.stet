@@ -12,6 +12,7 @@ pub type What =
   | setting_clash(SettingClash)
   | membership_clash(MembershipClash)
   | split(Undone)
+  | reclaimed(Reclaimed)
   | decided(Decided)
 
 pub What is Json { tag = :member("type") }
@@ -46,7 +47,10 @@ pub SettingClash is Json
 pub data MembershipClash { group: Name, mine: Role, other: Role, kept: Side }
 pub MembershipClash is Json
 
-pub data Undone { merge: Stamp, identities: List<IdentityId> }
+pub data Undone { merge: Stamp, identities: List<IdentityId>, reason: SplitReason }
+pub type SplitReason = mistake | reclaimed
+
+pub data Reclaimed { employer: Text }
 
 pub data Decided { decision: Stamp, question: Question, answer: Answer }
 pub type Answer = accept | decline

@@ -26,11 +26,26 @@ pub fn record_for_all(edit state: State, edit tx: Tx, identities: [IdentityId], 
 
 pub data Entry { id: Stamp, identity: IdentityId, event: Event }
 
+// What happened to an identity before it was reclaimed is about its earlier holder, so only staff
+// see that.
+pub type Reader = customer | staff
+
 // Returns the newest entries that are older than `cursor`.
-pub fn page(state: State, account: Account, cursor: Stamp?, limit: PageSize) -> Page<Entry> {
+pub fn page(
+  state: State,
+  account: Account,
+  reader: Reader,
+  cursor: Stamp?,
+  limit: PageSize,
+) -> Page<Entry> {
   var entries = List<Entry>()
   for identity in account.identities {
-    rows = state.history.all().under(identity).before(cursor.map(id => (identity, id)))
+    hidden_until = if reader is :customer { state.identity(identity).reclaimed } else { none }
+    rows = state.history.all()
+      .under(identity)
+      .after(hidden_until.map(id => (identity, id)))
+      .before(cursor.map(id => (identity, id)))
+
     for ((_, id), event) in rows.reversed().limit(limit + 1).to_list() {
       entries.push(Entry { id, identity, event })
     }

@@ -68,3 +68,7 @@ pub fn merge_body(other: Person, choices: Str) -> Text {
 pub fn Person.split(self, merge: Str) -> Reply { @client.post("/me/merges/{merge}/split", "") }
 
 pub fn Person.decision_count(self) -> Int { @client.get("/me/decisions").int_at("items.size") }
+
+pub fn reclaim(person: Person) -> Reply {
+  staff().post("/identities/{person.identity}/reclaim", `{"employer":"acme"}`)
+}

@@ -3,10 +3,10 @@ import error
 import server/saved_state { Tx }
 import ./accounts { Account }
 import ./decisions { Open }
-import ./events { Undone }
+import ./events { SplitReason, Undone }
 import ./history
 import ./settings
-import ./state { State }
+import ./state { Link, State }
 import ./values { Stamp }
 
 // The accounts that a split leaves, and the decisions that it opened.
@@ -17,9 +17,7 @@ pub data Outcome { parts: List<Account> = [], opened: List<Open> = [] }
 pub fn split(edit state: State, edit tx: Tx, merge: Stamp) -> Outcome {
   link = error.found(state.links.get(merge))
   merged = settings.of_account(state, accounts.of_identity(state, link.first.identity))
-  state.links.remove(merge)
-  undone = Undone { merge, identities: link.ends() }
-  history.record_for_all(edit state, edit tx, link.ends(), :split(undone))
+  unlink(edit state, edit tx, merge, link, :mistake)
 
   first = accounts.of_identity(state, link.first.identity)
   second = accounts.of_identity(state, link.second.identity)
@@ -30,4 +28,10 @@ pub fn split(edit state: State, edit tx: Tx, merge: Stamp) -> Outcome {
   }
 
   Outcome { parts: [first, second], opened }
+}
+
+pub fn unlink(edit state: State, edit tx: Tx, merge: Stamp, link: Link, reason: SplitReason) {
+  state.links.remove(merge)
+  undone = Undone { merge, identities: link.ends(), reason }
+  history.record_for_all(edit state, edit tx, link.ends(), :split(undone))
 }

@@ -11,7 +11,12 @@ pub data Identity {
   subject: Label,
   employer: Label?,  // Who may reclaim it. A personal identity has none.
   addresses: List<Address>,
-  own_account: AccountId,  // The id of its account whenever it's alone.
+  own_account: AccountId,    // The id of its account whenever it's alone.
+  reclaimed: Stamp? = none,  // When its employer last took it back.
+}
+
+pub fn Identity.was_reclaimed_after(self, stamp: Stamp) -> Bool {
+  @reclaimed is some(reclaimed) and reclaimed > stamp
 }
 
 pub data IdentityIndexes { login: store.Index<(Text, Text)>, own_account: store.Index<AccountId> }

@@ -36,12 +36,12 @@ fn listing(page: Page<Entry>) -> Listing<EntryView> {
 fn list_own(customer: Customer, request: Request, paging: Paging) -> Listing<EntryView> {
   database.read(request, state => {
     account = accounts.of_session(state, customer.caller.id)
-    listing(history.page(state, account, paging.from, paging.limit))
+    listing(history.page(state, account, :customer, paging.from, paging.limit))
   })
 }
 
 fn list(_: Staff, request: Request, id: AccountId, paging: Paging) -> Listing<EntryView> {
   database.read(request, state => {
-    listing(history.page(state, accounts.with_id(state, id), paging.from, paging.limit))
+    listing(history.page(state, accounts.with_id(state, id), :staff, paging.from, paging.limit))
   })
 }

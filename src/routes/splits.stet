@@ -1,18 +1,20 @@
-// Undoing a mistaken merge.
+// Undoing a mistaken merge, and reclaiming an identity for its employer.
 import error
 import json { Json }
 import server/http { Request, Response }
 import server/verbs { Verbs }
 import ../access { Customer, Staff }
 import ../accounts
+import ../reclaims
 import ../splits { Outcome }
 import ../state { database, State }
-import ../values { AccountId }
+import ../values { AccountId, IdentityId, Label }
 import ./views { DecisionView }
 
 pub fn add_routes(edit router: http.Router<Text>) {
   router.write("POST /me/merges/:id/split", split_own)
   router.write("POST /merges/:id/split", split)
+  router.write("POST /identities/:id/reclaim", reclaim)
 }
 
 data OwnPart is Json { account: AccountId, decisions: List<DecisionView> }
@@ -44,6 +46,16 @@ fn split(staff: Staff, request: Request, id: Text) -> Response {
   database.write(request, staff.caller, (state, tx) => {
     tx.allow_when_full()
     outcome = splits.split(edit state, edit tx, id)
+    http.json_of(200, Parts.of(state, outcome))
+  })
+}
+
+data Claimant is Json { employer: Label }
+
+fn reclaim(staff: Staff, request: Request, id: IdentityId, claimant: Claimant) -> Response {
+  database.write(request, staff.caller, (state, tx) => {
+    tx.allow_when_full()
+    outcome = reclaims.reclaim(edit state, edit tx, id, claimant.employer)
     http.json_of(200, Parts.of(state, outcome))
   })
 }
