@@ -12,6 +12,7 @@ import ./routes/decisions
 import ./routes/history
 import ./routes/memberships
 import ./routes/merges
+import ./routes/proposals
 import ./routes/settings as setting_routes
 import ./routes/sign_ins
 import ./routes/splits
@@ -22,6 +23,7 @@ fn add_routes(edit router: http.Router<Text>) {
   accounts.add_routes(edit router)
   memberships.add_routes(edit router)
   setting_routes.add_routes(edit router)
+  proposals.add_routes(edit router)
   merges.add_routes(edit router)
   splits.add_routes(edit router)
   decisions.add_routes(edit router)

@@ -6,6 +6,7 @@ import ./accounts
 import ./decisions
 import ./events { Reclaimed }
 import ./history
+import ./proposals
 import ./settings
 import ./splits { Outcome }
 import ./state { Identity, State }
@@ -28,8 +29,9 @@ pub fn reclaim(edit state: State, edit tx: Tx, id: IdentityId, employer: Label) 
     state.sessions.remove(session)
   }
 
-  heir = links.first().map(((_, link)) => link.across_from(id))
-  decisions.hand_over(edit state, edit tx, id, heir)
+  neighbors = links.map(((_, link)) => link.across_from(id))
+  decisions.hand_over(edit state, edit tx, id, heir: neighbors.first())
+  proposals.after_reclaim(edit state, id, neighbors)
 
   var outcome = Outcome { parts: [accounts.of_identity(state, id)] }
   for (merge, link) in links {

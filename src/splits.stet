@@ -5,6 +5,7 @@ import ./accounts { Account }
 import ./decisions { Open }
 import ./events { SplitReason, Undone }
 import ./history
+import ./proposals
 import ./settings
 import ./state { Link, State }
 import ./values { Stamp }
@@ -21,6 +22,8 @@ pub fn split(edit state: State, edit tx: Tx, merge: Stamp) -> Outcome {
 
   first = accounts.of_identity(state, link.first.identity)
   second = accounts.of_identity(state, link.second.identity)
+  proposals.keep_apart(edit state, first, second)
+
   var opened = List<Open>()
   for (part, other) in [(first, second), (second, first)] {
     opened += decisions.ask_about_settings(edit state, edit tx, merge, merged, part)

@@ -19,12 +19,22 @@ pub fn Identity.was_reclaimed_after(self, stamp: Stamp) -> Bool {
   @reclaimed is some(reclaimed) and reclaimed > stamp
 }
 
-pub data IdentityIndexes { login: store.Index<(Text, Text)>, own_account: store.Index<AccountId> }
+// Its addresses, as they're compared for proposals.
+pub fn Identity.address_keys(self) -> List<Text> {
+  @addresses.map(address => address.lower_ascii())
+}
+
+pub data IdentityIndexes {
+  login: store.Index<(Text, Text)>,
+  own_account: store.Index<AccountId>,
+  address: store.Index<Text>,
+}
 
 IdentityIndexes is store.Indexes<IdentityId, Identity> {
   fn add_keys(edit self, _id: IdentityId, identity: Identity) {
     @login.add_unique((identity.issuer, identity.subject))
     @own_account.add_unique(identity.own_account)
+    for key in identity.address_keys() { @address.add(key) }
   }
 }
 
@@ -105,6 +115,9 @@ DecisionIndexes is store.Indexes<Stamp, Decision> {
   }
 }
 
+// Whether to propose the second of two identities to the first, whatever their addresses are.
+pub type Standing = kept_apart | separated_by_reclaim
+
 // The kinds of caller, as `tx.role` has them. They aren't ranks.
 pub const customer_role = 0
 pub const front_end_role = 1
@@ -117,6 +130,7 @@ pub data State {
   memberships: store.Table<(IdentityId, Name), Membership> = store.Table(),
   settings: store.Table<(IdentityId, Name), Setting> = store.Table(),
   decisions: store.Table<Stamp, Decision, store.InMemory, DecisionIndexes> = store.Table(),
+  pairs: store.Table<(IdentityId, IdentityId), Standing> = store.Table(),
   history: store.Table<(IdentityId, Stamp), Event> = store.Table(),
 }
 
@@ -141,7 +155,16 @@ pub State is saved_state.Stored {
 
   fn rules(before: State, after: State, edit tx: Tx) {
     // A new table won't compile until it's listed here.
-    State { identities, sessions: _, links, memberships, settings, decisions: _, history } = after
+    State {
+      identities,
+      sessions: _,
+      links,
+      memberships,
+      settings,
+      decisions: _,
+      pairs: _,
+      history,
+    } = after
 
     identities_last = identities.all_changes(before.identities, (_, old_row, new_row) => {
       was = old_row else return true
