@@ -39,15 +39,50 @@ pub data Grant { identity: IdentityId, role: Role, granted_by: Text, granted_at:
 pub data Access { role: Role, grants: List<Grant> }
 
 pub fn of_account(state: State, account: Account) -> Map<Name, Access> {
-  var groups = Map<Name, Access>()
-  for identity in account.identities {
-    for ((_, group), membership) in state.memberships.all().under(identity).to_list() {
-      Membership { role, granted_by, granted_at, .. } = membership
-      edit access = groups.get_or_insert(group, Access { role, grants: [] })
-      if role.rank > access.role.rank { access.role = role }
-      access.grants.push(Grant { identity, role, granted_by, granted_at })
+  // An account has a role only if that very role was granted through one of its own identities.
+  claim every group, access in result {
+    any identity in account.identities {
+      state.memberships.row((identity, group))?.role == access.role
     }
   }
 
+  // It has every role that was granted through them, or a higher one.
+  claim every identity in account.identities { has_all_of(state, identity, result) }
+
+  var groups = Map<Name, Access>()
+  for identity in account.identities { add_grants(state, identity, edit groups) }
   groups
+}
+
+fn add_grants(state: State, identity: IdentityId, edit groups: Map<Name, Access>) {
+  claim every group, access in groups {
+    (old groups).get(group)?.role == access.role
+      or state.memberships.row((identity, group))?.role == access.role
+  }
+
+  claim every group, access in old groups { has_at_least(groups, group, access.role) }
+  claim has_all_of(state, identity, groups)
+
+  rows = state.memberships.all().under(identity).to_list()
+  for done, ((_, group), membership) in rows {
+    invariant every name, access in old groups { has_at_least(groups, name, access.role) }
+    invariant every i in 0..done { has_at_least(groups, rows[i].0.1, rows[i].1.role) }
+
+    Membership { role, granted_by, granted_at, .. } = membership
+    edit access = groups.get_or_insert(group, Access { role, grants: [] })
+    if role.rank > access.role.rank { access.role = role }
+    access.grants.push(Grant { identity, role, granted_by, granted_at })
+  }
+}
+
+spec fn has_at_least(groups: Map<Name, Access>, group: Name, role: Role) -> Bool {
+  groups.get(group) is some(access) and access.role.rank >= role.rank
+}
+
+spec fn has_all_of(state: State, identity: IdentityId, groups: Map<Name, Access>) -> Bool {
+  every group: Name {
+    if state.memberships.row((identity, group)) is some(held) {
+      has_at_least(groups, group, held.role)
+    }
+  }
 }

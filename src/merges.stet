@@ -49,6 +49,14 @@ pub fn merge(
   other_session: Str,
   choices: Map<Text, Side>,
 ) -> Merge {
+  // A merge adds one link, and leaves alone all else that an account is worked out from.
+  claim state.has_same_holdings(old state) and identical(state.identities, old state.identities)
+  claim if succeeds {
+    (old state).links.row(result.id) is none
+      and state.links.row(result.id) is not none
+      and state.links.differs_only_at(old state.links, result.id)
+  }
+
   pair = Pair.of(state, tx.user_id, other_session, tx.now)
   settlement = clashes.settle(state, pair.mine, pair.other, choices)
   link = Link { first: pair.my_end, second: pair.other_end, made_at: tx.now, kept: settlement.kept }

@@ -10,11 +10,18 @@ import ./proposals
 import ./settings
 import ./splits { Outcome }
 import ./state { Identity, State }
-import ./values { IdentityId, Label }
+import ./values { IdentityId, Label, Stamp }
 
 // Leaves the identity alone in its account, with the memberships and settings that came through it.
 // The outcome's first part is that account.
 pub fn reclaim(edit state: State, edit tx: Tx, id: IdentityId, employer: Label) -> Outcome {
+  claim succeeds == ((old state).identities.row(id)?.employer == employer)
+  claim state.has_same_holdings(old state)
+  claim if succeeds { state.is_unlinked(id) }
+  claim if succeeds {
+    every session: Text { state.sessions.row(session)?.identity != id }
+  }
+
   identity = error.found(state.identities.get(id))
   if identity.employer != employer {
     fail error.conflict("That isn't this employer's identity.", code: "not_the_employer")
@@ -24,7 +31,17 @@ pub fn reclaim(edit state: State, edit tx: Tx, id: IdentityId, employer: Label) 
 
   // The employer could sign in as this identity, so no merge that it proved can be trusted.
   links = state.links.all_with_key(it => it.end, id).to_list()
-  for (merge, link) in links { splits.unlink(edit state, edit tx, merge, link, :reclaimed) }
+  for done, (merge, link) in links {
+    invariant every key: Stamp {
+      if state.links.row(key) is some(left)
+          and (left.first.identity == id or left.second.identity == id) {
+        any i in done..links.size { links[i].0 == key }
+      }
+    }
+
+    splits.unlink(edit state, edit tx, merge, link, :reclaimed)
+  }
+
   for session in state.sessions.all_with_key(it => it.identity, id).keys() {
     state.sessions.remove(session)
   }

@@ -16,6 +16,11 @@ pub data Outcome { parts: List<Account> = [], opened: List<Open> = [] }
 // Undoes one merge, which needn't be the latest. Each other merge stands, so an identity stays with
 // the one that it was signed in beside. Fails with 404 if there's no such merge, or it's undone.
 pub fn split(edit state: State, edit tx: Tx, merge: Stamp) -> Outcome {
+  // This is the reverse of `merges.merge`, so the one straight after the other restores everything.
+  claim state.has_same_holdings(old state) and identical(state.identities, old state.identities)
+  claim succeeds == ((old state).links.row(merge) is not none)
+  claim state.links.row(merge) is none and state.links.differs_only_at(old state.links, merge)
+
   link = error.found(state.links.get(merge))
   merged = settings.of_account(state, accounts.of_identity(state, link.first.identity))
   unlink(edit state, edit tx, merge, link, :mistake)
@@ -34,6 +39,9 @@ pub fn split(edit state: State, edit tx: Tx, merge: Stamp) -> Outcome {
 }
 
 pub fn unlink(edit state: State, edit tx: Tx, merge: Stamp, link: Link, reason: SplitReason) {
+  claim identical(state, State { ..old state, links: state.links, history: state.history })
+  claim state.links.row(merge) is none and state.links.differs_only_at(old state.links, merge)
+
   state.links.remove(merge)
   undone = Undone { merge, identities: link.ends(), reason }
   history.record_for_all(edit state, edit tx, link.ends(), :split(undone))

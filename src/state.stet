@@ -148,6 +148,19 @@ pub fn State.session(self, id: Str) -> Session {
   @sessions.get(id) else fail error.new(401, "Sign in again.", code: "session_ended")
 }
 
+// Whether every membership and setting is as it was, and under the same identity.
+pub spec fn State.has_same_holdings(self, other: State) -> Bool {
+  identical(@memberships, other.memberships) and identical(@settings, other.settings)
+}
+
+pub spec fn State.is_unlinked(self, identity: IdentityId) -> Bool {
+  every id: Stamp {
+    if @links.row(id) is some(link) {
+      link.first.identity != identity and link.second.identity != identity
+    }
+  }
+}
+
 pub State is saved_state.Stored {
   fn check_caller(self, user: saved_state.AppUser, _now: Moment) {
     if user.role == customer_role { _ = @session(user.id) }
@@ -175,7 +188,9 @@ pub State is saved_state.Stored {
         and now.own_account == was.own_account
     })
 
-    tx.guard_rule("an identity keeps its login, its employer and its account id", identities_last)
+    kept_identities =
+      tx.keeps_rule("an identity keeps its login, its employer and its account id", identities_last)
+    proved require kept_identities
 
     control_proved = links.all_changes(before.links, (_, old_row, new_row) => {
       link = new_row else return true
@@ -186,7 +201,8 @@ pub State is saved_state.Stored {
         and uses_up_proof(before, after, link.second, tx.now)
     })
 
-    tx.guard_rule("a merge takes a new sign-in to each account", control_proved)
+    kept_control = tx.keeps_rule("a merge takes a new sign-in to each account", control_proved)
+    proved require kept_control
 
     by_staff = memberships.all_changes(before.memberships, (_, _, _) => tx.role == staff_role)
     tx.guard_rule("only staff change memberships", by_staff)
@@ -209,7 +225,10 @@ pub State is saved_state.Stored {
       })
 
     tx.guard_rule("every change is in its identity's history", is_recorded)
-    tx.guard_rule("history is never rewritten", history.all_old_rows(before.history, _ => false))
+
+    history_is_fixed = history.all_old_rows(before.history, _ => false)
+    kept_history = tx.keeps_rule("history is never rewritten", history_is_fixed)
+    proved require kept_history
   }
 }
 
