@@ -31,7 +31,6 @@ pub fn of_identity(state: State, start: IdentityId) -> Account {
       every found in identities { found == start }
     }
 
-    invariant every found in identities { found == start or not state.is_unlinked(found) }
     invariant every group: Set<IdentityId> {
       if group.has(start) and no_link_leaves(state, group) {
         every found in identities { group.has(found) }
@@ -46,11 +45,6 @@ pub fn of_identity(state: State, start: IdentityId) -> Account {
       }
 
       invariant every found in identities { found == start or not state.is_unlinked(found) }
-      invariant every group: Set<IdentityId> {
-        if group.has(start) and no_link_leaves(state, group) {
-          every found in identities { group.has(found) }
-        }
-      }
 
       prove state.links.row(id) is some(row)
         and row.first == link.first
