@@ -1,0 +1,274 @@
+// Runs generated sequences of changes beside a plain model of the spec. The model calls nothing of
+// the program's, and knows people only by number.
+import random
+import server/saved_state { Tx }
+import ./accounts
+import ./decisions
+import ./events { Side }
+import ./memberships
+import ./merges
+import ./reclaims
+import ./settings
+import ./sign_ins { Report }
+import ./splits { Outcome }
+import ./state { customer_role, staff_role, State }
+import ./values { IdentityId, Role, Stamp }
+
+// Even numbers are an employer's identities. There are few of everything, so that steps overlap.
+type Who = Int where 0 <= it < 5
+type Key = a | b
+type Word = red | green | blue
+
+type Step =
+  | set(Who, Key, Word?)
+  | grant(Who, Key, Role?)
+  | merge(Who, Who, Side?)
+  | split(u8)
+  | reclaim(Who)
+  | accept_all(Who)
+
+data Edge { id: Stamp, a: Who, b: Who, time: Int }
+data Write { value: Text?, time: Int }
+
+type Model {
+  edges: List<Edge> = [],
+  roles: Map<(Who, Key), Role> = Map(),
+  writes: Map<(Who, Key), Write> = Map(),  // The last that each identity made.
+}
+
+fn Model.account(self, who: Who) -> List<Who> {
+  var found: List<Who> = [who]
+  for _ in 0..5 {
+    for edge in @edges {
+      if found.has(edge.a) or found.has(edge.b) {
+        found.push_unique(edge.a)
+        found.push_unique(edge.b)
+      }
+    }
+  }
+
+  found.sorted()
+}
+
+type World {
+  state: State = State {},
+  ids: List<IdentityId> = [],
+  model: Model = Model {},
+  time: Int = 0,
+}
+
+const everyone: List<Who> = [0, 1, 2, 3, 4]
+
+fn World.new_tx(edit self, caller: Str, role: Int) -> Tx {
+  @time += 1
+  saved_state.fake_tx(caller, Moment.epoch() + 1s * @time, role)
+}
+
+// Makes a change as the store would, and expects it to keep the store's rules.
+fn World.change<T: Owned>(
+  edit self,
+  caller: Str,
+  role: Int,
+  make: fn(edit State, edit Tx) -> T,
+) -> T {
+  before = copy @state
+  var tx = @new_tx(caller, role)
+  made = make(edit @state, edit tx)
+  saved_state.run_rules(before, @state, edit tx)
+  expect tx.broken_rule is none
+  made
+}
+
+fn World.as_staff<T: Owned>(edit self, make: fn(edit State, edit Tx) -> T) -> T {
+  @change("staff:sam", staff_role, make)
+}
+
+// Returns the new session's id.
+fn World.sign_in(edit self, who: Who) -> Text {
+  employer: Text? = if who % 2 == 0 { "acme" } else { none }
+  report = Report {
+    issuer: "test",
+    subject: "{who}",
+    employer: some(employer),
+    addresses: ["same@mail.test"],
+  }
+
+  var tx = @new_tx("front-end:web", 1)
+  identity = sign_ins.recognize(edit @state, edit tx, report)
+  @ids.push_unique(identity)
+  sign_ins.start_session(edit @state, edit tx, identity, "{@time}")
+}
+
+fn World.value(self, who: Who, key: Key) -> Text? {
+  settings.of_account(@state, accounts.of_identity(@state, @ids[who])).get(key.name)?.value()
+}
+
+fn World.values(self) -> Map<(Who, Key), Text?> {
+  Map.of_pairs(everyone.flat_map(who => Key.all.map(key => ((who, key), @value(who, key)))))
+}
+
+fn World.set(edit self, who: Who, key: Key, value: Text?) {
+  var expected = @values()
+  for peer in @model.account(who) { expected[(peer, key)] = value }
+  (session, id) = (@sign_in(who), copy @ids[who])
+  @change(
+    session,
+    customer_role,
+    (state, tx) => settings.change(edit state, edit tx, id, key.name, value),
+  )
+  @model.writes[(who, key)] = Write { value, time: @time }
+  expect @values() == expected
+}
+
+fn World.grant(edit self, who: Who, key: Key, role: Role?) {
+  id = copy @ids[who]
+  if role is some(new) {
+    @as_staff((state, tx) => memberships.grant(edit state, edit tx, id, key.name, new))
+    @model.roles[(who, key)] = new
+  } else if @model.roles.swap_remove((who, key)) is not none {
+    @as_staff((state, tx) => memberships.revoke(edit state, edit tx, id, key.name))
+  }
+}
+
+fn World.merge(edit self, a: Who, b: Who, choice: Side?) {
+  var expected = @values(), choices = Map<Text, Side>()
+  for key in Key.all {
+    (mine, other) = (@value(a, key), @value(b, key))
+    if mine is not none and other is not none and mine != other and choice is some(side) {
+      choices[key.name] = side
+    }
+
+    kept = if choices.get(key.name) == :other { other } else { mine else other }
+    for peer in @model.account(a) + @model.account(b) { expected[(peer, key)] = kept }
+  }
+
+  (own, other) = (@sign_in(a), @sign_in(b))
+  made =
+    @change(own, customer_role, (state, tx) => merges.merge(edit state, edit tx, other, choices))
+  @model.edges.push(Edge { id: made.id, a, b, time: @time })
+  expect @values() == expected
+}
+
+// Whatever has happened before, a merge that's undone at once leaves no trace in any account.
+fn World.expect_round_trip(self, a: Who, b: Who, choice: Side?) {
+  var trial = copy self
+  trial.merge(a, b, choice)
+  edge = trial.model.edges.pop() else panic("there's no merge")
+  outcome = trial.as_staff((state, tx) => splits.split(edit state, edit tx, edge.id))
+  expect outcome.opened.is_empty()
+  for id in @ids {
+    (was, now) = (accounts.of_identity(@state, id), accounts.of_identity(trial.state, id))
+    expect now == was and now.id(trial.state) == was.id(@state)
+    expect settings.of_account(trial.state, now) == settings.of_account(@state, was)
+    expect memberships.of_account(trial.state, now) == memberships.of_account(@state, was)
+  }
+}
+
+// If the value in use was written since `edge`, the account of `who` has it or is offered it.
+fn World.expect_nothing_lost(self, before: World, edge: Edge, who: Who, outcome: Outcome) {
+  part = @model.account(who).map(peer => copy @ids[peer])
+  for key in Key.all {
+    writes = before.model.account(who).filter_map(peer => before.model.writes.get((peer, key)))
+    latest = writes.max_by(write => write.time) else continue
+    was = before.value(who, key)
+    is_last_word = before.model.edges.all(merge => merge.time < latest.time)
+    if not is_last_word or latest.time < edge.time or @value(who, key) == was { continue }
+    expect was == latest.value
+    expect outcome.opened.any(open => {
+      part.has(open.decision.identity)
+        and open.decision.question is :setting(asked)
+        and asked.name == key.name
+        and asked.offered == was
+    })
+  }
+}
+
+fn World.split(edit self, at: Int) {
+  before = copy self
+  edge = @model.edges.remove(at)
+  outcome = @as_staff((state, tx) => splits.split(edit state, edit tx, edge.id))
+  for who in [edge.a, edge.b] { @expect_nothing_lost(before, edge, who, outcome) }
+}
+
+fn World.reclaim(edit self, who: Who) {
+  (before, id) = (copy self, copy @ids[who])
+  @model.edges.retain(edge => edge.a != who and edge.b != who)
+  outcome = @as_staff((state, tx) => reclaims.reclaim(edit state, edit tx, id, "acme"))
+  expect decisions.page(@state, accounts.of_identity(@state, id), none, 1).items.is_empty()
+  for edge in before.model.edges {
+    if edge.a == who { @expect_nothing_lost(before, edge, edge.b, outcome) }
+    if edge.b == who { @expect_nothing_lost(before, edge, edge.a, outcome) }
+  }
+}
+
+fn World.accept_all(edit self, who: Who) {
+  (session, id) = (@sign_in(who), copy @ids[who])
+  for open in decisions.page(@state, accounts.of_identity(@state, id), none, 200).items {
+    :setting(asked) = open.decision.question else panic("that's a question for staff")
+    key = Key.from_name(asked.name) else panic("nobody set that")
+    @change(session, customer_role, (state, tx) => {
+      decisions.answer_as_customer(edit state, edit tx, id, open.id, :accept)
+    })
+
+    @model.writes[(who, key)] = Write { value: asked.offered, time: @time }
+    expect @value(who, key) == asked.offered
+  }
+}
+
+// Each account has just the identities that merges have joined, and just what came through them.
+fn World.expect_model(self) {
+  for who in everyone {
+    (peers, account) = (@model.account(who), accounts.of_identity(@state, @ids[who]))
+    expect account.identities.sorted() == peers.map(peer => copy @ids[peer])
+
+    groups = memberships.of_account(@state, account)
+    for key in Key.all {
+      roles = peers.filter_map(peer => @model.roles.get((peer, key)))
+      expect groups.get(key.name)?.role == roles.max_by(role => Int(role))
+
+      written =
+        peers.filter_map(peer => @model.writes.get((peer, key))).map(write => copy write.value)
+      value = @value(who, key)
+      expect written.has(value) or (written.is_empty() and value is none)
+    }
+  }
+}
+
+fn run(steps: [Step]) {
+  var world = World {}
+  for who in everyone { _ = world.sign_in(who) }
+  for step in steps {
+    match step {
+      :set(who, key, word) => world.set(who, key, word.map(it => "{it.name}"))
+      :grant(who, key, role) => world.grant(who, key, role)
+      :merge(a, b, choice) => if not world.model.account(a).has(b) {
+        world.expect_round_trip(a, b, choice)
+        world.merge(a, b, choice)
+      }
+      :split(n) => if not world.model.edges.is_empty() { world.split(n % world.model.edges.size) }
+      :reclaim(who) => if who % 2 == 0 { world.reclaim(who) }
+      :accept_all(who) => world.accept_all(who)
+    }
+
+    world.expect_model()
+  }
+}
+
+test "any sequence of changes agrees with the model" (steps: List<Step>) { run(steps) }
+
+// Generated lists are mostly short, and seldom build a large account and then take it apart.
+test "so does a long one that's mostly settings and merges" (seed: u16) {
+  var rng = random.new(seed)
+  run(List.filled_by(40, _ => {
+    (a, b, key) = (rng.below(5), rng.below(5), Key.all[rng.below(2)])
+    match rng.below(12) {
+      0..=2 => Step.set(a, key, Word.all[rng.below(3)])
+      3 => :set(a, key, none)
+      4 => :grant(a, key, Role.all[rng.below(4)])
+      5..=8 => :merge(a, b, Side.all[rng.below(2)])
+      9 => :split(u8(a))
+      10 => :reclaim(a)
+      else => :accept_all(a)
+    }
+  }))
+}
