@@ -1,0 +1,96 @@
+// Tests of the whole service: faults, keeping customers apart, and a search for bad requests.
+import tasks
+import server/access_test { Customer }
+import server/request_search
+import server/scenarios { Reply }
+import ./scenes {
+  Person, at_home, at_work, front_end, give_role, merge_body, reclaim, sign_in, staff, with_server,
+}
+
+with scenarios
+
+fn keyed_post(person: Person, path: Str, body: Str) -> Reply {
+  person.client.with_header("idempotency-key", path).post(path, body)
+}
+
+test "whatever fails, an acknowledged merge is kept and a retry doesn't make another" {
+  with_server(() => {
+    (home, work) = (at_home("ann"), at_work("ann"))
+    home.set("theme", "dark")
+    work.set("theme", "light")
+    body = merge_body(work, `{"theme":"other"}`)
+    first = simulate(() => keyed_post(home, "/me/merges", body))
+    if first.end is :status(201) { expect home.identity_count() == 2 }
+
+    retry = keyed_post(home, "/me/merges", body)
+    expect retry.status() == 201
+    expect home.client.get("/me").int_at("merges.size") == 1 and home.value_of("theme") == "light"
+  })
+}
+
+test "whatever fails, a reclaim is done completely or not at all" {
+  with_server(() => {
+    (home, work) = (at_home("ann"), at_work("ann"))
+    give_role(work, "payroll", "admin")
+    _ = home.merge(work)
+    work.set("theme", "dark")
+    reply = simulate(() => reclaim(work))
+
+    is_done = home.identity_count() == 1
+    if reply.end is :status(200) { expect is_done }
+    expect home.client.get("/me").contains("payroll") == not is_done
+    expect work.client.get("/me").status() == if is_done { 401 } else { 200 }
+
+    expect reclaim(work).status() == 200 and home.decision_count() == 1
+  })
+}
+
+test "a change that races a split is either asked about, or was made after it" {
+  with_server(() => {
+    (home, work) = (at_home("ann"), at_work("ann"))
+    merge = home.merge(work)
+    _ = simulate(
+      only: [],
+      () => tasks.all(() => work.set("theme", "dark"), () => home.split(merge)),
+    )
+
+    was_split_first = work.client.get("/me/history").text_at("items.0.what.type") != "split"
+    expect work.value_of("theme") == "dark"
+    expect home.decision_count() == if was_split_first { 0 } else { 1 }
+  })
+}
+
+// A merged account that has been through a split, so that every route has something to work on.
+fn set_up_customer(name: Str) -> Customer {
+  (home, mistake) = (at_home(name), at_home("{name}-mistake"))
+  undone = home.merge(mistake)
+  for setting in ["theme", "language"] { mistake.set(setting, "{name}'s {setting}") }
+  give_role(mistake, "club", "member")
+  _ = home.split(undone)
+
+  (again, work) = (at_home(name), at_work(name))
+  give_role(work, "wiki", "admin")
+  work.set("desk", "{name}'s desk")
+  _ = again.client.post("/me/merges/preview", merge_body(work, "\{}"))
+  _ = again.merge(work)
+  _ = sign_in("social", name, none, ["{name}@mail.test"])
+
+  spare = at_work("{name}-spare")
+  _ = at_home(name).merge(spare)
+  leave = staff().new_request("POST", "/identities/{spare.identity}/reclaim", `{"employer":"acme"}`)
+  Customer {
+    people: [home.client, work.client],
+    staff: [staff(), front_end()],
+    staff_only: ["/sign-ins", "/accounts/*", "/identities/*", "/merges/*", "/decisions/*"],
+    leavers: [(spare.client, leave)],
+  }
+}
+
+test "each route keeps customers apart" {
+  set_time_limit(5m)
+  access_test.run(with_server, set_up_customer)
+}
+
+test "no sequence of requests breaks a rule" (seed: request_search.Seed) {
+  request_search.run(with_server, seed, set_up_customer, requests: 200)
+}
