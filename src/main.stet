@@ -36,7 +36,7 @@ fn main() {
   host = settings.host("HOST") else "127.0.0.1"
   port = settings.port("PORT") else 8080
   tokens = access.Tokens.from_env()
-  http_config = http.Config { max_body: 65_536 }
+  http_config = http.Config { max_body: 131_072 }  // A merge may have a choice for 500 settings.
 
   // Check the settings first, since opening the data may upgrade it, and that can't be undone.
   http_config.validate(host)

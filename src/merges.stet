@@ -10,6 +10,10 @@ import ./values { Stamp }
 
 pub const max_identities = 10
 
+// A split is never refused, so this is what keeps decisions from piling up until a reclaim has too
+// many to hand over in one change.
+const max_open_decisions = 1000
+
 // Two accounts that may be merged. `mine` is that of the session that's asking.
 pub data Pair { mine: Account, other: Account, my_end: End, other_end: End }
 
@@ -24,6 +28,11 @@ pub fn Pair.of(state: State, my_session: Str, other_session: Str, now: Moment) -
   other = accounts.of_identity(state, other_end.identity)
   if mine.identities.size + other.identities.size > max_identities {
     fail error.conflict("The account would have too many identities.", code: "too_many_identities")
+  }
+
+  everyone = mine.identities + other.identities
+  if everyone.sum(id => state.decisions.count_by(it => it.for_customer, id)) > max_open_decisions {
+    fail error.conflict("Answer some open decisions first.", code: "too_many_decisions")
   }
 
   Pair { mine, other, my_end, other_end }

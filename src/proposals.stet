@@ -39,7 +39,12 @@ pub fn page(
     }
   }
 
-  found = candidates.keys().sorted().filter_map(other => proposal_for(state, account, other))
+  var found = List<Proposal>()
+  for other in candidates.keys().sorted() {
+    found.push(proposal_for(state, account, other) else continue)
+    if found.size > limit { break }
+  }
+
   pages.first_of(found, limit, proposal => Text(proposal.identity))
 }
 

@@ -36,10 +36,16 @@ pub fn recognize(edit state: State, edit tx: Tx, report: Report) -> IdentityId {
   id
 }
 
-// Returns the new session's id.
+// This keeps a reclaim, which ends them all, small enough for one change.
+pub const max_sessions = 100
+
+// Returns the new session's id. If the identity has too many, its oldest ends.
 pub fn start_session(edit state: State, edit tx: Tx, identity: IdentityId, hash: [u8]) -> Text {
   // Each sign-in clears away more old sessions than it adds, so they can't pile up.
   _ = state.sessions.remove_range_by(it => it.ends, :before(tx.now), limit: 10)
+  sessions = state.sessions.all_with_key(it => it.identity, identity).keys()
+  if sessions.size >= max_sessions { state.sessions.remove(sessions[0]) }
+
   id = tx.new_id()
   state.sessions.insert(id, Session { identity, token_hash: codec.hex(hash), started: tx.now })
   id

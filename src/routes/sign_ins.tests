@@ -53,3 +53,20 @@ test "a session ends when the customer signs out, or after 12 hours" {
     expect stored_rows("sessions").size == 1
   })
 }
+
+test "an identity's oldest session ends when it has too many" {
+  with_server(() => {
+    all = List.filled_by(sign_ins.max_sessions + 1, _ => at_home("ann"))
+    expect all[0].client.get("/me").status() == 401 and all[1].client.get("/me").status() == 200
+  })
+}
+
+test "a report's addresses have to be addresses, and may repeat" {
+  with_server(() => {
+    expect front_end().post("/sign-ins", ann_at_work.replace("@", " ")).status() == 400
+    twice = ann_at_work.replace("[", `["A@acme.test","a@acme.test",`)
+    for report in [twice, ann_at_work] {
+      expect front_end().post("/sign-ins", report).status() == 201
+    }
+  })
+}

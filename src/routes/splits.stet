@@ -12,9 +12,12 @@ import ../values { AccountId, IdentityId, Label }
 import ./views { DecisionView }
 
 pub fn add_routes(edit router: http.Router<Text>) {
-  router.write("POST /me/merges/:id/split", split_own)
-  router.write("POST /merges/:id/split", split)
-  router.write("POST /identities/:id/reclaim", reclaim)
+  // Splitting the largest account opens thousands of decisions.
+  router.with(http.Options { cpu: 2s }, group => {
+    group.write("POST /me/merges/:id/split", split_own)
+    group.write("POST /merges/:id/split", split)
+    group.write("POST /identities/:id/reclaim", reclaim)
+  })
 }
 
 data OwnPart is Json { account: AccountId, decisions: List<DecisionView> }

@@ -1,0 +1,158 @@
+#!/usr/bin/env python3
+"""Takes the largest account that the limits allow through every route of the built server."""
+import http.client
+import json
+import os
+import subprocess
+import threading
+import time
+from concurrent.futures import ThreadPoolExecutor
+
+FRONT_END, STAFF = "front-end-token-for-the-script", "staff-token-for-the-script"
+IDENTITIES, SETTINGS, MEMBERSHIPS, ADDRESSES = 10, 100, 500, 10
+
+connections = threading.local()
+slowest = {}
+
+
+def start():
+    tokens = {"FRONT_END_TOKENS": f"web:{FRONT_END}", "STAFF_TOKENS": f"sam:{STAFF}"}
+    server = subprocess.Popen(
+        [os.environ["PROGRAM"]],
+        env={**os.environ, **tokens},
+        stdout=subprocess.PIPE,
+        stderr=open("server.log", "a"),
+    )
+    assert server.stdout.readline(), "the server didn't start"
+    return server
+
+
+def call(token, route, *parts, body=None, status=None):
+    """`route` is a method and a path, with {} for each of `parts`."""
+    if not hasattr(connections, "own"):
+        connections.own = http.client.HTTPConnection("127.0.0.1", int(os.environ["PORT"]), timeout=60)
+    method, path = route.format(*parts).split(" ")
+    headers = {"authorization": f"Bearer {token}", "content-type": "application/json"}
+    began = time.monotonic()
+    connections.own.request(method, path, None if body is None else json.dumps(body), headers)
+    response = connections.own.getresponse()
+    reply = response.read()
+    slowest[route] = max(slowest.get(route, 0), time.monotonic() - began)
+    assert response.status in ([status] if status else [200, 201, 204]), (route, response.status, reply[:300])
+    return json.loads(reply) if reply else None
+
+
+def for_each(work, items):
+    with ThreadPoolExecutor(16) as pool:
+        list(pool.map(work, items))
+
+
+def sign_in(who, issuer="sso"):
+    """Identity 0 is an employer's. The same number at another issuer has the same addresses."""
+    addresses = [f"{'a' * 60}{who % IDENTITIES}-{i}@mail.test" for i in range(ADDRESSES)]
+    report = {
+        "issuer": issuer,
+        "subject": str(who).rjust(255, "s"),
+        "employer": "acme" if who == 0 else None,
+        "addresses": addresses,
+    }
+    return call(FRONT_END, "POST /sign-ins", body=report)
+
+
+def merge(a, b, status=None, **body):
+    body["other_token"] = sign_in(b)["token"]
+    return call(sign_in(a)["token"], "POST /me/merges", body=body, status=status)
+
+
+def name(owner, i):
+    return f"{owner}-{i}".rjust(100, "n")
+
+
+def fill(who, names_of, value, role):
+    person = sign_in(who)
+    for i in range(SETTINGS):
+        # JSON takes six bytes for each of these.
+        body = {"value": value.rjust(1000, "\x01")}
+        call(person["token"], "PUT /me/settings/{}", name(names_of, i), body=body)
+    for i in range(MEMBERSHIPS):
+        route = "PUT /identities/{}/memberships/{}"
+        call(STAFF, route, person["identity"], name(names_of, i), body={"role": role})
+
+
+def me(who):
+    return call(sign_in(who)["token"], "GET /me")
+
+
+def test_most_clashes():
+    """Two accounts of five identities each, in which everything clashes."""
+    for_each(lambda i: fill(10 + i, i % 5, str(i), "viewer" if i < 5 else "owner"), range(IDENTITIES))
+    for who in [11, 12, 13, 14, 16, 17, 18, 19]:
+        merge(who - 1, who)
+    originals = me(10), me(15)
+
+    body = {"other_token": sign_in(15)["token"]}
+    clashes = call(sign_in(10)["token"], "POST /me/merges/preview", body=body)
+    assert len(clashes["settings"]) == 5 * SETTINGS and len(clashes["memberships"]) == 5 * MEMBERSHIPS
+    merged = merge(10, 15, choices={clash["name"]: "other" for clash in clashes["settings"]})
+    assert len(call(STAFF, "GET /accounts/{}/history?limit=200", merged["account"])["items"]) == 200
+
+    assert call(sign_in(10)["token"], "POST /me/merges/{}/split", merged["id"])["decisions"] == []
+    assert (me(10), me(15)) == originals
+
+
+def test_most_decisions():
+    """Nine identities join an employer's, and then everything is set and granted while merged."""
+    merges = [merge(0, who)["id"] for who in range(1, IDENTITIES)]
+    for_each(lambda who: fill(who, who, "later", "member"), range(IDENTITIES))
+    person = sign_in(0)
+    whole = call(STAFF, "GET /accounts/{}", person["account"])
+    assert len(whole["settings"]) == 1000 and len(whole["memberships"]) == 5000
+
+    route = "PUT /identities/{}/memberships/more"
+    refused = call(STAFF, route, person["identity"], body={"role": "viewer"}, status=409)
+    assert refused["error"] == "too_many_memberships"
+    call(person["token"], "DELETE /me/settings/{}", name(1, 0))
+
+    for_each(lambda i: sign_in(1 + i % 9, f"issuer-{i}"), range(2000))
+    for route in ["GET /me/proposals?limit=200", "GET /me/history?limit=200"]:
+        assert len(call(person["token"], route)["items"]) == 200
+
+    # Each side is asked about the other's settings, and staff about the personal memberships.
+    split = call(STAFF, "POST /merges/{}/split", merges[-1])
+    assert len(split["decisions"]) == 999 + 9 * MEMBERSHIPS
+    queue = call(STAFF, "GET /decisions?limit=200")["items"]
+    call(STAFF, "POST /decisions/{}", queue[0]["id"], body={"answer": "decline"})
+
+    reclaimed = call(STAFF, "POST /identities/{}/reclaim", person["identity"], body={"employer": "acme"})
+    assert len(reclaimed["accounts"]) == 9 and len(reclaimed["decisions"]) == 7 * 799 + 801
+    assert len(me(1)["memberships"]) == MEMBERSHIPS
+    assert len(call(sign_in(1)["token"], "GET /me/decisions?limit=200")["items"]) == 200
+    assert merge(1, 2, status=409)["error"] == "too_many_decisions"
+
+
+def test_rate_limit():
+    token = sign_in(20)["token"]
+    for_each(lambda _: call(token, "DELETE /me/settings/unset"), range(1000))
+    call(sign_in(20)["token"], "DELETE /me/settings/unset", status=429)
+
+
+server = start()
+try:
+    test_most_clashes()
+    test_most_decisions()
+    test_rate_limit()
+
+    saved = me(1)
+    server.kill()
+    server.wait()
+    del connections.own
+    server = start()
+    assert me(1) == saved
+
+    server.terminate()
+    assert server.wait(30) == 0
+finally:
+    server.kill()
+
+for route, seconds in sorted(slowest.items()):
+    print(f"{seconds * 1000:6.0f} ms  {route}")
