@@ -11,7 +11,7 @@ import ./reclaims
 import ./settings
 import ./sign_ins { Report }
 import ./splits { Outcome }
-import ./state { customer_role, staff_role, State }
+import ./state { customer_role, front_end_role, staff_role, State }
 import ./values { IdentityId, Role, Stamp }
 
 // Even numbers are an employer's identities. There are few of everything, so that steps overlap.
@@ -93,7 +93,7 @@ fn World.sign_in(edit self, who: Who) -> Text {
     addresses: ["same@mail.test"],
   }
 
-  var tx = @new_tx("front-end:web", 1)
+  var tx = @new_tx("front-end:web", front_end_role)
   identity = sign_ins.recognize(edit @state, edit tx, report)
   @ids.push_unique(identity)
   sign_ins.start_session(edit @state, edit tx, identity, "{@time}")

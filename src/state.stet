@@ -168,16 +168,8 @@ pub State is saved_state.Stored {
 
   fn rules(before: State, after: State, edit tx: Tx) {
     // A new table won't compile until it's listed here.
-    State {
-      identities,
-      sessions: _,
-      links,
-      memberships,
-      settings,
-      decisions: _,
-      pairs: _,
-      history,
-    } = after
+    State { identities, sessions, links, memberships, settings, decisions: _, pairs: _, history } =
+      after
 
     identities_last = identities.all_changes(before.identities, (_, old_row, new_row) => {
       was = old_row else return true
@@ -191,6 +183,15 @@ pub State is saved_state.Stored {
     kept_identities =
       tx.keeps_rule("an identity keeps its login, its employer and its account id", identities_last)
     proved require kept_identities
+
+    // A session is what proves control, so the next rule is only as good as this one.
+    sessions_are_real = sessions.all_changes(before.sessions, (_, old_row, new_row) => {
+      session = new_row else return true
+      was = old_row else return tx.role == front_end_role and session.started == tx.now
+      session == Session { ..was, has_proved_a_merge: true }
+    })
+
+    tx.guard_rule("only the front end starts a session, and none is renewed", sessions_are_real)
 
     control_proved = links.all_changes(before.links, (_, old_row, new_row) => {
       link = new_row else return true

@@ -123,3 +123,12 @@ test "a merge takes a new sign-in to each account" {
   expect broken(before, "ann", customer_role, state => link_ann_and_bo(edit state)) == rule
   expect broken_by_staff(state => link_ann_and_bo(edit state)) == rule
 }
+
+test "only the front end starts a session, and none is renewed" {
+  rule = "only the front end starts a session, and none is renewed"
+  new = Session { identity: bo, token_hash: "new", started: Moment.epoch() }
+  expect broken(two_people(), "web", front_end_role, state => state.sessions.put("new", new)) == ""
+  expect broken_by_staff(state => state.sessions.put("new", new)) == rule
+  expect broken(two_people(), "web", front_end_role, state => state.sessions.put("ann", new))
+    == rule
+}
