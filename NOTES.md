@@ -13,6 +13,7 @@
 - **Can an identity gain, lose or change its employer?** No. A sign-in that says so is refused,
   because it could hand a personal identity's memberships to an employer.
 - **How long is history kept?** For good. The spec has no way to erase an account, so there's none.
+  It's all held in memory as well as on disk.
 
 ## Rules that must always hold
 
@@ -21,8 +22,50 @@
 2. If I merge and then split straight away, both accounts have exactly the memberships and settings
    that they had.
 3. Access that came through my employer's identity leaves with it, and whoever holds it next can't
-   see or reach the rest of my account.
+   see or reach what came through my other identities.
 4. Nothing that I changed while merged is lost in a split. It stays with the identity that it came
-   through, and the side that loses it has a decision listed.
+   through, and if my account loses a setting that way, I'm asked whether I want it.
 5. I can always find out where a membership or a setting came from, and how a clash was settled.
 6. Nobody outside my account can change my settings, and no customer can grant themselves access.
+
+## Other rules
+
+Signing in
+- An identity is its issuer and subject, compared exactly. Each sign-in replaces its addresses.
+- A session lasts 12 hours, and follows its identity through merges and splits.
+
+Proposals
+- Identities that share an address, ignoring ASCII case, are proposed to each other. A proposal
+  shows only the other's id and issuer, and that address. A merge doesn't need one.
+- An identity isn't proposed again once it's dismissed, or split off as a mistake.
+
+Merging
+- Linking a new identity is a merge with the empty account that its first sign-in made.
+- Both sign-ins have to be under ten minutes old, and each can prove only one merge.
+- The account takes the id of its oldest personal identity, or else of its oldest. The ids that
+  were merged away still lead to it, and come back in a split.
+- A setting that clashes with no choice given keeps the caller's value. A choice about one that
+  doesn't clash is refused. A removed setting doesn't clash, and gives way to the other's value.
+- Where both are in a group, both grants stay and the higher role counts.
+
+Splitting
+- Any merge can be undone, by staff or through any of the account's identities, and the others stand.
+- Each side keeps its own identities' history, including the clashes of the merge that was undone.
+- A side is also asked about a setting if the value that settled a later merge's clash has left.
+- Accepting a decision copies the value to the identity that the customer is signed in with.
+- After a mistaken merge, staff are asked whether to move each personal membership that was first
+  granted while merged, if the other side isn't in that group. They can't once it has been revoked,
+  or the identity that would get it has joined the group or been reclaimed.
+
+Reclaiming
+- Staff reclaim on an employer's behalf. The identity's sessions end and its addresses are cleared.
+- It can still sign in, to an account of its own, which is asked nothing. Only staff can see its
+  history from before the reclaim.
+- Its open decisions pass to the identity that it was first merged with, or are declined if it's alone.
+
+Limits
+- An account has at most 10 identities. Each has at most 10 addresses, 500 memberships, 100
+  settings of 1,000 bytes, and 100 sessions, past which its oldest ends.
+- The name of a group or a setting has 1 to 100 of `a-z 0-9 . _ - :`.
+- An identity may make 1,000 changes to settings a day. A restart resets that count.
+- Two accounts can't merge while they have over 1,000 open decisions. No quota refuses a split.
