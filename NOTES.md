@@ -61,6 +61,8 @@ Reclaiming
 - Staff reclaim on an employer's behalf. The identity's sessions end and its addresses are cleared.
 - It can still sign in, to an account of its own, which is asked nothing. Only staff can see its
   history from before the reclaim.
+- It keeps the settings that were set through it, but none that an accepted decision copied to it,
+  and none of its removals. A value that a copy replaced doesn't come back.
 - Its open decisions pass to the identity that it was first merged with, or are declined if it's alone.
 
 Limits

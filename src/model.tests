@@ -28,7 +28,7 @@ type Step =
   | accept_all(Who)
 
 data Edge { id: Stamp, a: Who, b: Who, time: Int }
-data Write { value: Text?, time: Int }
+data Write { value: Text?, time: Int, is_copy: Bool = false }
 
 type Model {
   edges: List<Edge> = [],
@@ -193,6 +193,7 @@ fn World.split(edit self, at: Int) {
 fn World.reclaim(edit self, who: Who) {
   (before, id) = (copy self, copy @ids[who])
   @model.edges.retain(edge => edge.a != who and edge.b != who)
+  @model.writes.retain(((writer, _), write) => writer != who or not write.is_copy)
   outcome = @as_staff((state, tx) => reclaims.reclaim(edit state, edit tx, id, "acme"))
   expect decisions.page(@state, accounts.of_identity(@state, id), none, 1).items.is_empty()
   for edge in before.model.edges {
@@ -210,7 +211,7 @@ fn World.accept_all(edit self, who: Who) {
       decisions.answer_as_customer(edit state, edit tx, id, open.id, :accept)
     })
 
-    @model.writes[(who, key)] = Write { value: asked.offered, time: @time }
+    @model.writes[(who, key)] = Write { value: asked.offered, time: @time, is_copy: true }
     expect @value(who, key) == asked.offered
   }
 }

@@ -58,7 +58,7 @@ pub fn reclaim(edit state: State, edit tx: Tx, id: IdentityId, employer: Label) 
   }
 
   // This comes last, since it hides from customers all that's been recorded for the identity so
-  // far.
+  // far, and the values that were copied to it.
   state.identities.put(id, Identity { ..identity, addresses: [], reclaimed: tx.new_id() })
   history.record(edit state, edit tx, id, :reclaimed(Reclaimed { employer }))
   outcome

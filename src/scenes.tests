@@ -69,6 +69,14 @@ pub fn Person.split(self, merge: Str) -> Reply { @client.post("/me/merges/{merge
 
 pub fn Person.decision_count(self) -> Int { @client.get("/me/decisions").int_at("items.size") }
 
+pub fn Person.answer(self, id: Str, given: Str) -> Reply {
+  @client.post("/me/decisions/{id}", json.object().put("answer", given).finish())
+}
+
+pub fn Person.accept_oldest(self) {
+  expect @answer(@client.get("/me/decisions").text_at("items.0.id"), "accept").status() == 204
+}
+
 pub fn reclaim(person: Person) -> Reply {
   staff().post("/identities/{person.identity}/reclaim", `{"employer":"acme"}`)
 }

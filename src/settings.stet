@@ -21,10 +21,19 @@ pub data Resolved { in_use: Held, set_aside: List<Held> = [] }
 
 pub fn Resolved.value(self) -> Value? { @in_use.setting.value }
 
+// A copy's value and a removal's name came through other identities. So when an identity changes
+// hands, they stop counting, as its history does. That goes for every copy, since one that names
+// this very identity may be a copy of a copy. Whatever reads a stored setting has to ask this.
+fn is_withheld(state: State, identity: IdentityId, setting: Setting) -> Bool {
+  (setting.copied_from is not none or setting.value is none)
+    and state.identity(identity).was_reclaimed_after(setting.stamp)
+}
+
 pub fn of_account(state: State, account: Account) -> Map<Name, Resolved> {
   var found = Map<Name, Resolved>()
   for identity in account.identities {
     for ((_, name), setting) in state.settings.all().under(identity).to_list() {
+      if is_withheld(state, identity, setting) { continue }
       keeper = account.links.last_where(((id, link)) => {
         id > setting.stamp and link.kept.get(name) == identity
       })
@@ -69,15 +78,20 @@ pub fn change(
 }
 
 fn has_value(state: State, identity: IdentityId, name: Name) -> Bool {
-  state.settings.get((identity, name))?.value is not none
+  state.settings.get((identity, name)) is some(setting) and is_value(state, identity, setting)
+}
+
+fn is_value(state: State, identity: IdentityId, setting: Setting) -> Bool {
+  setting.value is not none and not is_withheld(state, identity, setting)
 }
 
 fn has_room(state: State, identity: IdentityId, name: Name) -> Bool {
   own = state.settings.all().under(identity).values()
-  has_value(state, identity, name) or own.count(it => it.value is not none) < max_per_identity
+  has_value(state, identity, name)
+    or own.count(it => is_value(state, identity, it)) < max_per_identity
 }
 
-// A removal needs a row only while it hides another identity's value.
+// A removal needs a row only while it hides another identity's value. Withheld rows go too.
 fn drop_idle_removals(edit state: State, account: Account, identity: IdentityId) {
   for (_, name) in state.settings.all().under(identity).keys() {
     if not account.identities.any(id => has_value(state, id, name)) {

@@ -1,11 +1,7 @@
-import server/scenarios { Reply }
-import ../scenes { Person, at_home, at_work, give_role, staff, with_server }
+import server/scenarios
+import ../scenes { at_home, at_work, give_role, staff, with_server }
 
 with scenarios
-
-fn Person.answer(self, id: Str, given: Str) -> Reply {
-  @client.post("/me/decisions/{id}", json.object().put("answer", given).finish())
-}
 
 test "a later change stays with its identity, and the other side is asked about it" {
   with_server(() => {

@@ -1,6 +1,7 @@
 import json
 import tasks
 import server/scenarios
+import ../settings
 import ../scenes { at_home, at_work, give_role, reclaim, sign_in, staff, with_server }
 
 with scenarios
@@ -49,6 +50,90 @@ test "the identity's next holder sees nothing of the customer's other identities
 
     expect holder.client.get("/me/history").text_at("items.0.what.type") == "reclaimed"
     expect staff().get("/accounts/{work.account}/history").contains("private number")
+  })
+}
+
+test "nor do they see a value that a decision copied to it" {
+  with_server(() => {
+    (home, work) = (at_home("ann"), at_work("ann"))
+    work.set("desk", "12")
+    merge = home.merge(work)
+    home.set("diary", "private thoughts")
+    _ = home.split(merge)
+    work.accept_oldest()
+    expect work.value_of("diary") == "private thoughts"
+
+    _ = reclaim(work)
+    holder = at_work("ann")
+    seen = holder.client.get("/me")
+    expect not seen.contains("diary") and not seen.contains(home.identity)
+    expect holder.value_of("desk") == "12" and home.value_of("diary") == "private thoughts"
+
+    // A removal would be in the history if there were anything to remove.
+    expect holder.client.delete("/me/settings/diary").status() == 204
+    expect holder.client.get("/me/history").int_at("items.size") == 1
+
+    // A clash would show the value too. The holder's own copies count, as anyone's do.
+    own = at_home("bo")
+    own.set("diary", "bo's")
+    merged = holder.try_merge(own)
+    expect merged.int_at("clashes.settings.size") == 0
+    own.set("diary", "bo's latest")
+    _ = own.split(merged.text_at("id"))
+    holder.accept_oldest()
+    expect holder.value_of("diary") == "bo's latest"
+  })
+}
+
+test "a copy of a copy is withheld too, though it names the reclaimed identity as its source" {
+  with_server(() => {
+    first = at_home("ann").merge(at_work("ann"))
+    at_home("ann").set("diary", "private thoughts")
+    _ = at_home("ann").split(first)
+    second = at_home("spare").merge(at_work("ann"))
+    at_work("ann").accept_oldest()
+    _ = at_work("ann").split(second)
+
+    work = at_work("ann")
+    _ = at_home("spare").merge(work)
+    work.accept_oldest()
+    expect work.client.get("/me").text_at("settings.diary.copied_from") == work.identity
+
+    _ = reclaim(work)
+    expect at_work("ann").client.get("/me").json_at("settings") == "\{}"
+  })
+}
+
+test "withheld copies don't count toward the next holder's limit" {
+  with_server(() => {
+    (home, work) = (at_home("ann"), at_work("ann"))
+    for i in 1..settings.max_per_identity { work.set("s{i}", "a") }
+    merge = home.merge(work)
+    home.set("diary", "private thoughts")
+    _ = home.split(merge)
+    work.accept_oldest()
+
+    _ = reclaim(work)
+    at_work("ann").set("last", "a")
+    expect at_work("ann").client.put("/me/settings/diary", `{"value":"a"}`).status() == 409
+  })
+}
+
+test "a removal that was made through it doesn't hide the next holder's own value" {
+  with_server(() => {
+    (home, work) = (at_home("ann"), at_work("ann"))
+    home.set("diary", "private thoughts")
+    _ = home.merge(work)
+    expect work.client.delete("/me/settings/diary").status() == 204
+    _ = reclaim(work)
+
+    // Bo's value is hidden by a removal through his spare identity, until that's split off.
+    at_home("bo").set("diary", "bo's")
+    spare = at_home("bo").merge(at_home("spare"))
+    expect at_home("spare").client.delete("/me/settings/diary").status() == 204
+    _ = at_home("bo").merge(at_work("ann"))
+    _ = at_home("bo").split(spare)
+    expect at_home("bo").value_of("diary") == "bo's"
   })
 }
 
