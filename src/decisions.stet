@@ -167,7 +167,12 @@ fn role_to_move(state: State, asked: Stamp, question: MembershipQuestion) -> Rol
 // A customer's decisions show their other identities' values, so they can't stay with one that's
 // reclaimed. With no `heir` they're declined, and each value is still where it came from.
 pub fn hand_over(edit state: State, edit tx: Tx, reclaimed: IdentityId, heir: IdentityId?) {
+  claim identical(state, State { ..old state, decisions: state.decisions, history: state.history })
+  claim state.keeps_history_of(old state)
+
   for (id, decision) in state.decisions.all_with_key(it => it.for_customer, reclaimed).to_list() {
+    invariant state.keeps_history_of(old state)
+
     match heir {
       some(identity) => state.decisions.put(id, Decision { ..decision, identity })
       none => close(edit state, edit tx, Open { id, decision }, :decline)

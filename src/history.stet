@@ -18,8 +18,15 @@ pub fn record(edit state: State, edit tx: Tx, identity: IdentityId, what: What) 
 // Each of them gets a copy under the same id, so that it shows once while they're in one account,
 // and on each side after a split.
 pub fn record_for_all(edit state: State, edit tx: Tx, identities: [IdentityId], what: What) {
+  claim identical(state, State { ..old state, history: state.history })
+  claim state.keeps_history_of(old state)
+  claim every identity in identities { state.has_more_history(old state, identity) }
+
   id = tx.new_id()
-  for identity in identities {
+  for done, identity in identities {
+    invariant state.keeps_history_of(old state)
+    invariant every i in 0..done { state.has_more_history(old state, identities[i]) }
+
     state.history.insert((identity, id), Event { at: tx.now, by: actor(tx), what })
   }
 }

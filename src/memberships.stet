@@ -5,12 +5,13 @@ import server/saved_state { Tx }
 import ./accounts { Account }
 import ./events { MembershipChange }
 import ./history
-import ./state { Membership, State }
+import ./state { check_role, Membership, staff_role, State }
 import ./values { IdentityId, Name, Role }
 
 pub const max_per_identity = 500
 
 pub fn grant(edit state: State, edit tx: Tx, identity: IdentityId, group: Name, role: Role) {
+  check_role(tx, staff_role)
   if not state.identities.has(identity) { fail error.not_found() }
   earlier = state.memberships.get((identity, group))
   was = earlier?.role
@@ -27,6 +28,7 @@ pub fn grant(edit state: State, edit tx: Tx, identity: IdentityId, group: Name, 
 }
 
 pub fn revoke(edit state: State, edit tx: Tx, identity: IdentityId, group: Name) {
+  check_role(tx, staff_role)
   was = error.found(state.memberships.get((identity, group))).role
   state.memberships.remove((identity, group))
   change = MembershipChange { group, was, now: none }

@@ -66,6 +66,8 @@ pub fn merge(
       and state.links.differs_only_at(old state.links, result.id)
   }
 
+  claim if succeeds { state.records_links_since(old state) }
+
   pair = Pair.of(state, tx.user_id, other_session, tx.now)
   settlement = clashes.settle(state, pair.mine, pair.other, choices)
   link = Link { first: pair.my_end, second: pair.other_end, made_at: tx.now, kept: settlement.kept }
@@ -83,10 +85,14 @@ pub fn merge(
 
   history.record_for_all(edit state, edit tx, ends, :merged(merged))
   for clash in settlement.settings {
+    invariant state.records_links_since(old state)
+
     history.record_for_all(edit state, edit tx, ends, :setting_clash(clash))
   }
 
   for clash in settlement.memberships {
+    invariant state.records_links_since(old state)
+
     history.record_for_all(edit state, edit tx, ends, :membership_clash(clash))
   }
 

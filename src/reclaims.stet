@@ -22,6 +22,8 @@ pub fn reclaim(edit state: State, edit tx: Tx, id: IdentityId, employer: Label) 
     every session: Text { state.sessions.row(session)?.identity != id }
   }
 
+  claim state.records_links_since(old state)
+
   identity = error.found(state.identities.get(id))
   if identity.employer != employer {
     fail error.conflict("That isn't this employer's identity.", code: "not_the_employer")
@@ -37,6 +39,11 @@ pub fn reclaim(edit state: State, edit tx: Tx, id: IdentityId, employer: Label) 
           and (left.first.identity == id or left.second.identity == id) {
         any i in done..links.size { links[i].0 == key }
       }
+    }
+
+    invariant state.keeps_history_of(old state) and state.records_links_since(old state)
+    invariant every key: Stamp {
+      state.links.row(key) is none or identical(state.links.row(key), (old state).links.row(key))
     }
 
     splits.unlink(edit state, edit tx, merge, link, :reclaimed)

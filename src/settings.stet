@@ -63,6 +63,11 @@ pub fn change(
   value: Value?,
   copied_from: IdentityId? = none,
 ) {
+  claim identical(state, State { ..old state, settings: state.settings, history: state.history })
+  claim changes_only_those_of(identity, old state, state)
+  claim state.keeps_history_of(old state)
+  claim identical(state.settings, old state.settings) or state.has_more_history(old state, identity)
+
   account = accounts.of_identity(state, identity)
   if value is none and not account.identities.any(id => has_value(state, id, name)) { return }
   if value is not none and not has_room(state, identity, name) {
@@ -93,9 +98,18 @@ fn has_room(state: State, identity: IdentityId, name: Name) -> Bool {
 
 // A removal needs a row only while it hides another identity's value. Withheld rows go too.
 fn drop_idle_removals(edit state: State, account: Account, identity: IdentityId) {
+  claim identical(state, State { ..old state, settings: state.settings })
+  claim changes_only_those_of(identity, old state, state)
+
   for (_, name) in state.settings.all().under(identity).keys() {
     if not account.identities.any(id => has_value(state, id, name)) {
       state.settings.remove((identity, name))
     }
+  }
+}
+
+spec fn changes_only_those_of(identity: IdentityId, before: State, after: State) -> Bool {
+  every key: (IdentityId, Name) {
+    key.0 == identity or identical(after.settings.row(key), before.settings.row(key))
   }
 }

@@ -3,7 +3,7 @@ import codec
 import error
 import json { Json }
 import server/saved_state { Tx }
-import ./state { Identity, Session, State }
+import ./state { check_role, front_end_role, Identity, Session, State }
 import ./values { AccountId, Address, IdentityId, Label }
 
 pub type Addresses = List<Address> where it.size <= 10, "can have at most 10 addresses"
@@ -41,13 +41,14 @@ pub const max_sessions = 100
 
 // Returns the new session's id. If the identity has too many, its oldest ends.
 pub fn start_session(edit state: State, edit tx: Tx, identity: IdentityId, hash: [u8]) -> Text {
+  check_role(tx, front_end_role)
+  id = tx.new_id()
+  state.sessions.insert(id, Session { identity, token_hash: codec.hex(hash), started: tx.now })
+
   // Each sign-in clears away more old sessions than it adds, so they can't pile up.
   _ = state.sessions.remove_range_by(it => it.ends, :before(tx.now), limit: 10)
   sessions = state.sessions.all_with_key(it => it.identity, identity).keys()
-  if sessions.size >= max_sessions { state.sessions.remove(sessions[0]) }
-
-  id = tx.new_id()
-  state.sessions.insert(id, Session { identity, token_hash: codec.hex(hash), started: tx.now })
+  if sessions.size > max_sessions { state.sessions.remove(sessions[0]) }
   id
 }
 

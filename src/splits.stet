@@ -20,6 +20,7 @@ pub fn split(edit state: State, edit tx: Tx, merge: Stamp) -> Outcome {
   claim state.has_same_holdings(old state) and identical(state.identities, old state.identities)
   claim succeeds == ((old state).links.row(merge) is not none)
   claim state.links.row(merge) is none and state.links.differs_only_at(old state.links, merge)
+  claim state.records_links_since(old state)
 
   link = error.found(state.links.get(merge))
   merged = settings.of_account(state, accounts.of_identity(state, link.first.identity))
@@ -41,6 +42,9 @@ pub fn split(edit state: State, edit tx: Tx, merge: Stamp) -> Outcome {
 pub fn unlink(edit state: State, edit tx: Tx, merge: Stamp, link: Link, reason: SplitReason) {
   claim identical(state, State { ..old state, links: state.links, history: state.history })
   claim state.links.row(merge) is none and state.links.differs_only_at(old state.links, merge)
+  claim state.keeps_history_of(old state)
+  claim state.has_more_history(old state, link.first.identity)
+  claim state.has_more_history(old state, link.second.identity)
 
   state.links.remove(merge)
   undone = Undone { merge, identities: link.ends(), reason }

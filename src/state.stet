@@ -123,6 +123,12 @@ pub const customer_role = 0
 pub const front_end_role = 1
 pub const staff_role = 2
 
+// Fails with 403 unless the change is made by that kind of caller. Routes have already refused the
+// others, but a proof about a change can't see its route's caller.
+pub fn check_role(tx: Tx, role: Int) {
+  if tx.role != role { fail error.forbidden() }
+}
+
 pub data State {
   identities: store.Table<IdentityId, Identity, store.InMemory, IdentityIndexes> = store.Table(),
   sessions: store.Table<Text, Session, store.InMemory, SessionIndexes> = store.Table(),
@@ -161,6 +167,32 @@ pub spec fn State.is_unlinked(self, identity: IdentityId) -> Bool {
   }
 }
 
+// Whether it has all of the history that `earlier` has, so that no identity has less.
+pub spec fn State.keeps_history_of(self, earlier: State) -> Bool {
+  (every key: (IdentityId, Stamp) {
+    if earlier.history.row(key) is some(event) { identical(@history.row(key), some(event)) }
+  }) and every id: IdentityId { @history_size(id) >= earlier.history_size(id) }
+}
+
+pub spec fn State.has_more_history(self, earlier: State, identity: IdentityId) -> Bool {
+  @history_size(identity) > earlier.history_size(identity)
+}
+
+// Whether both ends of each link that's been added or removed since `earlier` have more history.
+pub spec fn State.records_links_since(self, earlier: State) -> Bool {
+  every id: Stamp {
+    if not identical(@links.row(id), earlier.links.row(id))
+        and (@links.row(id) else earlier.links.row(id)) is some(link) {
+      @has_more_history(earlier, link.first.identity)
+        and @has_more_history(earlier, link.second.identity)
+    }
+  }
+}
+
+spec fn State.history_size(self, identity: IdentityId) -> Int {
+  @history.count_in(:under(identity))
+}
+
 pub State is saved_state.Stored {
   fn check_caller(self, user: saved_state.AppUser, _now: Moment) {
     if user.role == customer_role { _ = @session(user.id) }
@@ -191,7 +223,9 @@ pub State is saved_state.Stored {
       session == Session { ..was, has_proved_a_merge: true }
     })
 
-    tx.guard_rule("only the front end starts a session, and none is renewed", sessions_are_real)
+    kept_sessions =
+      tx.keeps_rule("only the front end starts a session, and none is renewed", sessions_are_real)
+    proved require kept_sessions
 
     control_proved = links.all_changes(before.links, (_, old_row, new_row) => {
       link = new_row else return true
@@ -206,13 +240,16 @@ pub State is saved_state.Stored {
     proved require kept_control
 
     by_staff = memberships.all_changes(before.memberships, (_, _, _) => tx.role == staff_role)
-    tx.guard_rule("only staff change memberships", by_staff)
+    kept_memberships = tx.keeps_rule("only staff change memberships", by_staff)
+    proved require kept_memberships
 
     by_holder = settings.all_changes(before.settings, ((identity, _), _, _) => {
       before.sessions.get(tx.user_id)?.identity == identity
     })
 
-    tx.guard_rule("a setting is changed only by whoever is signed in as its identity", by_holder)
+    kept_settings =
+      tx.keeps_rule("a setting is changed only by whoever is signed in as its identity", by_holder)
+    proved require kept_settings
 
     is_recorded = memberships.all_changes(
       before.memberships,
@@ -225,7 +262,8 @@ pub State is saved_state.Stored {
           and has_news(before, after, link.second.identity)
       })
 
-    tx.guard_rule("every change is in its identity's history", is_recorded)
+    kept_record = tx.keeps_rule("every change is in its identity's history", is_recorded)
+    proved require kept_record
 
     history_is_fixed = history.all_old_rows(before.history, _ => false)
     kept_history = tx.keeps_rule("history is never rewritten", history_is_fixed)
