@@ -140,6 +140,23 @@ pub fn answer_as_customer(
 
 // Fails with 404 unless the decision is open, and is for staff.
 pub fn answer_as_staff(edit state: State, edit tx: Tx, id: Stamp, answer: Answer) {
+  // No answer takes a membership off an employer's identity, or changes one there.
+  claim every key: (IdentityId, Name) {
+    if (old state).memberships.row(key) is some(held) and not (old state).is_personal(key.0) {
+      identical(state.memberships.row(key), some(held))
+    }
+  }
+
+  // Accepting moves the one that was asked about, and declining is always possible.
+  claim if (old state).decisions.row(id)?.question is some(:membership(asked)) {
+    match answer {
+      :accept => if succeeds { was_moved(asked, old state, state) }
+      :decline => succeeds and state.has_same_holdings(old state)
+    }
+  } else {
+    fails and identical(state, old state)
+  }
+
   decision = error.found(state.decisions.get(id))
   :membership(question) = decision.question else fail error.not_found()
   if answer is :accept {
@@ -154,9 +171,26 @@ pub fn answer_as_staff(edit state: State, edit tx: Tx, id: Stamp, answer: Answer
   close(edit state, edit tx, Open { id, decision }, answer)
 }
 
-// Returns none if a move would bring back a revoked membership, overwrite a newer one, or give it
-// to an identity that has changed hands.
+// Whether the membership went from a personal identity to one that lacked it, with the same role,
+// and no other changed.
+spec fn was_moved(asked: MembershipQuestion, before: State, after: State) -> Bool {
+  (source, target) = ((asked.held_by, asked.group), (asked.move_to, asked.group))
+  before.is_personal(asked.held_by)
+    and before.memberships.row(source) is some(held)
+    and before.memberships.row(target) is none
+    and after.memberships.row(source) is none
+    and after.memberships.row(target)?.role == held.role
+    and every key: (IdentityId, Name) {
+      key == source
+        or key == target
+        or identical(after.memberships.row(key), before.memberships.row(key))
+    }
+}
+
+// Returns none if a move would take it from an employer's identity, bring back a revoked
+// membership, overwrite a newer one, or give it to an identity that has changed hands.
 fn role_to_move(state: State, asked: Stamp, question: MembershipQuestion) -> Role? {
+  if state.identity(question.held_by).employer is not none { return none }
   if state.identity(question.move_to).was_reclaimed_after(asked) { return none }
   membership = try state.memberships.get((question.held_by, question.group))
   if membership.first_granted != question.first_granted { return none }

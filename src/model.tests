@@ -1,10 +1,11 @@
 // Runs generated sequences of changes beside a plain model of the spec. The model calls nothing of
 // the program's, and knows people only by number.
+import error
 import random
 import server/saved_state { Tx }
 import ./accounts
 import ./decisions
-import ./events { Side }
+import ./events { Answer, Side }
 import ./memberships
 import ./merges
 import ./reclaims
@@ -26,15 +27,24 @@ type Step =
   | split(u8)
   | reclaim(Who)
   | accept_all(Who)
+  | answer_as_staff(u8, Answer)
 
 data Edge { id: Stamp, a: Who, b: Who, time: Int }
 data Write { value: Text?, time: Int, is_copy: Bool = false }
+data Grant { role: Role, since: Int }
+
+// A question for staff: should this membership move?
+data Move { id: Stamp, key: Key, source: Who, target: Who, time: Int }
 
 type Model {
   edges: List<Edge> = [],
-  roles: Map<(Who, Key), Role> = Map(),
+  grants: Map<(Who, Key), Grant> = Map(),
   writes: Map<(Who, Key), Write> = Map(),  // The last that each identity made.
+  moves: List<Move> = [],
+  last_reclaimed: Map<Who, Int> = Map(),
 }
+
+fn is_employers(who: Who) -> Bool { who % 2 == 0 }
 
 fn Model.account(self, who: Who) -> List<Who> {
   var found: List<Who> = [who]
@@ -48,6 +58,29 @@ fn Model.account(self, who: Who) -> List<Who> {
   }
 
   found.sorted()
+}
+
+// What staff are to be asked once `edge` is undone, as the key, its holder and who would get it.
+fn Model.moves_after(self, edge: Edge) -> Set<(Key, Who, Who)> {
+  var moves = Set<(Key, Who, Who)>()
+  for (own, other) in [(@account(edge.a), @account(edge.b)), (@account(edge.b), @account(edge.a))] {
+    target = other.first_where(who => not is_employers(who)) else other[0]
+    for (holder, key), grant in @grants {
+      is_in_question = own.has(holder) and not is_employers(holder) and grant.since > edge.time
+      if is_in_question and not other.any(who => @grants.has((who, key))) {
+        moves.add((key, holder, target))
+      }
+    }
+  }
+
+  moves
+}
+
+fn Model.can_make(self, move: Move) -> Bool {
+  @grants.get((move.source, move.key)) is some(grant)
+    and grant.since < move.time
+    and not @grants.has((move.target, move.key))
+    and not (@last_reclaimed.get(move.target) is some(time) and time > move.time)
 }
 
 type World {
@@ -85,7 +118,7 @@ fn World.as_staff<T: Owned>(edit self, make: fn(edit State, edit Tx) -> T) -> T 
 
 // Returns the new session's id.
 fn World.sign_in(edit self, who: Who) -> Text {
-  employer: Text? = if who % 2 == 0 { "acme" } else { none }
+  employer: Text? = if is_employers(who) { "acme" } else { none }
   report = Report {
     issuer: "test",
     subject: "{who}",
@@ -124,8 +157,9 @@ fn World.grant(edit self, who: Who, key: Key, role: Role?) {
   id = copy @ids[who]
   if role is some(new) {
     @as_staff((state, tx) => memberships.grant(edit state, edit tx, id, key.name, new))
-    @model.roles[(who, key)] = new
-  } else if @model.roles.swap_remove((who, key)) is not none {
+    since = @model.grants.get((who, key))?.since else @time
+    @model.grants[(who, key)] = Grant { role: new, since }
+  } else if @model.grants.swap_remove((who, key)) is not none {
     @as_staff((state, tx) => memberships.revoke(edit state, edit tx, id, key.name))
   }
 }
@@ -188,6 +222,47 @@ fn World.split(edit self, at: Int) {
   edge = @model.edges.remove(at)
   outcome = @as_staff((state, tx) => splits.split(edit state, edit tx, edge.id))
   for who in [edge.a, edge.b] { @expect_nothing_lost(before, edge, who, outcome) }
+
+  moves = outcome.opened.filter_map(open => {
+    :membership(asked) = open.decision.question else return none
+    Move {
+      id: open.id,
+      key: Key.from_name(asked.group) else panic("nobody granted that"),
+      source: @number_of(asked.held_by),
+      target: @number_of(asked.move_to),
+      time: @time,
+    }
+  })
+
+  expect Set.of(moves.map(move => (move.key, move.source, move.target))) == @model.moves_after(edge)
+  @model.moves += moves
+}
+
+fn World.number_of(self, id: IdentityId) -> Who {
+  everyone.first_where(who => @ids[who] == id) else panic("there's no such identity")
+}
+
+// A move that's refused is declined instead.
+fn World.answer_as_staff(edit self, at: Int, wanted: Answer) {
+  move = @model.moves.remove(at)
+  if not @model.can_make(move) {
+    var trial = copy @state, tx = @new_tx("staff:sam", staff_role)
+    expect decisions.answer_as_staff(edit trial, edit tx, move.id, :accept) fails error.Error {
+      status: 409,
+      ..,
+    }
+  } else if wanted is :accept {
+    @answer(move, :accept)
+    held = @model.grants.swap_remove((move.source, move.key)) else panic("there's no such grant")
+    @model.grants[(move.target, move.key)] = Grant { role: held.role, since: @time }
+    return
+  }
+
+  @answer(move, :decline)
+}
+
+fn World.answer(edit self, move: Move, answer: Answer) {
+  @as_staff((state, tx) => decisions.answer_as_staff(edit state, edit tx, move.id, answer))
 }
 
 fn World.reclaim(edit self, who: Who) {
@@ -195,6 +270,7 @@ fn World.reclaim(edit self, who: Who) {
   @model.edges.retain(edge => edge.a != who and edge.b != who)
   @model.writes.retain(((writer, _), write) => writer != who or not write.is_copy)
   outcome = @as_staff((state, tx) => reclaims.reclaim(edit state, edit tx, id, "acme"))
+  @model.last_reclaimed[who] = @time
   expect decisions.page(@state, accounts.of_identity(@state, id), none, 1).items.is_empty()
   for edge in before.model.edges {
     if edge.a == who { @expect_nothing_lost(before, edge, edge.b, outcome) }
@@ -218,13 +294,15 @@ fn World.accept_all(edit self, who: Who) {
 
 // Each account has just the identities that merges have joined, and just what came through them.
 fn World.expect_model(self) {
+  expect @state.decisions.all_by(it => it.for_staff).keys()
+    == @model.moves.map(move => copy move.id)
   for who in everyone {
     (peers, account) = (@model.account(who), accounts.of_identity(@state, @ids[who]))
     expect account.identities.sorted() == peers.map(peer => copy @ids[peer])
 
     groups = memberships.of_account(@state, account)
     for key in Key.all {
-      roles = peers.filter_map(peer => @model.roles.get((peer, key)))
+      roles = peers.filter_map(peer => @model.grants.get((peer, key))?.role)
       expect groups.get(key.name)?.role == roles.max_by(role => Int(role))
 
       written =
@@ -247,8 +325,11 @@ fn run(steps: [Step]) {
         world.merge(a, b, choice)
       }
       :split(n) => if not world.model.edges.is_empty() { world.split(n % world.model.edges.size) }
-      :reclaim(who) => if who % 2 == 0 { world.reclaim(who) }
+      :reclaim(who) => if is_employers(who) { world.reclaim(who) }
       :accept_all(who) => world.accept_all(who)
+      :answer_as_staff(n, answer) => if not world.model.moves.is_empty() {
+        world.answer_as_staff(n % world.model.moves.size, answer)
+      }
     }
 
     world.expect_model()
@@ -270,6 +351,21 @@ test "so does a long one that's mostly settings and merges" (seed: u16) {
       9 => :split(u8(a))
       10 => :reclaim(a)
       else => :accept_all(a)
+    }
+  }))
+}
+
+test "and one that's mostly memberships, splits and answers by staff" (seed: u16) {
+  var rng = random.new(seed)
+  run(List.filled_by(60, _ => {
+    (a, b, key) = (rng.below(5), rng.below(5), Key.all[rng.below(2)])
+    match rng.below(16) {
+      0..=3 => Step.grant(a, key, Role.all[rng.below(4)])
+      4..=7 => :grant(a, key, none)
+      8..=9 => :merge(a, b, none)
+      10..=12 => :split(u8(a))
+      13 => :reclaim(a)
+      else => :answer_as_staff(u8(a), if b == 0 { :decline } else { :accept })
     }
   }))
 }

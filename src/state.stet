@@ -159,6 +159,10 @@ pub spec fn State.has_same_holdings(self, other: State) -> Bool {
   identical(@memberships, other.memberships) and identical(@settings, other.settings)
 }
 
+pub spec fn State.is_personal(self, identity: IdentityId) -> Bool {
+  @identities.row(identity) is some(row) and row.employer is none
+}
+
 pub spec fn State.is_unlinked(self, identity: IdentityId) -> Bool {
   every id: Stamp {
     if @links.row(id) is some(link) {
@@ -242,6 +246,18 @@ pub State is saved_state.Stored {
     by_staff = memberships.all_changes(before.memberships, (_, _, _) => tx.role == staff_role)
     kept_memberships = tx.keeps_rule("only staff change memberships", by_staff)
     proved require kept_memberships
+
+    // Such a membership can be revoked, but not in the same change as any is granted.
+    takes_only_personal = memberships.all_changes(before.memberships, ((id, _), _, new_row) => {
+      new_row is not none or before.identities.get(id)?.employer is none
+    })
+
+    grants_nothing = memberships.all_changes(before.memberships, (_, _, new_row) => new_row is none)
+    kept_with_employer = tx.keeps_rule(
+      "no membership is moved off an employer's identity",
+      takes_only_personal or grants_nothing,
+    )
+    proved require kept_with_employer
 
     by_holder = settings.all_changes(before.settings, ((identity, _), _, _) => {
       before.sessions.get(tx.user_id)?.identity == identity

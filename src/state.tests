@@ -69,6 +69,34 @@ test "only staff change memberships" {
     == "only staff change memberships"
 }
 
+fn take_from_bo(edit state: State) {
+  state.memberships.remove((bo, "wiki"))
+  record(edit state, bo, "2")
+}
+
+test "no membership is moved off an employer's identity" {
+  var before = two_people()
+  held = Membership {
+    role: :owner,
+    granted_by: "test",
+    granted_at: Moment.epoch(),
+    first_granted: "1",
+  }
+
+  before.memberships.put((bo, "wiki"), held)
+  employer: Label? = each(none, "acme")
+  before.identities.put(bo, Identity { ..before.identity(bo), employer })
+
+  expect broken(before, "staff:sam", staff_role, state => take_from_bo(edit state)) == ""
+  moved = broken(before, "staff:sam", staff_role, state => {
+    take_from_bo(edit state)
+    grant_to_ann(edit state, ann)
+  })
+
+  expect moved
+    == if employer is none { "" } else { "no membership is moved off an employer's identity" }
+}
+
 test "history is complete, and is never rewritten" {
   expect broken_by_staff(state => grant_to_ann(edit state, bo))
     == "every change is in its identity's history"
