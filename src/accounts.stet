@@ -24,6 +24,10 @@ pub fn of_identity(state: State, start: IdentityId) -> Account {
 
   claim every id in result.identities { id == start or not state.is_unlinked(id) }
 
+  // It has every identity and every link that's joined to it, each once and in order.
+  claim is_whole(state, result)
+  claim is_in_order(state, result)
+
   var identities: List<IdentityId> = [start], links = List<(Stamp, Link)>(), done = 0
   while done < identities.size {
     invariant identities.has(start)
@@ -37,8 +41,27 @@ pub fn of_identity(state: State, start: IdentityId) -> Account {
       }
     }
 
+    invariant 0 <= done <= identities.size
+    invariant identities.all_distinct(it => it) and links.all_distinct(it => it.0)
+    invariant every i in 0..done { has_links_of(state, identities[i], identities, links) }
+    invariant every (id, link) in links {
+      identical(state.links.row(id), some(link))
+        and any i in 0..done { identities[i] == link.first.identity }
+    }
+
     identity = identities[done]
-    for (id, link) in state.links.all_with_key(it => it.end, identity).to_list() {
+    rows = state.links.all_with_key(it => it.end, identity).to_list()
+    for at, (id, link) in rows {
+      invariant done < identities.size and identities[done] == identity
+      invariant identities.all_distinct(it => it) and links.all_distinct(it => it.0)
+      invariant every i in 0..done { has_links_of(state, identities[i], identities, links) }
+      invariant every j in 0..at { has_link(identity, rows[j].0, rows[j].1, identities, links) }
+      invariant every (key, found) in links {
+        identical(state.links.row(key), some(found))
+          and ((any i in 0..done { identities[i] == found.first.identity })
+            or (found.first.identity == identity and any j in 0..at { rows[j].0 == key }))
+      }
+
       invariant identities.has(start)
       invariant if state.is_unlinked(start) {
         every found in identities { found == start }
@@ -60,6 +83,55 @@ pub fn of_identity(state: State, start: IdentityId) -> Account {
   identities.sort_by(id => (state.identity(id).employer is not none, id))
   links.sort_by(((id, _)) => id)
   Account { identities, links }
+}
+
+// Whether each link has both ends in the account and is one of its links, or has neither.
+spec fn is_whole(state: State, account: Account) -> Bool {
+  (every (id, link) in account.links {
+    identical(state.links.row(id), some(link)) and account.identities.has(link.first.identity)
+  })
+    and every id: Stamp {
+      if state.links.row(id) is some(link) {
+        account.identities.has(link.first.identity) == account.identities.has(link.second.identity)
+          and (not account.identities.has(link.first.identity)
+            or any row in account.links { row.0 == id })
+      }
+    }
+}
+
+spec fn is_in_order(state: State, account: Account) -> Bool {
+  account.identities.strictly_sorted((a, b) => comes_before(state, a, b))
+    and account.links.strictly_sorted((a, b) => a.0 < b.0)
+}
+
+spec fn comes_before(state: State, a: IdentityId, b: IdentityId) -> Bool {
+  if state.is_personal(a) == state.is_personal(b) { a < b } else { state.is_personal(a) }
+}
+
+spec fn has_links_of(
+  state: State,
+  end: IdentityId,
+  identities: [IdentityId],
+  links: [(Stamp, Link)],
+) -> Bool {
+  every id: Stamp {
+    if state.links.row(id) is some(link)
+        and (link.first.identity == end or link.second.identity == end) {
+      has_link(end, id, link, identities, links)
+    }
+  }
+}
+
+spec fn has_link(
+  end: IdentityId,
+  id: Stamp,
+  link: Link,
+  identities: [IdentityId],
+  links: [(Stamp, Link)],
+) -> Bool {
+  identities.has(link.first.identity)
+    and identities.has(link.second.identity)
+    and (link.first.identity != end or any row in links { row.0 == id })
 }
 
 spec fn no_link_leaves(state: State, group: Set<IdentityId>) -> Bool {
