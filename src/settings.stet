@@ -6,7 +6,7 @@ import server/saved_state { Tx }
 import ./accounts { Account }
 import ./events { SettingChange }
 import ./history
-import ./state { Setting, State }
+import ./state { Link, Setting, State }
 import ./values { IdentityId, Name, Stamp, Value }
 
 pub const max_per_identity = 100
@@ -30,15 +30,27 @@ fn is_withheld(state: State, identity: IdentityId, setting: Setting) -> Bool {
 }
 
 pub fn of_account(state: State, account: Account) -> Map<Name, Resolved> {
-  var found = Map<Name, Resolved>()
-  for identity in account.identities {
-    for ((_, name), setting) in state.settings.all().under(identity).to_list() {
-      if is_withheld(state, identity, setting) { continue }
-      keeper = account.links.last_where(((id, link)) => {
-        id > setting.stamp and link.kept.get(name) == identity
-      })
+  // Each value came through one of the account's own identities, and the latest is in use.
+  claim every name, resolved in result { is_resolved(state, account, name, resolved) }
 
-      var held = Held { identity, setting, kept_by: keeper.map(((id, _)) => copy id) }
+  // Every value that came through them is in use or set aside.
+  claim every identity in account.identities { has_all_of(state, identity, result) }
+
+  var found = Map<Name, Resolved>()
+  for done, identity in account.identities {
+    invariant every name, resolved in found { is_resolved(state, account, name, resolved) }
+    invariant every i in 0..done { has_all_of(state, account.identities[i], found) }
+
+    rows = state.settings.all().under(identity).to_list()
+    for at, ((_, name), setting) in rows {
+      invariant every key, resolved in found { is_resolved(state, account, key, resolved) }
+      invariant every i in 0..done { has_all_of(state, account.identities[i], found) }
+      invariant every j in 0..at {
+        not counts(state, identity, rows[j].1) or lists(found, rows[j].0.1, identity)
+      }
+
+      if is_withheld(state, identity, setting) { continue }
+      var held = Held { identity, setting, kept_by: keeper(account, identity, name, setting) }
       if edit found.get(name) is some(resolved) {
         if held.in_use_since() > resolved.in_use.in_use_since() {
           swap(edit held, edit resolved.in_use)
@@ -52,6 +64,16 @@ pub fn of_account(state: State, account: Account) -> Map<Name, Resolved> {
   }
 
   found
+}
+
+fn keeper(account: Account, identity: IdentityId, name: Name, setting: Setting) -> Stamp? {
+  claim is_last_to_keep(account, name, Held { identity, setting, kept_by: result })
+
+  at = try account.links.find_last_where(((id, link)) => {
+    id > setting.stamp and link.kept.get(name) == identity
+  })
+
+  account.links[at].0
 }
 
 // Sets a value for the account that `identity` is in, or removes it if `value` is none.
@@ -112,4 +134,56 @@ spec fn changes_only_those_of(identity: IdentityId, before: State, after: State)
   every key: (IdentityId, Name) {
     key.0 == identity or identical(after.settings.row(key), before.settings.row(key))
   }
+}
+
+// Whether a stored setting is one that its identity's present holder may see.
+pub spec fn counts(state: State, identity: IdentityId, setting: Setting) -> Bool {
+  is_own_value = setting.value is not none and setting.copied_from is none
+  is_own_value or not (state.identities.row(identity)?.reclaimed is some(at) and setting.stamp < at)
+}
+
+spec fn is_resolved(state: State, account: Account, name: Name, resolved: Resolved) -> Bool {
+  is_held(state, account, name, resolved.in_use) and every held in resolved.set_aside {
+    is_held(state, account, name, held) and since(held) <= since(resolved.in_use)
+  }
+}
+
+spec fn since(held: Held) -> Stamp { held.kept_by else held.setting.stamp }
+
+spec fn is_held(state: State, account: Account, name: Name, held: Held) -> Bool {
+  account.identities.has(held.identity)
+    and identical(state.settings.row((held.identity, name)), some(held.setting))
+    and counts(state, held.identity, held.setting)
+    and is_last_to_keep(account, name, held)
+}
+
+// Whether `kept_by` is the last of the account's merges to keep the value, or none if none has.
+spec fn is_last_to_keep(account: Account, name: Name, held: Held) -> Bool {
+  links = account.links
+  match held.kept_by {
+    none => every i in 0..links.size { not keeps(links[i], name, held) }
+    some(merge) => any at in 0..links.size {
+      links[at].0 == merge
+        and keeps(links[at], name, held)
+        and every i in at + 1..links.size { not keeps(links[i], name, held) }
+    }
+  }
+}
+
+spec fn keeps(merge: (Stamp, Link), name: Name, held: Held) -> Bool {
+  merge.0 > held.setting.stamp and merge.1.kept.get(name) == held.identity
+}
+
+spec fn has_all_of(state: State, identity: IdentityId, found: Map<Name, Resolved>) -> Bool {
+  every name: Name {
+    if state.settings.row((identity, name)) is some(setting) and counts(state, identity, setting) {
+      lists(found, name, identity)
+    }
+  }
+}
+
+spec fn lists(found: Map<Name, Resolved>, name: Name, identity: IdentityId) -> Bool {
+  found.get(name) is some(resolved)
+    and (resolved.in_use.identity == identity
+      or any held in resolved.set_aside { held.identity == identity })
 }
