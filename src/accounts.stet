@@ -11,7 +11,7 @@ pub fn of_identity(state: State, start: IdentityId) -> Account {
   claim result.identities.has(start)
 
   // Only a chain of links puts two identities in one account.
-  claim every group: Set<IdentityId> {
+  claim every group: List<IdentityId> {
     if group.has(start) and no_link_leaves(state, group) {
       every id in result.identities { group.has(id) }
     }
@@ -35,7 +35,7 @@ pub fn of_identity(state: State, start: IdentityId) -> Account {
       every found in identities { found == start }
     }
 
-    invariant every group: Set<IdentityId> {
+    invariant every group: List<IdentityId> {
       if group.has(start) and no_link_leaves(state, group) {
         every found in identities { group.has(found) }
       }
@@ -83,6 +83,22 @@ pub fn of_identity(state: State, start: IdentityId) -> Account {
   identities.sort_by(id => (state.identity(id).employer is not none, id))
   links.sort_by(((id, _)) => id)
   Account { identities, links }
+}
+
+// The claims above leave only one answer, so it can't matter how the links came to be as they are.
+pub proof fn depends_only_on_rows(a: State, b: State, start: IdentityId) {
+  require identical(a.identities, b.identities)
+  require every id: Stamp { identical(a.links.row(id), b.links.row(id)) }
+  claim if of_identity(a, start) returns first and of_identity(b, start) returns second {
+    identical(first, second)
+  }
+
+  if of_identity(a, start) returns first and of_identity(b, start) returns second {
+    prove no_link_leaves(b, first.identities)
+    prove no_link_leaves(a, second.identities)
+    same_members_sorted(first.identities, second.identities, (x, y) => comes_before(a, x, y))
+    same_members_sorted(first.links, second.links, (x, y) => x.0 < y.0)
+  }
 }
 
 // Whether each link has both ends in the account and is one of its links, or has neither.
@@ -134,7 +150,7 @@ spec fn has_link(
     and (link.first.identity != end or any row in links { row.0 == id })
 }
 
-spec fn no_link_leaves(state: State, group: Set<IdentityId>) -> Bool {
+spec fn no_link_leaves(state: State, group: List<IdentityId>) -> Bool {
   every id: Stamp {
     if state.links.row(id) is some(link) {
       group.has(link.first.identity) == group.has(link.second.identity)
