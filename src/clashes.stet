@@ -17,11 +17,17 @@ pub data Settlement {
 // A clash that isn't in `choices` goes to `mine`, the account that the customer is using. Fails if
 // a choice is about something that doesn't clash, since the customer then saw different accounts.
 pub fn settle(state: State, mine: Account, other: Account, choices: Map<Text, Side>) -> Settlement {
+  claim if choices.is_empty() { succeeds }
+
   var settlement = Settlement { memberships: membership_clashes(state, mine, other) }
   my_settings = settings.of_account(state, mine)
   for name, own in my_settings { settlement.kept[name] = own.in_use.identity }
 
   for name, theirs in settings.of_account(state, other) {
+    invariant if choices.is_empty() {
+      every clash in settlement.settings { not clash.was_chosen }
+    }
+
     own = my_settings.get(name)
     if own?.value() is none {
       settlement.kept[name] = theirs.in_use.identity

@@ -6,7 +6,7 @@ import ./clashes { Settlement }
 import ./events { Merged, Side }
 import ./history
 import ./state { End, Link, Session, State }
-import ./values { Stamp }
+import ./values { IdentityId, Stamp }
 
 pub const max_identities = 10
 
@@ -18,6 +18,26 @@ const max_open_decisions = 1000
 pub data Pair { mine: Account, other: Account, my_end: End, other_end: End }
 
 pub fn Pair.of(state: State, my_session: Str, other_session: Str, now: Moment) -> Pair {
+  // Two new sign-ins to different accounts are enough, within the limits.
+  claim if new_sign_in(state, my_session, now) is some(me)
+      and new_sign_in(state, other_session, now) is some(them)
+      and accounts.of_identity(state, me) returns own
+      and accounts.of_identity(state, them) returns theirs
+      and open_decisions(state, own) returns own_open
+      and open_decisions(state, theirs) returns their_open {
+    succeeds
+      == (not own.identities.has(them)
+        and own.identities.size + theirs.identities.size <= 10
+        and own_open + their_open <= 1000)
+  }
+
+  claim if succeeds {
+    result.my_end.session == my_session
+      and result.other_end.session == other_session
+      and new_sign_in(state, my_session, now) == result.my_end.identity
+      and new_sign_in(state, other_session, now) == result.other_end.identity
+  }
+
   my_end = proved_end(state, my_session, now)
   other_end = proved_end(state, other_session, now)
   mine = accounts.of_identity(state, my_end.identity)
@@ -30,12 +50,22 @@ pub fn Pair.of(state: State, my_session: Str, other_session: Str, now: Moment) -
     fail error.conflict("The account would have too many identities.", code: "too_many_identities")
   }
 
-  everyone = mine.identities + other.identities
-  if everyone.sum(id => state.decisions.count_by(it => it.for_customer, id)) > max_open_decisions {
+  if open_decisions(state, mine) + open_decisions(state, other) > max_open_decisions {
     fail error.conflict("Answer some open decisions first.", code: "too_many_decisions")
   }
 
   Pair { mine, other, my_end, other_end }
+}
+
+fn open_decisions(state: State, account: Account) -> Int {
+  account.identities.sum(id => state.decisions.count_by(it => it.for_customer, id))
+}
+
+// The session's identity, if it signed in under ten minutes ago and hasn't proved a merge.
+spec fn new_sign_in(state: State, id: Str, now: Moment) -> IdentityId? {
+  session = try state.sessions.row(id)
+  is_new = 0s <= now - session.started < 10m and not session.has_proved_a_merge
+  if is_new { session.identity } else { none }
 }
 
 pub fn no_proof() -> error.Error {
@@ -67,6 +97,19 @@ pub fn merge(
   }
 
   claim if succeeds { state.records_links_since(old state) }
+
+  // The link joins the two identities that signed in.
+  claim if succeeds {
+    state.links.row(result.id) is some(made)
+      and new_sign_in(old state, (old tx).user_id, (old tx).now) == made.first.identity
+      and new_sign_in(old state, other_session, (old tx).now) == made.second.identity
+  }
+
+  // Only a choice can get two accounts that may be merged refused.
+  claim if choices.is_empty()
+      and Pair.of(old state, (old tx).user_id, other_session, (old tx).now) returns _ {
+    succeeds
+  }
 
   pair = Pair.of(state, tx.user_id, other_session, tx.now)
   settlement = clashes.settle(state, pair.mine, pair.other, choices)
