@@ -23,9 +23,14 @@ pub fn ask_about_settings(
   merged: Map<Name, Resolved>,
   part: Account,
 ) -> List<Open> {
+  claim identical(state, State { ..old state, decisions: state.decisions })
+  claim only_asks(part, old state, state)
+
   var opened = List<Open>()
   own = settings.of_account(state, part)
   for name, was in merged {
+    invariant only_asks(part, old state, state)
+
     why = reason_to_ask(merge, was, own.get(name), part) else continue
     question = SettingQuestion {
       name,
@@ -38,6 +43,16 @@ pub fn ask_about_settings(
   }
 
   opened
+}
+
+// Whether the decisions differ only by new ones for `part`.
+spec fn only_asks(part: Account, before: State, after: State) -> Bool {
+  every id: Stamp {
+    identical(after.decisions.row(id), before.decisions.row(id))
+      or (before.decisions.row(id) is none
+        and after.decisions.row(id) is some(new)
+        and part.identities.has(new.identity))
+  }
 }
 
 fn reason_to_ask(merge: Stamp, was: Resolved, own: Resolved?, part: Account) -> Why? {
@@ -204,12 +219,42 @@ pub fn hand_over(edit state: State, edit tx: Tx, reclaimed: IdentityId, heir: Id
   claim identical(state, State { ..old state, decisions: state.decisions, history: state.history })
   claim state.keeps_history_of(old state)
 
-  for (id, decision) in state.decisions.all_with_key(it => it.for_customer, reclaimed).to_list() {
+  claim keeps_others(old state, state, reclaimed)
+  claim if heir != reclaimed { state.asks_nothing_of(reclaimed) }
+  claim every id: Stamp {
+    if (old state).decisions.row(id) is some(was) and was.is_for(reclaimed) {
+      is_handed_over(state, id, was, heir)
+    }
+  }
+
+  rows = state.decisions.all_with_key(it => it.for_customer, reclaimed).to_list()
+  for done, (id, decision) in rows {
     invariant state.keeps_history_of(old state)
+    invariant every i in 0..done { is_handed_over(state, rows[i].0, rows[i].1, heir) }
+    invariant every key: Stamp {
+      identical(state.decisions.row(key), (old state).decisions.row(key))
+        or any i in 0..done { rows[i].0 == key }
+    }
 
     match heir {
       some(identity) => state.decisions.put(id, Decision { ..decision, identity })
       none => close(edit state, edit tx, Open { id, decision }, :decline)
+    }
+  }
+}
+
+spec fn is_handed_over(state: State, id: Stamp, was: Decision, heir: IdentityId?) -> Bool {
+  match heir {
+    some(identity) => identical(state.decisions.row(id), some(Decision { ..was, identity }))
+    none => state.decisions.row(id) is none
+  }
+}
+
+// Whether each decision that was open still is, unless it was for the holder of `identity`.
+pub spec fn keeps_others(before: State, after: State, identity: IdentityId) -> Bool {
+  every id: Stamp {
+    if before.decisions.row(id) is some(was) and not was.is_for(identity) {
+      identical(after.decisions.row(id), some(was))
     }
   }
 }

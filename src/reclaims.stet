@@ -9,20 +9,35 @@ import ./history
 import ./proposals
 import ./settings
 import ./splits { Outcome }
-import ./state { Identity, State }
+import ./state { Identity, Link, State }
 import ./values { IdentityId, Label, Stamp }
 
 // Leaves the identity alone in its account, with the memberships and settings that came through it.
 // The outcome's first part is that account.
 pub fn reclaim(edit state: State, edit tx: Tx, id: IdentityId, employer: Label) -> Outcome {
   claim succeeds == ((old state).identities.row(id)?.employer == employer)
+  claim if fails { identical(state, old state) }
   claim state.has_same_holdings(old state)
+  claim state.records_links_since(old state)
+
+  // The identity is cut off, and has nothing left that leads to the customer.
   claim if succeeds { state.is_unlinked(id) }
   claim if succeeds {
     every session: Text { state.sessions.row(session)?.identity != id }
   }
 
-  claim state.records_links_since(old state)
+  claim if succeeds and (old state).has_no_self_link() { state.asks_nothing_of(id) }
+  claim if succeeds {
+    state.identities.row(id) is some(taken)
+      and taken.addresses.is_empty()
+      and taken.reclaimed is not none
+  }
+
+  // Other merges stand, as do other identities and their sessions and decisions. None is added.
+  claim state.identities.differs_only_at(old state.identities, id)
+  claim keeps_other_links(old state, state, id)
+  claim keeps_other_sessions(old state, state, id)
+  claim decisions.keeps_others(old state, state, id)
 
   identity = error.found(state.identities.get(id))
   if identity.employer != employer {
@@ -30,8 +45,44 @@ pub fn reclaim(edit state: State, edit tx: Tx, id: IdentityId, employer: Label) 
   }
 
   merged = settings.of_account(state, accounts.of_identity(state, id))
+  links = undo_merges(edit state, edit tx, id)
+  end_sessions(edit state, id)
 
-  // The employer could sign in as this identity, so no merge that it proved can be trusted.
+  neighbors = links.map(((_, link)) => link.across_from(id))
+  decisions.hand_over(edit state, edit tx, id, heir: neighbors.first())
+  proposals.after_reclaim(edit state, id, neighbors)
+
+  prove state.records_links_since(old state)
+
+  var outcome = Outcome { parts: [accounts.of_identity(state, id)] }
+  for (merge, link) in links {
+    invariant if (old state).has_no_self_link() { state.asks_nothing_of(id) }
+    invariant decisions.keeps_others(old state, state, id)
+
+    part = accounts.of_identity(state, link.across_from(id))
+    outcome.opened += decisions.ask_about_settings(edit state, edit tx, merge, merged, part)
+    outcome.parts.push(part)
+  }
+
+  prove state.records_links_since(old state)
+
+  // This comes last, since it hides from customers all that's been recorded for the identity so
+  // far, and the values that were copied to it.
+  state.identities.put(id, Identity { ..identity, addresses: [], reclaimed: tx.new_id() })
+  history.record(edit state, edit tx, id, :reclaimed(Reclaimed { employer }))
+  outcome
+}
+
+// The employer could sign in as this identity, so no merge that it proved can be trusted. Returns
+// those merges, oldest first.
+fn undo_merges(edit state: State, edit tx: Tx, id: IdentityId) -> List<(Stamp, Link)> {
+  claim identical(state, State { ..old state, links: state.links, history: state.history })
+  claim state.is_unlinked(id) and keeps_other_links(old state, state, id)
+  claim state.records_links_since(old state)
+  claim if (old state).has_no_self_link() {
+    every (_, link) in result { link.first.identity != link.second.identity }
+  }
+
   links = state.links.all_with_key(it => it.end, id).to_list()
   for done, (merge, link) in links {
     invariant every key: Stamp {
@@ -42,31 +93,38 @@ pub fn reclaim(edit state: State, edit tx: Tx, id: IdentityId, employer: Label) 
     }
 
     invariant state.keeps_history_of(old state) and state.records_links_since(old state)
-    invariant every key: Stamp {
-      state.links.row(key) is none or identical(state.links.row(key), (old state).links.row(key))
-    }
+    invariant keeps_other_links(old state, state, id)
 
     splits.unlink(edit state, edit tx, merge, link, :reclaimed)
   }
 
+  links
+}
+
+fn end_sessions(edit state: State, id: IdentityId) {
+  claim identical(state, State { ..old state, sessions: state.sessions })
+  claim every session: Text { state.sessions.row(session)?.identity != id }
+  claim keeps_other_sessions(old state, state, id)
+
   for session in state.sessions.all_with_key(it => it.identity, id).keys() {
+    invariant keeps_other_sessions(old state, state, id)
+
     state.sessions.remove(session)
   }
+}
 
-  neighbors = links.map(((_, link)) => link.across_from(id))
-  decisions.hand_over(edit state, edit tx, id, heir: neighbors.first())
-  proposals.after_reclaim(edit state, id, neighbors)
-
-  var outcome = Outcome { parts: [accounts.of_identity(state, id)] }
-  for (merge, link) in links {
-    part = accounts.of_identity(state, link.across_from(id))
-    outcome.opened += decisions.ask_about_settings(edit state, edit tx, merge, merged, part)
-    outcome.parts.push(part)
+spec fn keeps_other_links(before: State, after: State, id: IdentityId) -> Bool {
+  every key: Stamp {
+    identical(after.links.row(key), before.links.row(key))
+      or (after.links.row(key) is none
+        and before.links.row(key) is some(link)
+        and (link.first.identity == id or link.second.identity == id))
   }
+}
 
-  // This comes last, since it hides from customers all that's been recorded for the identity so
-  // far, and the values that were copied to it.
-  state.identities.put(id, Identity { ..identity, addresses: [], reclaimed: tx.new_id() })
-  history.record(edit state, edit tx, id, :reclaimed(Reclaimed { employer }))
-  outcome
+spec fn keeps_other_sessions(before: State, after: State, id: IdentityId) -> Bool {
+  every key: Text {
+    identical(after.sessions.row(key), before.sessions.row(key))
+      or (after.sessions.row(key) is none and before.sessions.row(key)?.identity == id)
+  }
 }

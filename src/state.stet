@@ -104,6 +104,10 @@ pub data Setting {
 // An open question that undoing `merge` left, about the account that `identity` is in.
 pub data Decision { identity: IdentityId, merge: Stamp, opened_at: Moment, question: Question }
 
+pub spec fn Decision.is_for(self, customer: IdentityId) -> Bool {
+  @identity == customer and @question is :setting(_)
+}
+
 pub data DecisionIndexes { for_customer: store.Index<IdentityId>, for_staff: store.Index<Stamp> }
 
 DecisionIndexes is store.Indexes<Stamp, Decision> {
@@ -168,6 +172,20 @@ pub spec fn State.is_unlinked(self, identity: IdentityId) -> Bool {
     if @links.row(id) is some(link) {
       link.first.identity != identity and link.second.identity != identity
     }
+  }
+}
+
+// `State.rules` keeps this true, but a proof starts from any rows at all.
+pub spec fn State.has_no_self_link(self) -> Bool {
+  every id: Stamp {
+    if @links.row(id) is some(link) { link.first.identity != link.second.identity }
+  }
+}
+
+// Whether no open decision is for whoever is signed in as `identity`.
+pub spec fn State.asks_nothing_of(self, identity: IdentityId) -> Bool {
+  every id: Stamp {
+    not (@decisions.row(id) is some(open) and open.is_for(identity))
   }
 }
 
