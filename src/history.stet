@@ -12,6 +12,9 @@ pub fn actor(tx: Tx) -> Text {
 }
 
 pub fn record(edit state: State, edit tx: Tx, identity: IdentityId, what: What) {
+  claim identical(state, State { ..old state, history: state.history })
+  claim state.keeps_history_of(old state) and state.has_more_history(old state, identity)
+
   record_for_all(edit state, edit tx, [identity], what)
 }
 

@@ -91,6 +91,8 @@ pub fn keep_apart(edit state: State, first: Account, second: Account) {
 
 // `neighbors` were joined only through the reclaimed identity, and may well be one person's.
 pub fn after_reclaim(edit state: State, reclaimed: IdentityId, neighbors: [IdentityId]) {
+  claim identical(state, State { ..old state, pairs: state.pairs })
+
   for (_, other) in state.pairs.all().under(reclaimed).keys() {
     state.pairs.remove((reclaimed, other))
     if state.pairs.get((other, reclaimed)) == :separated_by_reclaim {

@@ -9,16 +9,17 @@ import ./history
 import ./proposals
 import ./settings
 import ./splits { Outcome }
-import ./state { Identity, Link, State }
+import ./state { check_role, Identity, Link, links_stay_recorded, staff_role, State }
 import ./values { IdentityId, Label, Stamp }
 
 // Leaves the identity alone in its account, with the memberships and settings that came through it.
 // The outcome's first part is that account.
 pub fn reclaim(edit state: State, edit tx: Tx, id: IdentityId, employer: Label) -> Outcome {
-  claim succeeds == ((old state).identities.row(id)?.employer == employer)
+  claim succeeds
+    == ((old tx).role == staff_role and (old state).identities.row(id)?.employer == employer)
   claim if fails { identical(state, old state) }
   claim state.has_same_holdings(old state)
-  claim state.records_links_since(old state)
+  claim state.keeps_history_of(old state) and state.records_links_since(old state)
 
   // The identity is cut off, and has nothing left that leads to the customer.
   claim if succeeds { state.is_unlinked(id) }
@@ -39,6 +40,7 @@ pub fn reclaim(edit state: State, edit tx: Tx, id: IdentityId, employer: Label) 
   claim keeps_other_sessions(old state, state, id)
   claim decisions.keeps_others(old state, state, id)
 
+  check_role(tx, staff_role)
   identity = error.found(state.identities.get(id))
   if identity.employer != employer {
     fail error.conflict("That isn't this employer's identity.", code: "not_the_employer")
@@ -46,13 +48,12 @@ pub fn reclaim(edit state: State, edit tx: Tx, id: IdentityId, employer: Label) 
 
   merged = settings.of_account(state, accounts.of_identity(state, id))
   links = undo_merges(edit state, edit tx, id)
+  spec unlinked = state
   end_sessions(edit state, id)
 
   neighbors = links.map(((_, link)) => link.across_from(id))
   decisions.hand_over(edit state, edit tx, id, heir: neighbors.first())
   proposals.after_reclaim(edit state, id, neighbors)
-
-  prove state.records_links_since(old state)
 
   var outcome = Outcome { parts: [accounts.of_identity(state, id)] }
   for (merge, link) in links {
@@ -64,12 +65,11 @@ pub fn reclaim(edit state: State, edit tx: Tx, id: IdentityId, employer: Label) 
     outcome.parts.push(part)
   }
 
-  prove state.records_links_since(old state)
-
   // This comes last, since it hides from customers all that's been recorded for the identity so
   // far, and the values that were copied to it.
   state.identities.put(id, Identity { ..identity, addresses: [], reclaimed: tx.new_id() })
   history.record(edit state, edit tx, id, :reclaimed(Reclaimed { employer }))
+  proof links_stay_recorded(old state, unlinked, state)
   outcome
 }
 
@@ -78,7 +78,7 @@ pub fn reclaim(edit state: State, edit tx: Tx, id: IdentityId, employer: Label) 
 fn undo_merges(edit state: State, edit tx: Tx, id: IdentityId) -> List<(Stamp, Link)> {
   claim identical(state, State { ..old state, links: state.links, history: state.history })
   claim state.is_unlinked(id) and keeps_other_links(old state, state, id)
-  claim state.records_links_since(old state)
+  claim state.keeps_history_of(old state) and state.records_links_since(old state)
   claim if (old state).has_no_self_link() {
     every (_, link) in result { link.first.identity != link.second.identity }
   }

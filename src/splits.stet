@@ -20,7 +20,7 @@ pub fn split(edit state: State, edit tx: Tx, merge: Stamp) -> Outcome {
   claim state.has_same_holdings(old state) and identical(state.identities, old state.identities)
   claim succeeds == ((old state).links.row(merge) is not none)
   claim state.links.row(merge) is none and state.links.differs_only_at(old state.links, merge)
-  claim state.records_links_since(old state)
+  claim state.keeps_history_of(old state) and state.records_links_since(old state)
 
   link = error.found(state.links.get(merge))
   merged = settings.of_account(state, accounts.of_identity(state, link.first.identity))

@@ -2,6 +2,7 @@
 import error
 import server/saved_state { Tx }
 import server/store
+import ./accounts
 import ./events { Event, Question }
 import ./values { AccountId, Address, IdentityId, Label, Name, Role, Stamp, Value }
 
@@ -211,6 +212,12 @@ pub spec fn State.records_links_since(self, earlier: State) -> Bool {
   }
 }
 
+pub proof fn links_stay_recorded(first: State, middle: State, last: State) {
+  require middle.keeps_history_of(first) and middle.records_links_since(first)
+  require last.keeps_history_of(middle) and identical(last.links, middle.links)
+  claim last.keeps_history_of(first) and last.records_links_since(first)
+}
+
 spec fn State.history_size(self, identity: IdentityId) -> Int {
   @history.count_in(:under(identity))
 }
@@ -238,6 +245,21 @@ pub State is saved_state.Stored {
       tx.keeps_rule("an identity keeps its login, its employer and its account id", identities_last)
     proved require kept_identities
 
+    // `reclaimed` is all that hides the earlier holder's history and copies from the next.
+    reclaims_are_whole = identities.all_changes(before.identities, (id, old_row, new_row) => {
+      new_row?.reclaimed == old_row?.reclaimed
+        or (tx.role == staff_role
+          and new_row?.employer is not none
+          and new_row?.reclaimed is not none
+          and after.is_cut_off(id))
+    })
+
+    kept_reclaims = tx.keeps_rule(
+      "a reclaim is by staff, cuts its identity off, and is never erased",
+      reclaims_are_whole,
+    )
+    proved require kept_reclaims
+
     // A session is what proves control, so the next rule is only as good as this one.
     sessions_are_real = sessions.all_changes(before.sessions, (_, old_row, new_row) => {
       session = new_row else return true
@@ -260,6 +282,15 @@ pub State is saved_state.Stored {
 
     kept_control = tx.keeps_rule("a merge takes a new sign-in to each account", control_proved)
     proved require kept_control
+
+    // A split changes what an account has, though it changes no membership or setting.
+    split_from_inside = tx.role == staff_role or links.all_old_rows(before.links, link => {
+      before.sessions.get(tx.user_id) is some(session)
+        and accounts.of_identity(before, session.identity).identities.has(link.first.identity)
+    })
+
+    kept_merges = tx.keeps_rule("only staff or its own account undo a merge", split_from_inside)
+    proved require kept_merges
 
     by_staff = memberships.all_changes(before.memberships, (_, _, _) => tx.role == staff_role)
     kept_memberships = tx.keeps_rule("only staff change memberships", by_staff)
@@ -303,6 +334,22 @@ pub State is saved_state.Stored {
     kept_history = tx.keeps_rule("history is never rewritten", history_is_fixed)
     proved require kept_history
   }
+}
+
+// Whether the identity has no link and no session.
+fn State.is_cut_off(self, identity: IdentityId) -> Bool {
+  claim if @is_unlinked(identity) and every id: Text { @sessions.row(id)?.identity != identity } {
+    result
+  }
+
+  links = @links.all_with_key(it => it.end, identity).keys()
+  sessions = @sessions.all_with_key(it => it.identity, identity).keys()
+  prove if links.size > 0 {
+    @links.row(links[0]) is some(link) and link.ends().has(identity)
+  }
+
+  prove if sessions.size > 0 { @sessions.row(sessions[0])?.identity == identity }
+  links.is_empty() and sessions.is_empty()
 }
 
 fn has_news(before: State, after: State, identity: IdentityId) -> Bool {

@@ -160,3 +160,58 @@ test "only the front end starts a session, and none is renewed" {
   expect broken(two_people(), "web", front_end_role, state => state.sessions.put("ann", new))
     == rule
 }
+
+fn unlink_ann_and_bo(edit state: State) {
+  state.links.remove("2")
+  for identity in [ann, bo] { record(edit state, identity, "3") }
+}
+
+test "only staff or its own account undo a merge" {
+  var before = two_people()
+  link_ann_and_bo(edit before)
+  cy = IdentityId("cy")
+  before.identities.insert(cy, Identity {
+    ..before.identity(bo),
+    subject: "cy",
+    own_account: AccountId("cy"),
+  })
+
+  before.sessions.insert("cy", Session { identity: cy, token_hash: "cy", started: Moment.epoch() })
+
+  for (caller, role) in [("ann", customer_role), ("bo", customer_role), ("staff:sam", staff_role)] {
+    expect broken(before, caller, role, state => unlink_ann_and_bo(edit state)) == ""
+  }
+
+  for (caller, role) in [("cy", customer_role), ("front-end:web", front_end_role)] {
+    expect broken(before, caller, role, state => unlink_ann_and_bo(edit state))
+      == "only staff or its own account undo a merge"
+  }
+}
+
+type BadReclaim =
+  | by_a_customer
+  | of_a_personal_identity
+  | keeps_a_link
+  | keeps_a_session
+  | erases_one
+
+// Reclaims Bo's identity, which is merged with Ann's. Returns the rule that this breaks.
+fn broken_by_reclaim(flaw: BadReclaim?) -> Text {
+  var before = two_people()
+  link_ann_and_bo(edit before)
+  employer: Label? = if flaw == :of_a_personal_identity { none } else { "acme" }
+  before.identities.put(bo, Identity { ..before.identity(bo), employer, reclaimed: "0" })
+  role = if flaw == :by_a_customer { customer_role } else { staff_role }
+  broken(before, "ann", role, state => {
+    if flaw != :keeps_a_link { unlink_ann_and_bo(edit state) }
+    if flaw != :keeps_a_session { state.sessions.remove("bo") }
+    reclaimed: Stamp? = if flaw == :erases_one { none } else { "4" }
+    state.identities.put(bo, Identity { ..state.identity(bo), reclaimed })
+  })
+}
+
+test "a reclaim is by staff, cuts its identity off, and is never erased" {
+  expect broken_by_reclaim(none) == ""
+  expect broken_by_reclaim(each(BadReclaim.all))
+    == "a reclaim is by staff, cuts its identity off, and is never erased"
+}

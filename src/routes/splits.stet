@@ -7,7 +7,7 @@ import ../access { Customer, Staff }
 import ../accounts
 import ../reclaims
 import ../splits { Outcome }
-import ../state { database, State }
+import ../state { check_role, database, staff_role, State }
 import ../values { AccountId, IdentityId, Label }
 import ./views { DecisionView }
 
@@ -47,6 +47,7 @@ fn split_own(customer: Customer, request: Request, id: Text) -> Response {
 
 fn split(staff: Staff, request: Request, id: Text) -> Response {
   database.write(request, staff.caller, (state, tx) => {
+    check_role(tx, staff_role)
     tx.allow_when_full()
     outcome = splits.split(edit state, edit tx, id)
     http.json_of(200, Parts.of(state, outcome))
