@@ -115,14 +115,28 @@ fn open(
 
 // Returns the oldest of the customer's decisions that come after `cursor`.
 pub fn page(state: State, account: Account, cursor: Stamp?, limit: PageSize) -> Page<Open> {
+  claim every it in result.items { is_open_for(state, account, it) }
+
   var found = List<Open>()
   for identity in account.identities {
+    invariant every it in found { is_open_for(state, account, it) }
+
     rows = state.decisions.all_with_key(it => it.for_customer, identity).after(cursor)
-    for (id, decision) in rows.limit(limit + 1).to_list() { found.push(Open { id, decision }) }
+    for (id, decision) in rows.limit(limit + 1).to_list() {
+      invariant every it in found { is_open_for(state, account, it) }
+
+      found.push(Open { id, decision })
+    }
   }
 
   found.sort_by(it => it.id)
   pages.first_of(found, limit, it => it.id)
+}
+
+spec fn is_open_for(state: State, account: Account, it: Open) -> Bool {
+  identical(state.decisions.row(it.id), some(it.decision))
+    and it.decision.question is :setting(_)
+    and account.identities.has(it.decision.identity)
 }
 
 // Fails with 404 unless the decision is open, and is for the account that `identity` is in.

@@ -48,8 +48,12 @@ pub fn page(
   cursor: Stamp?,
   limit: PageSize,
 ) -> Page<Entry> {
+  claim every entry in result.items { may_read(state, account, reader, entry) }
+
   var entries = List<Entry>()
   for identity in account.identities {
+    invariant every entry in entries { may_read(state, account, reader, entry) }
+
     hidden_until = if reader is :customer { state.identity(identity).reclaimed } else { none }
     rows = state.history.all()
       .under(identity)
@@ -57,6 +61,8 @@ pub fn page(
       .before(cursor.map(id => (identity, id)))
 
     for ((_, id), event) in rows.reversed().limit(limit + 1).to_list() {
+      invariant every entry in entries { may_read(state, account, reader, entry) }
+
       entries.push(Entry { id, identity, event })
     }
   }
@@ -64,4 +70,12 @@ pub fn page(
   entries.sort_with((a, b) => a.id > b.id)
   entries.dedup_by(entry => entry.id)
   pages.first_of(entries, limit, entry => entry.id)
+}
+
+// Whether the entry is stored under one of the account's identities, and isn't an earlier holder's.
+spec fn may_read(state: State, account: Account, reader: Reader, entry: Entry) -> Bool {
+  account.identities.has(entry.identity)
+    and identical(state.history.row((entry.identity, entry.id)), some(entry.event))
+    and (reader is :staff
+      or not (state.identities.row(entry.identity)?.reclaimed is some(at) and entry.id <= at))
 }

@@ -51,8 +51,16 @@ pub fn of_account(state: State, account: Account) -> Map<Name, Access> {
   // It has every role that was granted through them, or a higher one.
   claim every identity in account.identities { has_all_of(state, identity, result) }
 
+  // Each grant that it lists is one of those, as it's stored.
+  claim lists_only_grants(state, account.identities, result)
+
   var groups = Map<Name, Access>()
-  for identity in account.identities { add_grants(state, identity, edit groups) }
+  for identity in account.identities {
+    invariant lists_only_grants(state, account.identities, groups)
+
+    add_grants(state, identity, edit groups)
+  }
+
   groups
 }
 
@@ -64,16 +72,28 @@ fn add_grants(state: State, identity: IdentityId, edit groups: Map<Name, Access>
 
   claim every group, access in old groups { has_at_least(groups, group, access.role) }
   claim has_all_of(state, identity, groups)
+  claim every among: List<IdentityId> {
+    if among.has(identity) and lists_only_grants(state, among, old groups) {
+      lists_only_grants(state, among, groups)
+    }
+  }
 
   rows = state.memberships.all().under(identity).to_list()
   for done, ((_, group), membership) in rows {
     invariant every name, access in old groups { has_at_least(groups, name, access.role) }
     invariant every i in 0..done { has_at_least(groups, rows[i].0.1, rows[i].1.role) }
+    invariant every among: List<IdentityId> {
+      if among.has(identity) and lists_only_grants(state, among, old groups) {
+        lists_only_grants(state, among, groups)
+      }
+    }
 
     Membership { role, granted_by, granted_at, .. } = membership
+    listed = Grant { identity, role, granted_by, granted_at }
+    prove is_stored(state, group, listed)
     edit access = groups.get_or_insert(group, Access { role, grants: [] })
     if role.rank > access.role.rank { access.role = role }
-    access.grants.push(Grant { identity, role, granted_by, granted_at })
+    access.grants.push(listed)
   }
 }
 
@@ -87,4 +107,23 @@ spec fn has_all_of(state: State, identity: IdentityId, groups: Map<Name, Access>
       has_at_least(groups, group, held.role)
     }
   }
+}
+
+spec fn lists_only_grants(
+  state: State,
+  identities: [IdentityId],
+  groups: Map<Name, Access>,
+) -> Bool {
+  every group, access in groups {
+    every grant in access.grants {
+      identities.has(grant.identity) and is_stored(state, group, grant)
+    }
+  }
+}
+
+spec fn is_stored(state: State, group: Name, grant: Grant) -> Bool {
+  state.memberships.row((grant.identity, group)) is some(held)
+    and held.role == grant.role
+    and held.granted_by == grant.granted_by
+    and held.granted_at == grant.granted_at
 }

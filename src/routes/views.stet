@@ -6,7 +6,7 @@ import ../accounts { Account }
 import ../decisions { Open }
 import ../events { Question }
 import ../memberships { Access }
-import ../settings { Held }
+import ../settings { Held, Resolved }
 import ../state { Decision, State }
 import ../values { AccountId, IdentityId, Name, PageSize }
 
@@ -42,6 +42,11 @@ pub data AccountView {
 pub AccountView is Json
 
 pub fn AccountView.of(state: State, account: Account) -> AccountView {
+  claim result.identities.map(shown => shown.id) == account.identities
+  claim result.merges.map(shown => shown.id) == account.links.map(row => row.0)
+  claim identical(result.memberships, memberships.of_account(state, account))
+  claim shows_settings(settings.of_account(state, account), result.settings)
+
   AccountView {
     id: account.id(state),
     identities: account.identities.map(id => identity_view(state, id)),
@@ -51,7 +56,7 @@ pub fn AccountView.of(state: State, account: Account) -> AccountView {
       merged_at: link.made_at,
     }),
     memberships: memberships.of_account(state, account),
-    settings: setting_views(state, account),
+    settings: setting_views(settings.of_account(state, account)),
   }
 }
 
@@ -66,9 +71,11 @@ fn identity_view(state: State, id: IdentityId) -> IdentityView {
   }
 }
 
-fn setting_views(state: State, account: Account) -> Map<Text, SettingView> {
+fn setting_views(found: Map<Name, Resolved>) -> Map<Text, SettingView> {
+  claim shows_settings(found, result)
+
   var views = Map<Text, SettingView>()
-  for name, resolved in settings.of_account(state, account) {
+  for name, resolved in found {
     in_use = value_view(resolved.in_use) else continue
     views[name] = SettingView {
       in_use: format.Flat(in_use),
@@ -89,6 +96,32 @@ fn value_view(held: Held) -> ValueView? {
     changed_at: setting.changed_at,
     copied_from: setting.copied_from,
   }
+}
+
+// Whether each setting that has a value is shown, with where that came from, and nothing else is.
+spec fn shows_settings(found: Map<Name, Resolved>, views: Map<Text, SettingView>) -> Bool {
+  (every name, resolved in found {
+    views.has(name) == (resolved.in_use.setting.value is not none)
+  })
+    and every name, view in views {
+      any key, resolved in found { key == name and shows_setting(resolved, view) }
+    }
+}
+
+spec fn shows_setting(resolved: Resolved, view: SettingView) -> Bool {
+  shows_value(resolved.in_use, view.in_use.value)
+    and view.kept_by_merge == resolved.in_use.kept_by
+    and every shown in view.set_aside {
+      any held in resolved.set_aside { shows_value(held, shown) }
+    }
+}
+
+spec fn shows_value(held: Held, view: ValueView) -> Bool {
+  held.setting.value is some(value)
+    and view.value == value
+    and view.identity == held.identity
+    and view.changed_at == held.setting.changed_at
+    and view.copied_from == held.setting.copied_from
 }
 
 pub data DecisionView is Json {
