@@ -1,14 +1,18 @@
 // Runs generated sequences of changes beside a plain model of the spec. The model calls nothing of
 // the program's, and knows people only by number.
 import error
+import json
 import random
 import server/saved_state { Tx }
 import ./accounts
 import ./decisions
 import ./events { Answer, Side }
+import ./history
 import ./memberships
 import ./merges
+import ./proposals
 import ./reclaims
+import ./routes/views { AccountView }
 import ./settings
 import ./sign_ins { Report }
 import ./splits { Outcome }
@@ -271,11 +275,26 @@ fn World.reclaim(edit self, who: Who) {
   @model.writes.retain(((writer, _), write) => writer != who or not write.is_copy)
   outcome = @as_staff((state, tx) => reclaims.reclaim(edit state, edit tx, id, "acme"))
   @model.last_reclaimed[who] = @time
-  expect decisions.page(@state, accounts.of_identity(@state, id), none, 1).items.is_empty()
+  @expect_next_holder_sees_only_its_own(who)
   for edge in before.model.edges {
     if edge.a == who { @expect_nothing_lost(before, edge, edge.b, outcome) }
     if edge.b == who { @expect_nothing_lost(before, edge, edge.a, outcome) }
   }
+}
+
+// The reclaimed identity has just the values that were set through it, and names no other identity.
+fn World.expect_next_holder_sees_only_its_own(self, who: Who) {
+  account = accounts.of_identity(@state, @ids[who])
+  for key in Key.all {
+    expect @value(who, key) == @model.writes.get((who, key))?.value
+  }
+
+  shown = json.encode(AccountView.of(@state, account))
+  expect everyone.all(other => shown.contains(Str(@ids[other])) == (other == who))
+  expect decisions.page(@state, account, none, 1).items.is_empty()
+  expect proposals.page(@state, account, none, 1).items.is_empty()
+  expect history.page(@state, account, :customer, none, 2).items is [entry]
+    and entry.event.what is :reclaimed(_)
 }
 
 fn World.accept_all(edit self, who: Who) {

@@ -37,6 +37,12 @@ pub fn sign_in(issuer: Str, subject: Str, employer: Str?, addresses: List<Text>)
 pub fn at_home(name: Str) -> Person { sign_in("mail", name, none, ["{name}@mail.test"]) }
 pub fn at_work(name: Str) -> Person { sign_in("sso", name, "acme", ["{name}@acme.test"]) }
 
+// Whoever signs in with that work identity once it's reclaimed, as a client with a name of its own.
+pub fn next_holder_of(name: Str) -> Person {
+  person = at_work(name)
+  Person { ..person, client: bearer("next holder", person.token) }
+}
+
 pub fn give_role(person: Person, group: Str, role: Str) {
   body = json.object().put("role", role).finish()
   expect staff().put("/identities/{person.identity}/memberships/{group}", body).status() == 204

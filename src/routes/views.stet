@@ -10,7 +10,7 @@ import ../settings { Held, Resolved }
 import ../state { Decision, State }
 import ../values { AccountId, IdentityId, Name, PageSize }
 
-data IdentityView {
+pub data IdentityView {
   id: IdentityId,
   issuer: Text,
   subject: Text,
@@ -18,16 +18,21 @@ data IdentityView {
   addresses: List<Text>,
 }
 
-IdentityView is Json { writes_null = true }
+pub IdentityView is Json { writes_null = true }
 
 // `set_aside` has the values of the account's other identities, which a split would bring back.
-data SettingView {
+pub data SettingView {
   in_use: format.Flat<ValueView>,
   kept_by_merge: Text?,
   set_aside: List<ValueView>,
 }
 
-data ValueView { value: Text, identity: IdentityId, changed_at: Moment, copied_from: IdentityId? }
+pub data ValueView {
+  value: Text,
+  identity: IdentityId,
+  changed_at: Moment,
+  copied_from: IdentityId?,
+}
 
 data LinkView { id: Text, identities: List<IdentityId>, merged_at: Moment }
 
