@@ -25,11 +25,15 @@ pub fn ask_about_settings(
 ) -> List<Open> {
   claim identical(state, State { ..old state, decisions: state.decisions })
   claim only_asks(part, old state, state)
+  claim offers_what_is_lost(state, part, merge, merged, settings.of_account(old state, part))
 
   var opened = List<Open>()
   own = settings.of_account(state, part)
   for name, was in merged {
     invariant only_asks(part, old state, state)
+    invariant every key, value in merged {
+      _rest.has(key) or not is_lost(merge, value, own.get(key)) or offers(state, part, key, value)
+    }
 
     why = reason_to_ask(merge, was, own.get(name), part) else continue
     question = SettingQuestion {
@@ -52,6 +56,35 @@ spec fn only_asks(part: Account, before: State, after: State) -> Bool {
       or (before.decisions.row(id) is none
         and after.decisions.row(id) is some(new)
         and part.identities.has(new.identity))
+  }
+}
+
+// Whether `part`, which now has `own`, is offered each value that was written since the merge and
+// that it no longer has.
+pub spec fn offers_what_is_lost(
+  state: State,
+  part: Account,
+  merge: Stamp,
+  merged: Map<Name, Resolved>,
+  own: Map<Name, Resolved>,
+) -> Bool {
+  every name, was in merged {
+    not is_lost(merge, was, own.get(name)) or offers(state, part, name, was)
+  }
+}
+
+spec fn is_lost(merge: Stamp, was: Resolved, own: Resolved?) -> Bool {
+  was.in_use.setting.stamp > merge and own?.in_use.setting.value != was.in_use.setting.value
+}
+
+spec fn offers(state: State, part: Account, name: Name, was: Resolved) -> Bool {
+  any id: Stamp {
+    state.decisions.row(id) is some(decision)
+      and part.identities.has(decision.identity)
+      and decision.question is :setting(asked)
+      and asked.name == name
+      and asked.offered == was.in_use.setting.value
+      and asked.offered_from == was.in_use.identity
   }
 }
 
@@ -79,12 +112,20 @@ pub fn ask_about_memberships(
   holder: Account,
   other: Account,
 ) -> List<Open> {
+  claim identical(state, State { ..old state, decisions: state.decisions })
+  claim only_asks(holder, old state, state)
+
   var opened = List<Open>()
-  for identity in holder.identities.filter(id => state.identity(id).employer is none) {
+  for identity in holder.identities {
+    invariant only_asks(holder, old state, state)
+
+    if state.identity(identity).employer is not none { continue }
     for ((_, group), membership) in state.memberships.all().under(identity).to_list() {
+      invariant only_asks(holder, old state, state)
+
       first_granted = membership.first_granted
-      is_lost = not other.identities.any(id => state.memberships.has((id, group)))
-      if first_granted > merge and is_lost {
+      is_missing = not other.identities.any(id => state.memberships.has((id, group)))
+      if first_granted > merge and is_missing {
         question = MembershipQuestion {
           group,
           first_granted,

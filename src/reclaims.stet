@@ -7,10 +7,10 @@ import ./decisions
 import ./events { Reclaimed }
 import ./history
 import ./proposals
-import ./settings
+import ./settings { Resolved }
 import ./splits { Outcome }
 import ./state { check_role, Identity, Link, links_stay_recorded, staff_role, State }
-import ./values { IdentityId, Label, Stamp }
+import ./values { IdentityId, Label, Name, Stamp }
 
 // Leaves the identity alone in its account, with the memberships and settings that came through it.
 // The outcome's first part is that account.
@@ -40,6 +40,20 @@ pub fn reclaim(edit state: State, edit tx: Tx, id: IdentityId, employer: Label) 
   claim keeps_other_sessions(old state, state, id)
   claim decisions.keeps_others(old state, state, id)
 
+  // Each account that's left is offered what it loses of the settings that were changed while
+  // merged.
+  claim if succeeds {
+    had = settings.of_account(old state, accounts.of_identity(old state, id))
+    left = State { ..state, identities: (old state).identities }
+    every merge: Stamp {
+      if (old state).links.row(merge) is some(link)
+          and (link.first.identity == id or link.second.identity == id) {
+        side = accounts.of_identity(left, link.across_from(id))
+        decisions.offers_what_is_lost(state, side, merge, had, settings.of_account(left, side))
+      }
+    }
+  }
+
   check_role(tx, staff_role)
   identity = error.found(state.identities.get(id))
   if identity.employer != employer {
@@ -55,15 +69,7 @@ pub fn reclaim(edit state: State, edit tx: Tx, id: IdentityId, employer: Label) 
   decisions.hand_over(edit state, edit tx, id, heir: neighbors.first())
   proposals.after_reclaim(edit state, id, neighbors)
 
-  var outcome = Outcome { parts: [accounts.of_identity(state, id)] }
-  for (merge, link) in links {
-    invariant if (old state).has_no_self_link() { state.asks_nothing_of(id) }
-    invariant decisions.keeps_others(old state, state, id)
-
-    part = accounts.of_identity(state, link.across_from(id))
-    outcome.opened += decisions.ask_about_settings(edit state, edit tx, merge, merged, part)
-    outcome.parts.push(part)
-  }
+  outcome = ask_the_others(edit state, edit tx, id, links, merged)
 
   // This comes last, since it hides from customers all that's been recorded for the identity so
   // far, and the values that were copied to it.
@@ -81,6 +87,13 @@ fn undo_merges(edit state: State, edit tx: Tx, id: IdentityId) -> List<(Stamp, L
   claim state.keeps_history_of(old state) and state.records_links_since(old state)
   claim if (old state).has_no_self_link() {
     every (_, link) in result { link.first.identity != link.second.identity }
+  }
+
+  claim every key: Stamp {
+    if (old state).links.row(key) is some(link)
+        and (link.first.identity == id or link.second.identity == id) {
+      any row in result { row.0 == key and identical(row.1, link) }
+    }
   }
 
   links = state.links.all_with_key(it => it.end, id).to_list()
@@ -110,6 +123,51 @@ fn end_sessions(edit state: State, id: IdentityId) {
     invariant keeps_other_sessions(old state, state, id)
 
     state.sessions.remove(session)
+  }
+}
+
+// `links` are the merges that were undone, and `merged` is the settings that the whole account had.
+fn ask_the_others(
+  edit state: State,
+  edit tx: Tx,
+  id: IdentityId,
+  links: [(Stamp, Link)],
+  merged: Map<Name, Resolved>,
+) -> Outcome {
+  claim identical(state, State { ..old state, decisions: state.decisions })
+  claim adds_none_for(id, links, old state, state)
+  claim every (merge, link) in links {
+    side = accounts.of_identity(old state, link.across_from(id))
+    decisions.offers_what_is_lost(state, side, merge, merged, settings.of_account(old state, side))
+  }
+
+  var outcome = Outcome { parts: [accounts.of_identity(state, id)] }
+  for done, (merge, link) in links {
+    invariant identical(state, State { ..old state, decisions: state.decisions })
+    invariant adds_none_for(id, links, old state, state)
+    invariant every i in 0..done {
+      if accounts.of_identity(old state, links[i].1.across_from(id)) returns side
+          and settings.of_account(old state, side) returns own {
+        decisions.offers_what_is_lost(state, side, links[i].0, merged, own)
+      }
+    }
+
+    part = accounts.of_identity(state, link.across_from(id))
+    outcome.opened += decisions.ask_about_settings(edit state, edit tx, merge, merged, part)
+    outcome.parts.push(part)
+  }
+
+  outcome
+}
+
+// Whether decisions were only added, and none for `id` if it's alone and `links` lead away from it.
+spec fn adds_none_for(id: IdentityId, links: [(Stamp, Link)], before: State, after: State) -> Bool {
+  is_apart = before.is_unlinked(id)
+    and every (_, link) in links { link.first.identity != link.second.identity }
+  every key: Stamp {
+    identical(after.decisions.row(key), before.decisions.row(key))
+      or (before.decisions.row(key) is none
+        and not (is_apart and after.decisions.row(key)?.identity == id))
   }
 }
 

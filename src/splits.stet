@@ -22,6 +22,15 @@ pub fn split(edit state: State, edit tx: Tx, merge: Stamp) -> Outcome {
   claim state.links.row(merge) is none and state.links.differs_only_at(old state.links, merge)
   claim state.keeps_history_of(old state) and state.records_links_since(old state)
 
+  // Each side is offered what it loses of the settings that were changed while merged.
+  claim if (old state).links.row(merge) is some(undone) {
+    had = settings.of_account(old state, accounts.of_identity(old state, undone.first.identity))
+    every end in [undone.first.identity, undone.second.identity] {
+      side = accounts.of_identity(state, end)
+      decisions.offers_what_is_lost(state, side, merge, had, settings.of_account(state, side))
+    }
+  }
+
   link = error.found(state.links.get(merge))
   merged = settings.of_account(state, accounts.of_identity(state, link.first.identity))
   unlink(edit state, edit tx, merge, link, :mistake)
@@ -30,12 +39,10 @@ pub fn split(edit state: State, edit tx: Tx, merge: Stamp) -> Outcome {
   second = accounts.of_identity(state, link.second.identity)
   proposals.keep_apart(edit state, first, second)
 
-  var opened = List<Open>()
-  for (part, other) in [(first, second), (second, first)] {
-    opened += decisions.ask_about_settings(edit state, edit tx, merge, merged, part)
-    opened += decisions.ask_about_memberships(edit state, edit tx, merge, part, other)
-  }
-
+  var opened = decisions.ask_about_settings(edit state, edit tx, merge, merged, first)
+  opened += decisions.ask_about_memberships(edit state, edit tx, merge, first, second)
+  opened += decisions.ask_about_settings(edit state, edit tx, merge, merged, second)
+  opened += decisions.ask_about_memberships(edit state, edit tx, merge, second, first)
   Outcome { parts: [first, second], opened }
 }
 
