@@ -188,6 +188,19 @@ pub fn answer_as_customer(
   id: Stamp,
   answer: Answer,
 ) {
+  claim if succeeds {
+    (old state).decisions.row(id) is some(asked)
+      and accounts.of_identity(old state, identity).identities.has(asked.identity)
+      and state.decisions.row(id) is none
+  }
+
+  // Whatever an answer stores is marked as a copy, so that a reclaim withholds it.
+  claim every key: (IdentityId, Name) {
+    if state.settings.row(key) is some(stored) {
+      identical((old state).settings.row(key), some(stored)) or stored.copied_from is not none
+    }
+  }
+
   decision = error.found(state.decisions.get(id))
   :setting(question) = decision.question else fail error.not_found()
   if not accounts.of_identity(state, identity).identities.has(decision.identity) {

@@ -14,6 +14,7 @@ pub fn actor(tx: Tx) -> Text {
 pub fn record(edit state: State, edit tx: Tx, identity: IdentityId, what: What) {
   claim identical(state, State { ..old state, history: state.history })
   claim state.keeps_history_of(old state) and state.has_more_history(old state, identity)
+  claim was_recorded(old state, state, identity, what)
 
   record_for_all(edit state, edit tx, [identity], what)
 }
@@ -24,13 +25,22 @@ pub fn record_for_all(edit state: State, edit tx: Tx, identities: [IdentityId], 
   claim identical(state, State { ..old state, history: state.history })
   claim state.keeps_history_of(old state)
   claim every identity in identities { state.has_more_history(old state, identity) }
+  claim every identity in identities { was_recorded(old state, state, identity, what) }
 
   id = tx.new_id()
   for done, identity in identities {
     invariant state.keeps_history_of(old state)
     invariant every i in 0..done { state.has_more_history(old state, identities[i]) }
+    invariant every i in 0..done { was_recorded(old state, state, identities[i], what) }
 
     state.history.insert((identity, id), Event { at: tx.now, by: actor(tx), what })
+  }
+}
+
+// Whether the identity's history has a new entry that says `what`.
+pub spec fn was_recorded(before: State, after: State, identity: IdentityId, what: What) -> Bool {
+  any id: Stamp {
+    before.history.row((identity, id)) is none and after.history.row((identity, id))?.what == what
   }
 }
 

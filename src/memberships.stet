@@ -11,6 +11,18 @@ import ./values { IdentityId, Name, Role }
 pub const max_per_identity = 500
 
 pub fn grant(edit state: State, edit tx: Tx, identity: IdentityId, group: Name, role: Role) {
+  claim state.memberships.differs_only_at(old state.memberships, (identity, group))
+  claim if succeeds { state.memberships.row((identity, group))?.role == role }
+  claim if succeeds and (old state).memberships.row((identity, group))?.role != role {
+    granted = MembershipChange {
+      group,
+      was: (old state).memberships.row((identity, group))?.role,
+      now: role,
+    }
+
+    history.was_recorded(old state, state, identity, :membership_changed(granted))
+  }
+
   check_role(tx, staff_role)
   if not state.identities.has(identity) { fail error.not_found() }
   earlier = state.memberships.get((identity, group))
@@ -28,6 +40,15 @@ pub fn grant(edit state: State, edit tx: Tx, identity: IdentityId, group: Name, 
 }
 
 pub fn revoke(edit state: State, edit tx: Tx, identity: IdentityId, group: Name) {
+  claim state.memberships.differs_only_at(old state.memberships, (identity, group))
+  claim if (old tx).role == staff_role
+      and (old state).memberships.row((identity, group)) is some(held) {
+    revoked = MembershipChange { group, was: held.role, now: none }
+    succeeds
+      and state.memberships.row((identity, group)) is none
+      and history.was_recorded(old state, state, identity, :membership_changed(revoked))
+  }
+
   check_role(tx, staff_role)
   was = error.found(state.memberships.get((identity, group))).role
   state.memberships.remove((identity, group))

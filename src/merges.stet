@@ -98,6 +98,12 @@ pub fn merge(
 
   claim if succeeds { state.records_links_since(old state) }
 
+  // Both identities' histories say how each clash was settled.
+  claim if succeeds and state.links.row(result.id) is some(made) {
+    records_clashes(old state, state, made.first.identity, result.settlement)
+      and records_clashes(old state, state, made.second.identity, result.settlement)
+  }
+
   // The link joins the two identities that signed in.
   claim if succeeds {
     state.links.row(result.id) is some(made)
@@ -127,19 +133,51 @@ pub fn merge(
   }
 
   history.record_for_all(edit state, edit tx, ends, :merged(merged))
-  for clash in settlement.settings {
-    invariant state.records_links_since(old state)
+  record_clashes(edit state, edit tx, ends, settlement)
+  Merge { id, settlement }
+}
+
+fn record_clashes(edit state: State, edit tx: Tx, ends: [IdentityId], settlement: Settlement) {
+  claim identical(state, State { ..old state, history: state.history })
+  claim state.keeps_history_of(old state)
+  claim every end in ends { records_clashes(old state, state, end, settlement) }
+
+  for done, clash in settlement.settings {
+    invariant state.keeps_history_of(old state)
+    invariant every end in ends {
+      every i in 0..done {
+        history.was_recorded(old state, state, end, :setting_clash(settlement.settings[i]))
+      }
+    }
 
     history.record_for_all(edit state, edit tx, ends, :setting_clash(clash))
   }
 
-  for clash in settlement.memberships {
-    invariant state.records_links_since(old state)
+  spec halfway = state
+  for done, clash in settlement.memberships {
+    invariant state.keeps_history_of(halfway)
+    invariant every end in ends {
+      every i in 0..done {
+        history.was_recorded(old state, state, end, :membership_clash(settlement.memberships[i]))
+      }
+    }
 
     history.record_for_all(edit state, edit tx, ends, :membership_clash(clash))
   }
+}
 
-  Merge { id, settlement }
+spec fn records_clashes(
+  before: State,
+  after: State,
+  end: IdentityId,
+  settlement: Settlement,
+) -> Bool {
+  (every clash in settlement.settings {
+    history.was_recorded(before, after, end, :setting_clash(clash))
+  })
+    and every clash in settlement.memberships {
+      history.was_recorded(before, after, end, :membership_clash(clash))
+    }
 }
 
 fn use_up(edit state: State, end: End) {

@@ -90,6 +90,20 @@ pub fn change(
   claim state.keeps_history_of(old state)
   claim identical(state.settings, old state.settings) or state.has_more_history(old state, identity)
 
+  // A value is stored as it was given, and says if it's a copy. The next holder's privacy rests on
+  // that.
+  claim if succeeds and value is not none and copied_from is none {
+    state.settings.row((identity, name))?.value == value
+  }
+
+  claim if state.settings.row((identity, name)) is some(stored)
+      and not identical((old state).settings.row((identity, name)), some(stored)) {
+    stored.value == value and stored.copied_from == copied_from
+  }
+
+  // The identity's other values stay.
+  claim only_drops_idle(old state, state, identity, except: name)
+
   account = accounts.of_identity(state, identity)
   if value is none and not account.identities.any(id => has_value(state, id, name)) { return }
   if value is not none and not has_room(state, identity, name) {
@@ -122,8 +136,15 @@ fn has_room(state: State, identity: IdentityId, name: Name) -> Bool {
 fn drop_idle_removals(edit state: State, account: Account, identity: IdentityId) {
   claim identical(state, State { ..old state, settings: state.settings })
   claim changes_only_those_of(identity, old state, state)
+  claim if account.identities.has(identity) {
+    only_drops_idle(old state, state, identity, except: none)
+  }
 
   for (_, name) in state.settings.all().under(identity).keys() {
+    invariant if account.identities.has(identity) {
+      only_drops_idle(old state, state, identity, except: none)
+    }
+
     if not account.identities.any(id => has_value(state, id, name)) {
       state.settings.remove((identity, name))
     }
@@ -133,6 +154,17 @@ fn drop_idle_removals(edit state: State, account: Account, identity: IdentityId)
 spec fn changes_only_those_of(identity: IdentityId, before: State, after: State) -> Bool {
   every key: (IdentityId, Name) {
     key.0 == identity or identical(after.settings.row(key), before.settings.row(key))
+  }
+}
+
+// Whether each of the identity's rows is as it was, or was dropped and had no value that counts.
+spec fn only_drops_idle(before: State, after: State, identity: IdentityId, except: Name?) -> Bool {
+  every name: Name {
+    name == except
+      or identical(after.settings.row((identity, name)), before.settings.row((identity, name)))
+      or (after.settings.row((identity, name)) is none
+        and before.settings.row((identity, name)) is some(was)
+        and (was.value is none or not counts(before, identity, was)))
   }
 }
 
