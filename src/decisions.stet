@@ -30,7 +30,6 @@ pub fn ask_about_settings(
   var opened = List<Open>()
   own = settings.of_account(state, part)
   for name, was in merged {
-    invariant only_asks(part, old state, state)
     invariant every key, value in merged {
       _rest.has(key) or not is_lost(merge, value, own.get(key)) or offers(state, part, key, value)
     }
@@ -117,12 +116,8 @@ pub fn ask_about_memberships(
 
   var opened = List<Open>()
   for identity in holder.identities {
-    invariant only_asks(holder, old state, state)
-
     if state.identity(identity).employer is not none { continue }
     for ((_, group), membership) in state.memberships.all().under(identity).to_list() {
-      invariant only_asks(holder, old state, state)
-
       first_granted = membership.first_granted
       is_missing = not other.identities.any(id => state.memberships.has((id, group)))
       if first_granted > merge and is_missing {
@@ -297,7 +292,6 @@ pub fn hand_over(edit state: State, edit tx: Tx, reclaimed: IdentityId, heir: Id
 
   rows = state.decisions.all_with_key(it => it.for_customer, reclaimed).to_list()
   for done, (id, decision) in rows {
-    invariant state.keeps_history_of(old state)
     invariant every i in 0..done { is_handed_over(state, rows[i].0, rows[i].1, heir) }
     invariant every key: Stamp {
       identical(state.decisions.row(key), (old state).decisions.row(key))

@@ -31,7 +31,6 @@ pub fn record_for_all(edit state: State, edit tx: Tx, identities: [IdentityId], 
   for done, identity in identities {
     invariant state.keeps_history_of(old state)
     invariant every i in 0..done { state.has_more_history(old state, identities[i]) }
-    invariant every i in 0..done { was_recorded(old state, state, identities[i], what) }
 
     state.history.insert((identity, id), Event { at: tx.now, by: actor(tx), what })
   }

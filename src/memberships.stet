@@ -76,11 +76,7 @@ pub fn of_account(state: State, account: Account) -> Map<Name, Access> {
   claim lists_only_grants(state, account.identities, result)
 
   var groups = Map<Name, Access>()
-  for identity in account.identities {
-    invariant lists_only_grants(state, account.identities, groups)
-
-    add_grants(state, identity, edit groups)
-  }
+  for identity in account.identities { add_grants(state, identity, edit groups) }
 
   groups
 }
@@ -101,13 +97,7 @@ fn add_grants(state: State, identity: IdentityId, edit groups: Map<Name, Access>
 
   rows = state.memberships.all().under(identity).to_list()
   for done, ((_, group), membership) in rows {
-    invariant every name, access in old groups { has_at_least(groups, name, access.role) }
     invariant every i in 0..done { has_at_least(groups, rows[i].0.1, rows[i].1.role) }
-    invariant every among: List<IdentityId> {
-      if among.has(identity) and lists_only_grants(state, among, old groups) {
-        lists_only_grants(state, among, groups)
-      }
-    }
 
     Membership { role, granted_by, granted_at, .. } = membership
     listed = Grant { identity, role, granted_by, granted_at }

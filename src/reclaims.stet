@@ -120,8 +120,6 @@ fn end_sessions(edit state: State, id: IdentityId) {
   claim keeps_other_sessions(old state, state, id)
 
   for session in state.sessions.all_with_key(it => it.identity, id).keys() {
-    invariant keeps_other_sessions(old state, state, id)
-
     state.sessions.remove(session)
   }
 }
@@ -142,16 +140,7 @@ fn ask_the_others(
   }
 
   var outcome = Outcome { parts: [accounts.of_identity(state, id)] }
-  for done, (merge, link) in links {
-    invariant identical(state, State { ..old state, decisions: state.decisions })
-    invariant adds_none_for(id, links, old state, state)
-    invariant every i in 0..done {
-      if accounts.of_identity(old state, links[i].1.across_from(id)) returns side
-          and settings.of_account(old state, side) returns own {
-        decisions.offers_what_is_lost(state, side, links[i].0, merged, own)
-      }
-    }
-
+  for (merge, link) in links {
     part = accounts.of_identity(state, link.across_from(id))
     outcome.opened += decisions.ask_about_settings(edit state, edit tx, merge, merged, part)
     outcome.parts.push(part)

@@ -44,7 +44,6 @@ pub fn of_account(state: State, account: Account) -> Map<Name, Resolved> {
     rows = state.settings.all().under(identity).to_list()
     for at, ((_, name), setting) in rows {
       invariant every key, resolved in found { is_resolved(state, account, key, resolved) }
-      invariant every i in 0..done { has_all_of(state, account.identities[i], found) }
       invariant every j in 0..at {
         not counts(state, identity, rows[j].1) or lists(found, rows[j].0.1, identity)
       }
@@ -141,10 +140,6 @@ fn drop_idle_removals(edit state: State, account: Account, identity: IdentityId)
   }
 
   for (_, name) in state.settings.all().under(identity).keys() {
-    invariant if account.identities.has(identity) {
-      only_drops_idle(old state, state, identity, except: none)
-    }
-
     if not account.identities.any(id => has_value(state, id, name)) {
       state.settings.remove((identity, name))
     }
