@@ -10,6 +10,11 @@
   it come apart too, and are proposed to each other again.
 - **Who gets a setting that was changed while merged?** The identity that the customer was signed
   in with, even an employer's. The other side goes back to its own value, and is asked about it.
+- **Who gets a value that a decision copied to an employer's identity?** Not its next holder, since
+  it came through another identity. If the copy replaced that identity's own value, the next holder
+  finds none there, just as if the customer had removed it.
+- **May staff move a personal membership to an employer's identity?** Yes, by accepting a decision.
+  That says it was meant for that identity, so it then leaves with it, and its next holder has it.
 - **Can an identity gain, lose or change its employer?** No. A sign-in that says so is refused,
   because it could hand a personal identity's memberships to an employer.
 - **How long is history kept?** For good. The spec has no way to erase an account, so there's none.
@@ -61,8 +66,8 @@ Reclaiming
 - Staff reclaim on an employer's behalf. The identity's sessions end and its addresses are cleared.
 - It can still sign in, to an account of its own, which is asked nothing. Only staff can see its
   history from before the reclaim.
-- It keeps the settings that were set through it, but none that an accepted decision copied to it,
-  and none of its removals. A value that a copy replaced doesn't come back.
+- It keeps the values that were set through it, but none that an accepted decision copied to it, and
+  none of its removals. Staff then see those only in its history.
 - Its open decisions pass to the identity that it was first merged with, or are declined if it's alone.
 
 Limits

@@ -64,29 +64,62 @@ header. A repeated sign-in gets 409 instead, since its token is only shown once.
 | | `GET /decisions`, `POST /decisions/:id` | Lists and answers open decisions about memberships |
 | Anyone | `GET /healthz` | Whether the server is ready |
 
-## What's proved, and what's only checked
+## What's proved, and what's only tested
 
-The proofs take the storage library's word for what it does. These are proved:
+The numbers are those of the rules in [NOTES.md](NOTES.md). A sentence about every route is a rule of
+the store, so it's also checked on each change, which isn't saved if it breaks one. No rule of the
+store is left to that check alone.
 
-- **No route merges without proof of control.** A new link always uses up a sign-in to each of its
-  two identities, both unused and under ten minutes old, and one of them the caller's. Only a chain
-  of links puts two identities in one account, so a matching address can't.
-- **A split undoes a merge.** A merge adds one link, a split removes just that link, and neither
-  changes any stored identity, membership or setting. That the accounts then look exactly as they
-  did is only tested.
-- **An employer's access leaves with its identity.** A reclaim leaves the identity with no link and
-  no session, and changes no stored membership. An identity with no link is in nobody else's
-  account. An account's role in each group is the highest that was granted through its own
-  identities. Turning that into a reply is only tested.
-- No route edits or removes history, or changes an identity's issuer, subject or employer.
+1. **No route merges without proof of control.** A new link always uses up a sign-in to each of its
+   two identities, both unused and under ten minutes old, and one of them the caller's. No route
+   starts a session except for the front end, or renews one. An account is exactly the identities
+   and links that a chain of links joins, so a matching address can't add to it. Within the limits,
+   two such sign-ins to different accounts do get a merge, if no choices are sent.
+2. **A split undoes a merge.** Any merge can be split. If nothing comes between the two, every
+   account has exactly the id, identities, merges, memberships and settings that `GET /me` showed
+   before (src/round_trip.stet). That nobody is then asked anything is only tested.
+3. **An employer's access leaves with its identity.**
+   - An account's role in each group is the highest that was granted through its own identities.
+   - A reclaim leaves the identity with no link, session, address or open decision, and changes no
+     stored membership or setting. Other identities, their sessions and decisions, and the merges
+     between them stand. No route marks an identity as reclaimed except for staff, leaves it a link
+     or a session in doing so, or erases that mark.
+   - No route takes a membership off an employer's identity in a change that grants one. Accepting a
+     staff decision moves just the membership in question, and only off a personal identity.
+   - Straight after a reclaim, the identity's account shows no other identity, no decision, no
+     earlier history, and no membership or setting but its own (src/next_holder.stet). Whatever an
+     accepted decision stores is marked as a copy, and no account shows a copy, or a customer any
+     history, from before its identity's last reclaim. That no other reply gives the next holder
+     anything away, as a proposal or a refusal might, is only tested.
+4. **A split loses nothing.** It changes no stored membership or setting. An account's settings are
+   exactly those that are stored under its identities, less what a reclaim withholds, and the value
+   in use is the latest that was written or kept by a merge. If that was written since the merge
+   that a split or a reclaim undoes, each side that loses it is offered it, except a reclaimed
+   identity. Which value a merge keeps, the questions about reopened clashes and about memberships,
+   and that accepting an offer puts its value in use, are only tested.
+5. **Everything has a source.** Each grant and value in an account's view is a stored one, and names
+   the identity that it's stored under. No route changes a membership, a setting or a link without
+   adding to its identities' history, edits or removes history, or changes an identity's issuer,
+   subject or employer. The history says what each grant and revocation changed, and has each clash
+   that a merge reports. Finding the clashes, what the other entries say, and that a list's pages
+   leave nothing out, are only tested.
+6. **Outsiders can't change an account.** No route changes a membership except for staff, changes a
+   stored setting except for whoever is signed in as its identity, or undoes a merge except for
+   staff or the account itself. A customer can answer only their own account's decisions, and an
+   account's lists of history and decisions have only its own.
 
-These are checked on every change, which isn't saved if it breaks one:
+The proofs stop at these points:
 
-- Only the front end starts a session, and only staff change memberships.
-- A stored setting is changed only by whoever is signed in as its identity.
-- Each change to a membership, a setting or a link adds to the history of its identities.
+- They take the storage library's word for what it does. "Earlier" and "since" go by its ids, and
+  nothing here proves that a later id sorts after an earlier one.
+- They start from the caller's role and session. Checking tokens is only tested.
+- Apart from the store's rules, they're about the functions that routes call. That a route passes
+  the right account, and turns the answer into JSON, is only tested.
+- That a reclaimed identity has no open decision supposes that no identity is linked to itself. No
+  route can save such a link.
+- They cover the calls that return, and don't rule out a panic, which ends its request unsaved.
 
-The rest is only tested: which value wins a clash, which decisions a split lists, what the history
-says, proposals, checking tokens, and what each caller may see. The tests include generated
-sequences of changes beside a plain model, races, crashes and disk faults, and the largest account
-on the built server.
+Proposals and the limits are only tested, apart from the two limits on a merge. The tests include
+generated sequences of changes beside a plain model, scenes that are played with two different
+secrets to compare all that a next holder and a stranger are sent, races, crashes and disk faults,
+and the largest account on the built server.
