@@ -338,9 +338,8 @@ pub State is saved_state.Stored {
 
 // Whether the identity has no link and no session.
 fn State.is_cut_off(self, identity: IdentityId) -> Bool {
-  claim if @is_unlinked(identity) and every id: Text { @sessions.row(id)?.identity != identity } {
-    result
-  }
+  claim result
+    == (@is_unlinked(identity) and every id: Text { @sessions.row(id)?.identity != identity })
 
   links = @links.all_with_key(it => it.end, identity).keys()
   sessions = @sessions.all_with_key(it => it.identity, identity).keys()
