@@ -104,6 +104,15 @@ pub fn merge(
       and records_clashes(old state, state, made.second.identity, result.settlement)
   }
 
+  // The clashes are settled between those two accounts, and the link remembers what was kept.
+  claim if succeeds and state.links.row(result.id) is some(made) {
+    mine = accounts.of_identity(old state, made.first.identity)
+    other = accounts.of_identity(old state, made.second.identity)
+    clashes.settle(old state, mine, other, choices) returns settled
+      and identical(result.settlement, settled)
+      and identical(made.kept, settled.kept)
+  }
+
   // The link joins the two identities that signed in.
   claim if succeeds {
     state.links.row(result.id) is some(made)
