@@ -69,7 +69,7 @@ pub fn of_account(state: State, account: Account) -> Map<Name, Access> {
     }
   }
 
-  // It has every role that was granted through them, or a higher one.
+  // It lists every grant that came through them, and has that role or a higher one.
   claim every identity in account.identities { has_all_of(state, identity, result) }
 
   // Each grant that it lists is one of those, as it's stored.
@@ -87,7 +87,10 @@ fn add_grants(state: State, identity: IdentityId, edit groups: Map<Name, Access>
       or state.memberships.row((identity, group))?.role == access.role
   }
 
-  claim every group, access in old groups { has_at_least(groups, group, access.role) }
+  claim every other: IdentityId {
+    if has_all_of(state, other, old groups) { has_all_of(state, other, groups) }
+  }
+
   claim has_all_of(state, identity, groups)
   claim every among: List<IdentityId> {
     if among.has(identity) and lists_only_grants(state, among, old groups) {
@@ -97,7 +100,7 @@ fn add_grants(state: State, identity: IdentityId, edit groups: Map<Name, Access>
 
   rows = state.memberships.all().under(identity).to_list()
   for done, ((_, group), membership) in rows {
-    invariant every i in 0..done { has_at_least(groups, rows[i].0.1, rows[i].1.role) }
+    invariant every i in 0..done { counts_grant(groups, rows[i].0.1, identity, rows[i].1.role) }
 
     Membership { role, granted_by, granted_at, .. } = membership
     listed = Grant { identity, role, granted_by, granted_at }
@@ -108,14 +111,21 @@ fn add_grants(state: State, identity: IdentityId, edit groups: Map<Name, Access>
   }
 }
 
-spec fn has_at_least(groups: Map<Name, Access>, group: Name, role: Role) -> Bool {
-  groups.get(group) is some(access) and access.role.rank >= role.rank
+spec fn counts_grant(
+  groups: Map<Name, Access>,
+  group: Name,
+  through: IdentityId,
+  role: Role,
+) -> Bool {
+  groups.get(group) is some(access)
+    and access.role.rank >= role.rank
+    and any grant in access.grants { grant.identity == through }
 }
 
 spec fn has_all_of(state: State, identity: IdentityId, groups: Map<Name, Access>) -> Bool {
   every group: Name {
     if state.memberships.row((identity, group)) is some(held) {
-      has_at_least(groups, group, held.role)
+      counts_grant(groups, group, identity, held.role)
     }
   }
 }

@@ -116,8 +116,11 @@ spec fn shows_settings(found: Map<Name, Resolved>, views: Map<Text, SettingView>
 spec fn shows_setting(resolved: Resolved, view: SettingView) -> Bool {
   shows_value(resolved.in_use, view.in_use.value)
     and view.kept_by_merge == resolved.in_use.kept_by
-    and every shown in view.set_aside {
+    and (every shown in view.set_aside {
       any held in resolved.set_aside { shows_value(held, shown) }
+    })
+    and every held in resolved.set_aside {
+      held.setting.value is none or any shown in view.set_aside { shows_value(held, shown) }
     }
 }
 
