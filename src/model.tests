@@ -4,9 +4,10 @@ import error
 import json
 import random
 import server/saved_state { Tx }
+import server/store { Page }
 import ./accounts
 import ./decisions
-import ./events { Answer, Side }
+import ./events { Answer, SettingQuestion, Side }
 import ./history
 import ./memberships
 import ./merges
@@ -31,6 +32,7 @@ type Step =
   | split(u8)
   | reclaim(Who)
   | accept_all(Who)
+  | decline_oldest(Who)
   | answer_as_staff(u8, Answer)
 
 data Edge { id: Stamp, a: Who, b: Who, time: Int }
@@ -40,11 +42,15 @@ data Grant { role: Role, since: Int }
 // A question for staff: should this membership move?
 data Move { id: Stamp, key: Key, source: Who, target: Who, time: Int }
 
+// A question for whichever account `to` is in.
+data Offer { id: Stamp, to: Who, asked: SettingQuestion }
+
 type Model {
   edges: List<Edge> = [],
   grants: Map<(Who, Key), Grant> = Map(),
   writes: Map<(Who, Key), Write> = Map(),  // The last that each identity made.
   moves: List<Move> = [],
+  offers: List<Offer> = [],
   last_reclaimed: Map<Who, Int> = Map(),
 }
 
@@ -62,6 +68,11 @@ fn Model.account(self, who: Who) -> List<Who> {
   }
 
   found.sorted()
+}
+
+fn Model.offers_to(self, who: Who) -> List<Offer> {
+  peers = @account(who)
+  @offers.filter(offer => peers.has(offer.to))
 }
 
 // What staff are to be asked once `edge` is undone, as the key, its holder and who would get it.
@@ -226,12 +237,13 @@ fn World.split(edit self, at: Int) {
   edge = @model.edges.remove(at)
   outcome = @as_staff((state, tx) => splits.split(edit state, edit tx, edge.id))
   for who in [edge.a, edge.b] { @expect_nothing_lost(before, edge, who, outcome) }
+  @add_offers(before, outcome)
 
   moves = outcome.opened.filter_map(open => {
     :membership(asked) = open.decision.question else return none
     Move {
       id: open.id,
-      key: Key.from_name(asked.group) else panic("nobody granted that"),
+      key: key_of(asked.group),
       source: @number_of(asked.held_by),
       target: @number_of(asked.move_to),
       time: @time,
@@ -241,6 +253,18 @@ fn World.split(edit self, at: Int) {
   expect Set.of(moves.map(move => (move.key, move.source, move.target))) == @model.moves_after(edge)
   @model.moves += moves
 }
+
+// An account is only offered a value that it had just before, and no longer has.
+fn World.add_offers(edit self, before: World, outcome: Outcome) {
+  for open in outcome.opened {
+    :setting(asked) = open.decision.question else continue
+    (to, key) = (@number_of(open.decision.identity), key_of(asked.name))
+    expect asked.offered == before.value(to, key) and asked.offered != @value(to, key)
+    @model.offers.push(Offer { id: open.id, to, asked })
+  }
+}
+
+fn key_of(name: Str) -> Key { Key.from_name(name) else panic("nobody used that name") }
 
 fn World.number_of(self, id: IdentityId) -> Who {
   everyone.first_where(who => @ids[who] == id) else panic("there's no such identity")
@@ -275,6 +299,16 @@ fn World.reclaim(edit self, who: Who) {
   @model.writes.retain(((writer, _), write) => writer != who or not write.is_copy)
   outcome = @as_staff((state, tx) => reclaims.reclaim(edit state, edit tx, id, "acme"))
   @model.last_reclaimed[who] = @time
+  if before.model.edges.first_where(edge => edge.a == who or edge.b == who) is some(oldest) {
+    for edit offer in @model.offers {
+      if offer.to == who {
+        offer.to = if oldest.a == who { oldest.b } else { oldest.a }
+      }
+    }
+  }
+
+  @model.offers.retain(offer => offer.to != who)
+  @add_offers(before, outcome)
   @expect_next_holder_sees_only_its_own(who)
   for edge in before.model.edges {
     if edge.a == who { @expect_nothing_lost(before, edge, edge.b, outcome) }
@@ -297,17 +331,29 @@ fn World.expect_next_holder_sees_only_its_own(self, who: Who) {
     and entry.event.what is :reclaimed(_)
 }
 
-fn World.accept_all(edit self, who: Who) {
-  (session, id) = (@sign_in(who), copy @ids[who])
-  for open in decisions.page(@state, accounts.of_identity(@state, id), none, 200).items {
-    :setting(asked) = open.decision.question else panic("that's a question for staff")
-    key = Key.from_name(asked.name) else panic("nobody set that")
-    @change(session, customer_role, (state, tx) => {
-      decisions.answer_as_customer(edit state, edit tx, id, open.id, :accept)
-    })
+fn World.answer_offer(edit self, who: Who, offer: Offer, answer: Answer) {
+  (session, id, key) = (@sign_in(who), copy @ids[who], key_of(offer.asked.name))
+  var expected = @values()
+  @change(session, customer_role, (state, tx) => {
+    decisions.answer_as_customer(edit state, edit tx, id, offer.id, answer)
+  })
 
-    @model.writes[(who, key)] = Write { value: asked.offered, time: @time, is_copy: true }
-    expect @value(who, key) == asked.offered
+  @model.offers.retain(open => open.id != offer.id)
+  if answer is :accept {
+    @model.writes[(who, key)] = Write { value: offer.asked.offered, time: @time, is_copy: true }
+    for peer in @model.account(who) { expected[(peer, key)] = offer.asked.offered }
+  }
+
+  expect @values() == expected
+}
+
+// Reads a list to its end. `read_page` is given the cursor.
+fn all_pages<T: Copy + Owned>(read_page: fn(Stamp?) -> Page<T>) -> List<T> {
+  var items = List<T>(), cursor: Stamp? = none
+  loop {
+    page = read_page(cursor)
+    items.extend(page.items)
+    cursor = page.next else return items
   }
 }
 
@@ -318,6 +364,10 @@ fn World.expect_model(self) {
   for who in everyone {
     (peers, account) = (@model.account(who), accounts.of_identity(@state, @ids[who]))
     expect account.identities.sorted() == peers.map(peer => copy @ids[peer])
+
+    asked = all_pages(cursor => decisions.page(@state, account, cursor, 2))
+    expect asked.map(open => (copy open.id, @number_of(open.decision.identity)))
+      == @model.offers_to(who).map(offer => (copy offer.id, offer.to))
 
     groups = memberships.of_account(@state, account)
     for key in Key.all {
@@ -345,7 +395,12 @@ fn run(steps: [Step]) {
       }
       :split(n) => if not world.model.edges.is_empty() { world.split(n % world.model.edges.size) }
       :reclaim(who) => if is_employers(who) { world.reclaim(who) }
-      :accept_all(who) => world.accept_all(who)
+      :accept_all(who) => for offer in world.model.offers_to(who) {
+        world.answer_offer(who, offer, :accept)
+      }
+      :decline_oldest(who) => if world.model.offers_to(who) is [offer, ..] {
+        world.answer_offer(who, offer, :decline)
+      }
       :answer_as_staff(n, answer) => if not world.model.moves.is_empty() {
         world.answer_as_staff(n % world.model.moves.size, answer)
       }
@@ -362,13 +417,14 @@ test "so does a long one that's mostly settings and merges" (seed: u16) {
   var rng = random.new(seed)
   run(List.filled_by(40, _ => {
     (a, b, key) = (rng.below(5), rng.below(5), Key.all[rng.below(2)])
-    match rng.below(12) {
+    match rng.below(13) {
       0..=2 => Step.set(a, key, Word.all[rng.below(3)])
       3 => :set(a, key, none)
       4 => :grant(a, key, Role.all[rng.below(4)])
       5..=8 => :merge(a, b, Side.all[rng.below(2)])
       9 => :split(u8(a))
       10 => :reclaim(a)
+      11 => :decline_oldest(a)
       else => :accept_all(a)
     }
   }))
