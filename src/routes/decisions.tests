@@ -1,5 +1,5 @@
 import server/scenarios
-import ../scenes { at_home, at_work, give_role, staff, with_server }
+import ../scenes { at_home, at_work, give_role, merge_body, staff, with_server }
 
 with scenarios
 
@@ -62,6 +62,65 @@ test "a clash is reopened if the value that settled it leaves" {
   })
 }
 
+test "a clash isn't reopened if the values that remain agree" {
+  with_server(() => {
+    for (name, value) in [("a", "dark"), ("b", "light"), ("c", "light")] {
+      at_home(name).set("theme", value)
+    }
+
+    first = at_home("a").merge(at_home("b"))
+    _ = at_home("b").merge(at_home("c"))
+    expect at_home("b").split(first).int_at("decisions.size") == 0
+    expect at_home("b").value_of("theme") == "light"
+  })
+}
+
+test "nor if the customer has already chosen between them" {
+  with_server(() => {
+    for name in ["a", "b", "c", "d"] { at_home(name).set("theme", name) }
+    first = at_home("a").merge(at_home("b"))
+    for (asker, other) in [("b", "c"), ("a", "d")] {
+      body = merge_body(at_home(other), `{"theme":"other"}`)
+      expect at_home(asker).client.post("/me/merges", body).status() == 201
+    }
+
+    expect at_home("b").value_of("theme") == "d"
+    expect at_home("b").split(first).int_at("decisions.size") == 0
+    expect at_home("b").value_of("theme") == "c"
+  })
+}
+
+test "nor is it reopened again by undoing a merge that came after it" {
+  with_server(() => {
+    for name in ["a", "b", "c", "d"] { at_home(name).set("theme", name) }
+    first = at_home("a").merge(at_home("b"))
+    _ = at_home("b").merge(at_home("c"))
+    reopened = at_home("b").split(first).text_at("decisions.0.id")
+    expect at_home("b").answer(reopened, "decline").status() == 204
+
+    last = at_home("d").merge(at_home("b"))
+    expect at_home("b").split(last).int_at("decisions.size") == 0
+  })
+}
+
+test "whoever splits is told of their own side's decisions, and staff of both sides'" {
+  with_server(() => {
+    (ann, bo) = (at_home("ann"), at_home("bo"))
+    merge = ann.merge(bo)
+    ann.set("theme", "dark")
+    bo.set("language", "fr")
+    if each(true, false) {
+      asked = ann.split(merge)
+      expect asked.int_at("decisions.size") == 1
+      expect asked.text_at("decisions.0.identity") == ann.identity
+    } else {
+      expect staff().post("/merges/{merge}/split", "").int_at("decisions.size") == 2
+    }
+
+    expect ann.decision_count() == 1 and bo.decision_count() == 1
+  })
+}
+
 const accept = `{"answer":"accept"}`
 
 test "staff decide about a personal membership that was granted while merged" {
@@ -85,6 +144,24 @@ test "staff decide about a personal membership that was granted while merged" {
     expect not home.client.get("/me").contains("club")
     expect work.client.get("/me/history").text_at("items.0.what.question.held_by") == home.identity
     expect staff().get("/decisions").int_at("items.size") == 0
+  })
+}
+
+test "staff's decisions come in pages, without the customers'" {
+  with_server(() => {
+    (home, work) = (at_home("ann"), at_work("ann"))
+    merge = home.merge(work)
+    for group in ["a", "b", "c"] { give_role(home, group, "member") }
+    work.set("theme", "dark")
+    _ = home.split(merge)
+
+    first = staff().get("/decisions?limit=2")
+    expect first.text_at("items.0.question.group") == "a"
+    expect first.text_at("items.1.question.group") == "b"
+
+    rest = staff().get("/decisions?limit=2&from={first.text_at("next")}")
+    expect rest.int_at("items.size") == 1 and rest.text_at("items.0.question.group") == "c"
+    expect rest.json_at("next") == "null"
   })
 }
 
