@@ -7,8 +7,11 @@ import server/saved_state { Tx }
 import server/store { Page }
 import ./accounts
 import ./decisions
-import ./events { Answer, SettingQuestion, Side }
-import ./history
+import ./events {
+  Answer, Candidate, Decided, Event, MembershipChange, MembershipClash, Merged, Question, Reclaimed,
+  SettingChange, SettingClash, SettingQuestion, Side, SplitReason, Undone, What,
+}
+import ./history { Reader }
 import ./memberships
 import ./merges
 import ./proposals
@@ -18,7 +21,7 @@ import ./settings
 import ./sign_ins { Report }
 import ./splits { Outcome }
 import ./state { customer_role, front_end_role, staff_role, State }
-import ./values { IdentityId, Role, Stamp }
+import ./values { AccountId, IdentityId, Role, Stamp }
 
 // Even numbers are an employer's identities. There are few of everything, so that steps overlap.
 type Who = Int where 0 <= it < 5
@@ -40,10 +43,13 @@ data Write { value: Text?, time: Int, is_copy: Bool = false }
 data Grant { role: Role, since: Int }
 
 // A question for staff: should this membership move?
-data Move { id: Stamp, key: Key, source: Who, target: Who, time: Int }
+data Move { id: Stamp, key: Key, source: Who, target: Who, time: Int, question: Question }
 
 // A question for whichever account `to` is in.
 data Offer { id: Stamp, to: Who, asked: SettingQuestion }
+
+// An entry that's in the history of each identity in `about`.
+data Note { about: List<Who>, time: Int, by: Text, what: What }
 
 type Model {
   edges: List<Edge> = [],
@@ -51,6 +57,7 @@ type Model {
   writes: Map<(Who, Key), Write> = Map(),  // The last that each identity made.
   moves: List<Move> = [],
   offers: List<Offer> = [],
+  notes: List<Note> = [],
   last_reclaimed: Map<Who, Int> = Map(),
 }
 
@@ -68,6 +75,17 @@ fn Model.account(self, who: Who) -> List<Who> {
   }
 
   found.sorted()
+}
+
+fn Model.role(self, who: Who, key: Key) -> Role? {
+  @account(who).filter_map(peer => @grants.get((peer, key))?.role).max_by(role => Int(role))
+}
+
+// Customers don't see what happened to an identity before its last reclaim.
+fn Model.shows(self, note: Note, who: Who, reader: Reader) -> Bool {
+  reclaimed = @last_reclaimed.get(who) else 0
+  is_since = note.time > reclaimed or (note.time == reclaimed and note.what is :reclaimed(_))
+  note.about.has(who) and (reader is :staff or is_since)
 }
 
 fn Model.offers_to(self, who: Who) -> List<Offer> {
@@ -107,9 +125,18 @@ type World {
 
 const everyone: List<Who> = [0, 1, 2, 3, 4]
 
+const sam = "staff:sam"
+
+fn moment(time: Int) -> Moment { Moment.epoch() + 1s * time }
+
+// Says that the change just made should be in the history.
+fn World.note(edit self, about: List<Who>, by: Str, what: What) {
+  @model.notes.push(Note { about, time: @time, by, what })
+}
+
 fn World.new_tx(edit self, caller: Str, role: Int) -> Tx {
   @time += 1
-  saved_state.fake_tx(caller, Moment.epoch() + 1s * @time, role)
+  saved_state.fake_tx(caller, moment(@time), role)
 }
 
 // Makes a change as the store would, and expects it to keep the store's rules.
@@ -128,7 +155,7 @@ fn World.change<T: Owned>(
 }
 
 fn World.as_staff<T: Owned>(edit self, make: fn(edit State, edit Tx) -> T) -> T {
-  @change("staff:sam", staff_role, make)
+  @change(sam, staff_role, make)
 }
 
 // Returns the new session's id.
@@ -151,6 +178,18 @@ fn World.value(self, who: Who, key: Key) -> Text? {
   settings.of_account(@state, accounts.of_identity(@state, @ids[who])).get(key.name)?.value()
 }
 
+// The value in use, and the identity that it came through.
+fn World.candidate(self, who: Who, key: Key) -> Candidate? {
+  found = settings.of_account(@state, accounts.of_identity(@state, @ids[who]))
+  held = (try found.get(key.name)).in_use
+  Candidate { identity: held.identity, value: try held.setting.value }
+}
+
+fn World.account_id(self, who: Who) -> AccountId {
+  peers = @model.account(who)
+  @state.identity(@ids[peers.first_where(peer => not is_employers(peer)) else peers[0]]).own_account
+}
+
 fn World.values(self) -> Map<(Who, Key), Text?> {
   Map.of_pairs(everyone.flat_map(who => Key.all.map(key => ((who, key), @value(who, key)))))
 }
@@ -158,35 +197,68 @@ fn World.values(self) -> Map<(Who, Key), Text?> {
 fn World.set(edit self, who: Who, key: Key, value: Text?) {
   var expected = @values()
   for peer in @model.account(who) { expected[(peer, key)] = value }
-  (session, id) = (@sign_in(who), copy @ids[who])
+  (session, id, was) = (@sign_in(who), copy @ids[who], @value(who, key))
   @change(
     session,
     customer_role,
     (state, tx) => settings.change(edit state, edit tx, id, key.name, value),
   )
-  @model.writes[(who, key)] = Write { value, time: @time }
+  @add_write(who, key, was, Write { value, time: @time })
   expect @values() == expected
+}
+
+// A removal is only news if one of the account's identities has a value to remove.
+fn World.add_write(edit self, who: Who, key: Key, was: Text?, write: Write) {
+  has_value = @model.account(who).any(peer => @model.writes.get((peer, key))?.value is not none)
+  if write.value is not none or has_value {
+    @note([who], "customer", :setting_changed(SettingChange {
+      name: key.name,
+      was,
+      now: write.value,
+    }))
+  }
+
+  @model.writes[(who, key)] = write
 }
 
 fn World.grant(edit self, who: Who, key: Key, role: Role?) {
   id = copy @ids[who]
   if role is some(new) {
     @as_staff((state, tx) => memberships.grant(edit state, edit tx, id, key.name, new))
-    since = @model.grants.get((who, key))?.since else @time
-    @model.grants[(who, key)] = Grant { role: new, since }
-  } else if @model.grants.swap_remove((who, key)) is not none {
+  } else if @model.grants.has((who, key)) {
     @as_staff((state, tx) => memberships.revoke(edit state, edit tx, id, key.name))
   }
+
+  @add_grant(who, key, role)
+}
+
+fn World.add_grant(edit self, who: Who, key: Key, role: Role?) {
+  earlier = @model.grants.swap_remove((who, key))
+  if role is some(new) {
+    @model.grants[(who, key)] = Grant { role: new, since: earlier?.since else @time }
+  }
+
+  change = MembershipChange { group: key.name, was: earlier?.role, now: role }
+  if change.was != change.now { @note([who], sam, :membership_changed(change)) }
 }
 
 fn World.merge(edit self, a: Who, b: Who, choice: Side?) {
-  var expected = @values(), choices = Map<Text, Side>()
+  var expected = @values(), choices = Map<Text, Side>(), clashes = List<What>()
   for key in Key.all {
-    (mine, other) = (@value(a, key), @value(b, key))
-    if mine is not none and other is not none and mine != other and choice is some(side) {
-      choices[key.name] = side
+    if @candidate(a, key) is some(mine)
+        and @candidate(b, key) is some(other)
+        and mine.value != other.value {
+      if choice is some(side) { choices[key.name] = side }
+      (kept, was_chosen) = (choice else :mine, choice is not none)
+      clashes.push(:setting_clash(SettingClash { name: key.name, mine, other, kept, was_chosen }))
     }
 
+    if @model.role(a, key) is some(mine) and @model.role(b, key) is some(other) and mine != other {
+      kept: Side = if Int(mine) > Int(other) { :mine } else { :other }
+      clashes.push(:membership_clash(MembershipClash { group: key.name, mine, other, kept }))
+    }
+
+    (mine, other) = (@value(a, key), @value(b, key))
     kept = if choices.get(key.name) == :other { other } else { mine else other }
     for peer in @model.account(a) + @model.account(b) { expected[(peer, key)] = kept }
   }
@@ -194,8 +266,29 @@ fn World.merge(edit self, a: Who, b: Who, choice: Side?) {
   (own, other) = (@sign_in(a), @sign_in(b))
   made =
     @change(own, customer_role, (state, tx) => merges.merge(edit state, edit tx, other, choices))
+  merged = Merged {
+    merge: made.id,
+    identities: [@ids[a], @ids[b]],
+    accounts: [@account_id(a), @account_id(b)],
+  }
+
+  @note([a, b], "customer", :merged(merged))
+  for clash in clashes { @note([a, b], "customer", clash) }
   @model.edges.push(Edge { id: made.id, a, b, time: @time })
   expect @values() == expected
+}
+
+fn World.note_undone(edit self, edge: Edge, reason: SplitReason) {
+  undone = Undone { merge: edge.id, identities: [@ids[edge.a], @ids[edge.b]], reason }
+  @note([edge.a, edge.b], sam, :split(undone))
+}
+
+fn World.note_answer(edit self, offer: Offer, by: Str, answer: Answer) {
+  @note([offer.to], by, :decided(Decided {
+    decision: offer.id,
+    question: :setting(offer.asked),
+    answer,
+  }))
 }
 
 // Whatever has happened before, a merge that's undone at once leaves no trace in any account.
@@ -236,6 +329,7 @@ fn World.split(edit self, at: Int) {
   before = copy self
   edge = @model.edges.remove(at)
   outcome = @as_staff((state, tx) => splits.split(edit state, edit tx, edge.id))
+  @note_undone(edge, :mistake)
   for who in [edge.a, edge.b] { @expect_nothing_lost(before, edge, who, outcome) }
   @add_offers(before, outcome)
 
@@ -247,6 +341,7 @@ fn World.split(edit self, at: Int) {
       source: @number_of(asked.held_by),
       target: @number_of(asked.move_to),
       time: @time,
+      question: open.decision.question,
     }
   })
 
@@ -274,15 +369,16 @@ fn World.number_of(self, id: IdentityId) -> Who {
 fn World.answer_as_staff(edit self, at: Int, wanted: Answer) {
   move = @model.moves.remove(at)
   if not @model.can_make(move) {
-    var trial = copy @state, tx = @new_tx("staff:sam", staff_role)
+    var trial = copy @state, tx = @new_tx(sam, staff_role)
     expect decisions.answer_as_staff(edit trial, edit tx, move.id, :accept) fails error.Error {
       status: 409,
       ..,
     }
   } else if wanted is :accept {
     @answer(move, :accept)
-    held = @model.grants.swap_remove((move.source, move.key)) else panic("there's no such grant")
-    @model.grants[(move.target, move.key)] = Grant { role: held.role, since: @time }
+    role = @model.grants.get((move.source, move.key))?.role
+    @add_grant(move.source, move.key, none)
+    @add_grant(move.target, move.key, role)
     return
   }
 
@@ -291,6 +387,8 @@ fn World.answer_as_staff(edit self, at: Int, wanted: Answer) {
 
 fn World.answer(edit self, move: Move, answer: Answer) {
   @as_staff((state, tx) => decisions.answer_as_staff(edit state, edit tx, move.id, answer))
+  about: List<Who> = if answer is :accept { [move.source, move.target] } else { [move.source] }
+  @note(about, sam, :decided(Decided { decision: move.id, question: move.question, answer }))
 }
 
 fn World.reclaim(edit self, who: Who) {
@@ -307,10 +405,13 @@ fn World.reclaim(edit self, who: Who) {
     }
   }
 
+  for offer in @model.offers_to(who) { @note_answer(offer, sam, :decline) }
+  @note([who], sam, :reclaimed(Reclaimed { employer: "acme" }))
   @model.offers.retain(offer => offer.to != who)
   @add_offers(before, outcome)
   @expect_next_holder_sees_only_its_own(who)
   for edge in before.model.edges {
+    if edge.a == who or edge.b == who { @note_undone(edge, :reclaimed) }
     if edge.a == who { @expect_nothing_lost(before, edge, edge.b, outcome) }
     if edge.b == who { @expect_nothing_lost(before, edge, edge.a, outcome) }
   }
@@ -333,14 +434,16 @@ fn World.expect_next_holder_sees_only_its_own(self, who: Who) {
 
 fn World.answer_offer(edit self, who: Who, offer: Offer, answer: Answer) {
   (session, id, key) = (@sign_in(who), copy @ids[who], key_of(offer.asked.name))
+  was = @value(who, key)
   var expected = @values()
   @change(session, customer_role, (state, tx) => {
     decisions.answer_as_customer(edit state, edit tx, id, offer.id, answer)
   })
 
   @model.offers.retain(open => open.id != offer.id)
+  @note_answer(offer, "customer", answer)
   if answer is :accept {
-    @model.writes[(who, key)] = Write { value: offer.asked.offered, time: @time, is_copy: true }
+    @add_write(who, key, was, Write { value: offer.asked.offered, time: @time, is_copy: true })
     for peer in @model.account(who) { expected[(peer, key)] = offer.asked.offered }
   }
 
@@ -371,8 +474,7 @@ fn World.expect_model(self) {
 
     groups = memberships.of_account(@state, account)
     for key in Key.all {
-      roles = peers.filter_map(peer => @model.grants.get((peer, key))?.role)
-      expect groups.get(key.name)?.role == roles.max_by(role => Int(role))
+      expect groups.get(key.name)?.role == @model.role(who, key)
 
       written =
         peers.filter_map(peer => @model.writes.get((peer, key))).map(write => copy write.value)
@@ -381,6 +483,21 @@ fn World.expect_model(self) {
     }
   }
 }
+
+// The history is newest first. The entries of a single change may come in any order.
+fn World.expect_history(self, who: Who, reader: Reader) {
+  (peers, account) = (@model.account(who), accounts.of_identity(@state, @ids[who]))
+  shown = all_pages(cursor => history.page(@state, account, reader, cursor, 3))
+    .map(entry => copy entry.event)
+  expected = @model.notes.reversed()
+    .filter(note => peers.any(peer => @model.shows(note, peer, reader)))
+    .map(note => Event { at: moment(note.time), by: note.by, what: note.what })
+
+  expect shown.map(event => event.at) == expected.map(event => event.at)
+  expect shown.map(describe).sorted() == expected.map(describe).sorted()
+}
+
+fn describe(event: Event) -> Text { "{event.at} {event.by} {json.encode(event.what)}" }
 
 fn run(steps: [Step]) {
   var world = World {}
@@ -407,6 +524,10 @@ fn run(steps: [Step]) {
     }
 
     world.expect_model()
+  }
+
+  for who in everyone {
+    for reader in Reader.all { world.expect_history(who, reader) }
   }
 }
 
