@@ -53,6 +53,23 @@ test "a merge is refused unless both sign-ins are real, recent and unused" {
   })
 }
 
+test "a preview shows the other account's values only to someone who could merge with it" {
+  with_server(() => {
+    stale = at_home("bo")
+    stale.set("theme", "bo's")
+    move_clock(10m)
+    (ann, used) = (at_home("ann"), at_home("bo"))
+    ann.set("theme", "ann's")
+    _ = used.merge(at_work("bo"))
+    for other in [stale, used] {
+      refused = ann.client.post("/me/merges/preview", merge_body(other, "\{}"))
+      expect refused.text_at("error") == "proof_needed" and not refused.contains("bo's")
+    }
+
+    expect ann.client.post("/me/merges/preview", merge_body(at_home("bo"), "\{}")).contains("bo's")
+  })
+}
+
 test "an account has at most ten identities" {
   with_server(() => {
     for i in 1..10 { _ = at_home("ann").merge(at_work("ann{i}")) }
@@ -81,6 +98,10 @@ test "a clash goes to the customer's choice, or else to the account in use, and 
     for person in [home, work] { person.set("zone", "UTC") }
     preview = home.client.post("/me/merges/preview", merge_body(work, "\{}"))
     expect preview.int_at("settings.size") == 2 and home.identity_count() == 1
+
+    chosen = home.client.post("/me/merges/preview", merge_body(work, `{"theme":"other"}`))
+    expect chosen.text_at("settings.0.kept") == "mine"
+    expect chosen.text_at("settings.1.kept") == "other"
 
     stale = home.client.post("/me/merges", merge_body(work, `{"zone":"other"}`))
     expect stale.text_at("error") == "no_such_clash"

@@ -36,3 +36,13 @@ test "an identity at its limit can change or remove a setting, but can't add one
     ann.set("extra", "a")
   })
 }
+
+test "a name has at most 100 bytes, and a value 1,000" {
+  with_server(() => {
+    (ann, name, value) = (at_home("ann"), "n".repeat(100), "é".repeat(500))
+    ann.set(name, value)
+    expect ann.client.put("/me/settings/{name}n", `{"value":"a"}`).status() == 404
+    expect ann.client.put("/me/settings/{name}", "\{\"value\":\"{value}a\"}").status() == 400
+    expect ann.value_of(name) == value
+  })
+}

@@ -1,3 +1,4 @@
+import json
 import server/scenarios { anonymous, kill, move_clock, start, stored_rows }
 import ../scenes { at_home, at_work, front_end, staff, with_server }
 
@@ -67,6 +68,16 @@ test "a report's addresses have to be addresses, and may repeat" {
     twice = ann_at_work.replace("[", `["A@acme.test","a@acme.test",`)
     for report in [twice, ann_at_work] {
       expect front_end().post("/sign-ins", report).status() == 201
+    }
+  })
+}
+
+test "a report has at most ten addresses" {
+  with_server(() => {
+    for (count, status) in [(10, 201), (11, 400)] {
+      addresses = json.encode(List.filled_by(count, i => "a{i}@acme.test"))
+      report = ann_at_work.replace(`["a@acme.test"]`, addresses)
+      expect front_end().post("/sign-ins", report).status() == status
     }
   })
 }
