@@ -91,7 +91,17 @@ test "each route keeps customers apart" {
   access_test.run(with_server, set_up_customer)
 }
 
+// Leaves two sign-ins unused, so that a generated request can merge with them. The access test
+// can't have those, since it gives one customer's tokens to the other, and a token proves control.
+fn set_up_for_search(name: Str) -> Customer {
+  customer = set_up_customer(name)
+  _ = reclaim(at_work("{name}-former"))
+  unused = at_home(name)
+  _ = unused.client.post("/me/merges/preview", merge_body(at_home("{name}-new"), "\{}"))
+  Customer { ..customer, people: [unused.client] + customer.people }
+}
+
 test "no sequence of requests breaks a rule" (seed: request_search.Seed) {
   set_time_limit(120s)
-  request_search.run(with_server, seed, set_up_customer, requests: 200)
+  request_search.run(with_server, seed, set_up_for_search, requests: 200)
 }
