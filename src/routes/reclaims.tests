@@ -161,6 +161,18 @@ test "an account that was merged in by whoever controlled the identity is cut of
   })
 }
 
+test "open decisions pass to the first identity that it was merged with, not to a later one" {
+  with_server(() => {
+    mistake = at_work("ann").merge(at_home("spare"))
+    at_home("spare").set("diary", "private thoughts")
+    _ = at_home("spare").split(mistake)
+    for name in ["ann", "boss"] { _ = at_work("ann").merge(at_home(name)) }
+
+    _ = reclaim(at_work("ann"))
+    expect at_home("ann").decision_count() == 1 and at_home("boss").decision_count() == 0
+  })
+}
+
 test "a membership isn't moved to an identity that has been reclaimed" {
   with_server(() => {
     (home, work) = (at_home("ann"), at_work("ann"))
