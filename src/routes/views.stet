@@ -81,6 +81,14 @@ fn setting_views(found: Map<Name, Resolved>) -> Map<Text, SettingView> {
 
   var views = Map<Text, SettingView>()
   for name, resolved in found {
+    invariant every key, other in found {
+      views.has(key) == (not _rest.has(key) and other.in_use.setting.value is not none)
+    }
+
+    invariant every shown_name, view in views {
+      any key, other in found { key == shown_name and shows_setting(other, view) }
+    }
+
     in_use = value_view(resolved.in_use) else continue
     views[name] = SettingView {
       in_use: format.Flat(in_use),
