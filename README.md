@@ -95,14 +95,18 @@ store is left to that check alone.
    exactly those that are stored under its identities, less what a reclaim withholds, and the value
    in use is the latest that was written or kept by a merge. If that was written since the merge
    that a split or a reclaim undoes, each side that loses it is offered it, except a reclaimed
-   identity. Which value a merge keeps, the questions about reopened clashes and about memberships,
-   and that accepting an offer puts its value in use, are only tested.
-5. **Everything has a source.** Each grant and value in an account's view is a stored one, and names
-   the identity that it's stored under. No route changes a membership, a setting or a link without
-   adding to its identities' history, edits or removes history, or changes an identity's issuer,
-   subject or employer. The history says what each grant and revocation changed, and has each clash
-   that a merge reports. Finding the clashes, what the other entries say, and that a list's pages
-   leave nothing out, are only tested.
+   identity. The questions about reopened clashes and about memberships, which identity inherits a
+   reclaimed one's decisions, and that accepting an offer puts its value in use, are only tested.
+5. **Everything has a source.**
+   - Each grant and value in an account's view is a stored one, and names the identity that it's
+     stored under. The view leaves out no grant, and no value of a setting that the account has.
+   - No route changes a membership, a setting or a link without adding to its identities' history,
+     edits or removes history, or changes an identity's issuer, subject or employer.
+   - A merge reports as clashes exactly the settings and the roles that differ between its two
+     accounts. It keeps the caller's value, unless they chose the other or had none. That the kept
+     value is then the one in use is only tested.
+   - The history says what each grant and revocation changed, and has each clash that a merge
+     reports. What the other entries say, and that a list's pages leave nothing out, are only tested.
 6. **Outsiders can't change an account.** No route changes a membership except for staff, changes a
    stored setting except for whoever is signed in as its identity, or undoes a merge except for
    staff or the account itself. A customer can answer only their own account's decisions, and an
@@ -119,7 +123,10 @@ The proofs stop at these points:
   route can save such a link.
 - They cover the calls that return, and don't rule out a panic, which ends its request unsaved.
 
-Proposals and the limits are only tested, apart from the two limits on a merge. The tests include
-generated sequences of changes beside a plain model, scenes that are played with two different
-secrets to compare all that a next holder and a stranger are sent, races, crashes and disk faults,
-and the largest account on the built server.
+Proposals and the limits are only tested, apart from the two limits on a merge. The tests include:
+
+- generated sequences of changes beside a plain model, which also predicts every entry of the history
+- scenes that are played with two different secrets, to compare all that a next holder and a
+  stranger are sent
+- races, crashes, disk faults and generated requests
+- the largest account, on the built server
