@@ -1,5 +1,5 @@
 import server/scenarios
-import ../scenes { at_home, at_work, give_role, merge_body, staff, with_server }
+import ../scenes { at_home, at_work, give_role, merge_body, reclaim, staff, with_server }
 
 with scenarios
 
@@ -118,6 +118,21 @@ test "whoever splits is told of their own side's decisions, and staff of both si
     }
 
     expect ann.decision_count() == 1 and bo.decision_count() == 1
+  })
+}
+
+test "a decision doesn't leave with a stranger who was merged in when it was opened" {
+  with_server(() => {
+    bo = at_home("bo")  // His is the oldest identity.
+    _ = at_home("ann").merge(at_work("ann"))
+    at_work("ann").set("diary", "private thoughts")
+    mistake = at_home("ann").merge(bo)
+    _ = reclaim(at_work("ann"))
+    _ = at_home("ann").split(mistake)
+
+    expect bo.decision_count() == 0
+    at_home("ann").accept_oldest()
+    expect at_home("ann").value_of("diary") == "private thoughts"
   })
 }
 
