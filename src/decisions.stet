@@ -58,6 +58,19 @@ spec fn only_asks(part: Account, before: State, after: State) -> Bool {
   }
 }
 
+// Whether each new question about a setting is put to an identity that made the merge that it's
+// about. The account's other identities may be a stranger's, and be split off with their decisions.
+pub spec fn asks_only_who_merged(before: State, after: State) -> Bool {
+  every id: Stamp {
+    if before.decisions.row(id) is none
+        and after.decisions.row(id) is some(new)
+        and new.question is :setting(_) {
+      before.links.row(new.merge) is some(link)
+        and (link.first.identity == new.identity or link.second.identity == new.identity)
+    }
+  }
+}
+
 // Whether `part`, which now has `own`, is offered each value that was written since the merge and
 // that it no longer has.
 pub spec fn offers_what_is_lost(

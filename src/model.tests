@@ -349,12 +349,16 @@ fn World.split(edit self, at: Int) {
   @model.moves += moves
 }
 
-// An account is only offered a value that it had just before, and no longer has.
+// An account is only offered a value that it had just before, and no longer has. The offer goes to
+// the identity that made the merge.
 fn World.add_offers(edit self, before: World, outcome: Outcome) {
   for open in outcome.opened {
     :setting(asked) = open.decision.question else continue
     (to, key) = (@number_of(open.decision.identity), key_of(asked.name))
     expect asked.offered == before.value(to, key) and asked.offered != @value(to, key)
+    expect before.model.edges.any(
+      edge => edge.id == open.decision.merge and [edge.a, edge.b].has(to)
+    )
     @model.offers.push(Offer { id: open.id, to, asked })
   }
 }

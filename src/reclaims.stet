@@ -54,6 +54,8 @@ pub fn reclaim(edit state: State, edit tx: Tx, id: IdentityId, employer: Label) 
     }
   }
 
+  claim decisions.asks_only_who_merged(old state, state)
+
   check_role(tx, staff_role)
   identity = error.found(state.identities.get(id))
   if identity.employer != employer {
