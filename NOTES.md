@@ -57,6 +57,8 @@ Splitting
 - Any merge can be undone, by staff or through any of the account's identities, and the others stand.
 - Each side keeps its own identities' history, including the clashes of the merge that was undone.
 - A side is also asked about a setting if the value that settled a later merge's clash has left.
+- A side's decisions are held by its identity that made the merge, and stay with that one if the
+  side is split again.
 - Accepting a decision copies the value to the identity that the customer is signed in with.
 - After a mistaken merge, staff are asked whether to move each personal membership that was first
   granted while merged, if the other side isn't in that group. They can't once it has been revoked,

@@ -14,24 +14,31 @@ import ./values { IdentityId, Name, PageSize, Role, Stamp }
 
 pub data Open { id: Stamp, decision: Decision }
 
-// Asks `part` about each setting that it loses by undoing `merge`, unless that only puts back what
-// it had before. `merged` is the settings that the whole account had.
+// Asks `end`, which made `merge`, about each setting that its side loses now that it's undone,
+// unless that only puts back what it had. `merged` is the settings that the whole account had.
 pub fn ask_about_settings(
   edit state: State,
   edit tx: Tx,
   merge: Stamp,
   merged: Map<Name, Resolved>,
-  part: Account,
+  end: IdentityId,
 ) -> List<Open> {
   claim identical(state, State { ..old state, decisions: state.decisions })
-  claim only_asks(part, old state, state)
-  claim offers_what_is_lost(state, part, merge, merged, settings.of_account(old state, part))
+  claim only_asks(end, merge, old state, state)
+  claim offers_what_is_lost(
+    state,
+    end,
+    merge,
+    merged,
+    settings.of_account(old state, accounts.of_identity(old state, end)),
+  )
 
   var opened = List<Open>()
+  part = accounts.of_identity(state, end)
   own = settings.of_account(state, part)
   for name, was in merged {
     invariant every key, value in merged {
-      _rest.has(key) or not is_lost(merge, value, own.get(key)) or offers(state, part, key, value)
+      _rest.has(key) or not is_lost(merge, value, own.get(key)) or offers(state, end, key, value)
     }
 
     why = reason_to_ask(merge, was, own.get(name), part) else continue
@@ -42,19 +49,31 @@ pub fn ask_about_settings(
       offered_from: was.in_use.identity,
     }
 
-    opened.push(open(edit state, edit tx, part.identities[0], merge, :setting(question)))
+    opened.push(open(edit state, edit tx, end, merge, :setting(question)))
   }
 
   opened
 }
 
-// Whether the decisions differ only by new ones for `part`.
-spec fn only_asks(part: Account, before: State, after: State) -> Bool {
+// Whether the decisions differ only by new ones for `end` about `merge`.
+spec fn only_asks(end: IdentityId, merge: Stamp, before: State, after: State) -> Bool {
   every id: Stamp {
     identical(after.decisions.row(id), before.decisions.row(id))
       or (before.decisions.row(id) is none
         and after.decisions.row(id) is some(new)
-        and part.identities.has(new.identity))
+        and new.identity == end
+        and new.merge == merge)
+  }
+}
+
+// Whether the decisions differ only by new ones for staff, about `holder`'s memberships.
+spec fn only_asks_staff(holder: Account, before: State, after: State) -> Bool {
+  every id: Stamp {
+    identical(after.decisions.row(id), before.decisions.row(id))
+      or (before.decisions.row(id) is none
+        and after.decisions.row(id) is some(new)
+        and new.question is :membership(_)
+        and holder.identities.has(new.identity))
   }
 }
 
@@ -71,17 +90,17 @@ pub spec fn asks_only_who_merged(before: State, after: State) -> Bool {
   }
 }
 
-// Whether `part`, which now has `own`, is offered each value that was written since the merge and
-// that it no longer has.
+// Whether `end`, whose account now has `own`, is offered each value that was written since the
+// merge and that it no longer has.
 pub spec fn offers_what_is_lost(
   state: State,
-  part: Account,
+  end: IdentityId,
   merge: Stamp,
   merged: Map<Name, Resolved>,
   own: Map<Name, Resolved>,
 ) -> Bool {
   every name, was in merged {
-    not is_lost(merge, was, own.get(name)) or offers(state, part, name, was)
+    not is_lost(merge, was, own.get(name)) or offers(state, end, name, was)
   }
 }
 
@@ -89,10 +108,10 @@ spec fn is_lost(merge: Stamp, was: Resolved, own: Resolved?) -> Bool {
   was.in_use.setting.stamp > merge and own?.in_use.setting.value != was.in_use.setting.value
 }
 
-spec fn offers(state: State, part: Account, name: Name, was: Resolved) -> Bool {
+spec fn offers(state: State, end: IdentityId, name: Name, was: Resolved) -> Bool {
   any id: Stamp {
     state.decisions.row(id) is some(decision)
-      and part.identities.has(decision.identity)
+      and decision.identity == end
       and decision.question is :setting(asked)
       and asked.name == name
       and asked.offered == was.in_use.setting.value
@@ -125,7 +144,7 @@ pub fn ask_about_memberships(
   other: Account,
 ) -> List<Open> {
   claim identical(state, State { ..old state, decisions: state.decisions })
-  claim only_asks(holder, old state, state)
+  claim only_asks_staff(holder, old state, state)
 
   var opened = List<Open>()
   for identity in holder.identities {

@@ -48,8 +48,9 @@ pub fn reclaim(edit state: State, edit tx: Tx, id: IdentityId, employer: Label) 
     every merge: Stamp {
       if (old state).links.row(merge) is some(link)
           and (link.first.identity == id or link.second.identity == id) {
-        side = accounts.of_identity(left, link.across_from(id))
-        decisions.offers_what_is_lost(state, side, merge, had, settings.of_account(left, side))
+        end = link.across_from(id)
+        side = accounts.of_identity(left, end)
+        decisions.offers_what_is_lost(state, end, merge, had, settings.of_account(left, side))
       }
     }
   }
@@ -87,10 +88,7 @@ fn undo_merges(edit state: State, edit tx: Tx, id: IdentityId) -> List<(Stamp, L
   claim identical(state, State { ..old state, links: state.links, history: state.history })
   claim state.is_unlinked(id) and keeps_other_links(old state, state, id)
   claim state.keeps_history_of(old state) and state.records_links_since(old state)
-  claim if (old state).has_no_self_link() {
-    every (_, link) in result { link.first.identity != link.second.identity }
-  }
-
+  claim every (merge, link) in result { identical((old state).links.row(merge), some(link)) }
   claim every key: Stamp {
     if (old state).links.row(key) is some(link)
         and (link.first.identity == id or link.second.identity == id) {
@@ -135,30 +133,32 @@ fn ask_the_others(
   merged: Map<Name, Resolved>,
 ) -> Outcome {
   claim identical(state, State { ..old state, decisions: state.decisions })
-  claim adds_none_for(id, links, old state, state)
+  claim asks_across(id, links, old state, state)
   claim every (merge, link) in links {
-    side = accounts.of_identity(old state, link.across_from(id))
-    decisions.offers_what_is_lost(state, side, merge, merged, settings.of_account(old state, side))
+    end = link.across_from(id)
+    side = accounts.of_identity(old state, end)
+    decisions.offers_what_is_lost(state, end, merge, merged, settings.of_account(old state, side))
   }
 
   var outcome = Outcome { parts: [accounts.of_identity(state, id)] }
   for (merge, link) in links {
-    part = accounts.of_identity(state, link.across_from(id))
-    outcome.opened += decisions.ask_about_settings(edit state, edit tx, merge, merged, part)
-    outcome.parts.push(part)
+    neighbor = link.across_from(id)
+    outcome.opened += decisions.ask_about_settings(edit state, edit tx, merge, merged, neighbor)
+    outcome.parts.push(accounts.of_identity(state, neighbor))
   }
 
   outcome
 }
 
-// Whether decisions were only added, and none for `id` if it's alone and `links` lead away from it.
-spec fn adds_none_for(id: IdentityId, links: [(Stamp, Link)], before: State, after: State) -> Bool {
-  is_apart = before.is_unlinked(id)
-    and every (_, link) in links { link.first.identity != link.second.identity }
+// Whether decisions were only added, each about one of `links` and for its end across from `id`.
+spec fn asks_across(id: IdentityId, links: [(Stamp, Link)], before: State, after: State) -> Bool {
   every key: Stamp {
     identical(after.decisions.row(key), before.decisions.row(key))
       or (before.decisions.row(key) is none
-        and not (is_apart and after.decisions.row(key)?.identity == id))
+        and after.decisions.row(key) is some(new)
+        and any (merge, link) in links {
+          new.merge == merge and new.identity == link.across_from(id)
+        })
   }
 }
 

@@ -28,7 +28,7 @@ pub fn split(edit state: State, edit tx: Tx, merge: Stamp) -> Outcome {
     had = settings.of_account(old state, accounts.of_identity(old state, undone.first.identity))
     every end in [undone.first.identity, undone.second.identity] {
       side = accounts.of_identity(state, end)
-      decisions.offers_what_is_lost(state, side, merge, had, settings.of_account(state, side))
+      decisions.offers_what_is_lost(state, end, merge, had, settings.of_account(state, side))
     }
   }
 
@@ -40,9 +40,9 @@ pub fn split(edit state: State, edit tx: Tx, merge: Stamp) -> Outcome {
   second = accounts.of_identity(state, link.second.identity)
   proposals.keep_apart(edit state, first, second)
 
-  var opened = decisions.ask_about_settings(edit state, edit tx, merge, merged, first)
+  var opened = decisions.ask_about_settings(edit state, edit tx, merge, merged, link.first.identity)
   opened += decisions.ask_about_memberships(edit state, edit tx, merge, first, second)
-  opened += decisions.ask_about_settings(edit state, edit tx, merge, merged, second)
+  opened += decisions.ask_about_settings(edit state, edit tx, merge, merged, link.second.identity)
   opened += decisions.ask_about_memberships(edit state, edit tx, merge, second, first)
   Outcome { parts: [first, second], opened }
 }
