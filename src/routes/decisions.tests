@@ -204,3 +204,24 @@ test "a membership isn't moved if things have changed since the split" {
     expect staff().post("/decisions/{id}", `{"answer":"decline"}`).status() == 204
   })
 }
+
+test "a membership isn't moved to a stranger who was merged in when it was asked about" {
+  is_at_work = each(false, true)
+  with_server(() => {
+    bo = at_home("bo")  // His is the oldest identity.
+    _ = at_home("ann").merge(at_work("ann"))
+    first = at_home("cy").merge(if is_at_work { at_work("ann") } else { at_home("ann") })
+    give_role(at_home("cy"), "club", "owner")
+    second = at_home("ann").merge(bo)
+    id = staff().post("/merges/{first}/split", "").text_at("decisions.0.id")
+    _ = at_home("ann").split(second)
+
+    reply = staff().post("/decisions/{id}", accept)
+    expect bo.client.get("/me").json_at("memberships") == "\{}"
+    if is_at_work {
+      expect reply.text_at("error") == "out_of_date"
+    } else {
+      expect at_home("ann").client.get("/me").text_at("memberships.club.role") == "owner"
+    }
+  })
+}
