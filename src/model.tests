@@ -42,8 +42,16 @@ data Edge { id: Stamp, a: Who, b: Who, time: Int }
 data Write { value: Text?, time: Int, is_copy: Bool = false }
 data Grant { role: Role, since: Int }
 
-// A question for staff: should this membership move?
-data Move { id: Stamp, key: Key, source: Who, target: Who, time: Int, question: Question }
+// A question for staff: should this membership move, now that `undone` is?
+data Move {
+  id: Stamp,
+  undone: Edge,
+  key: Key,
+  source: Who,
+  target: Who,
+  time: Int,
+  question: Question,
+}
 
 // A question for whichever account `to` is in.
 data Offer { id: Stamp, to: Who, asked: SettingQuestion }
@@ -112,6 +120,7 @@ fn Model.moves_after(self, edge: Edge) -> Set<(Key, Who, Who)> {
 fn Model.can_make(self, move: Move) -> Bool {
   @grants.get((move.source, move.key)) is some(grant)
     and grant.since < move.time
+    and @account(move.target).any(who => who == move.undone.a or who == move.undone.b)
     and not @grants.has((move.target, move.key))
     and not (@last_reclaimed.get(move.target) is some(time) and time > move.time)
 }
@@ -337,6 +346,7 @@ fn World.split(edit self, at: Int) {
     :membership(asked) = open.decision.question else return none
     Move {
       id: open.id,
+      undone: edge,
       key: key_of(asked.group),
       source: @number_of(asked.held_by),
       target: @number_of(asked.move_to),
@@ -568,4 +578,15 @@ test "and one that's mostly memberships, splits and answers by staff" (seed: u16
       else => :answer_as_staff(u8(a), if b == 0 { :decline } else { :accept })
     }
   }))
+}
+
+test "and one in which staff only answer once a large account has been taken apart" (seed: u16) {
+  var rng = random.new(seed)
+  merged = List.filled_by(6, _ => Step.merge(rng.below(5), rng.below(5), none))
+  granted = List.filled_by(3, _ => Step.grant(rng.below(5), Key.all[rng.below(2)], Role.member))
+  parted = List.filled_by(3, _ => {
+    if rng.below(4) == 0 { Step.reclaim(rng.below(5)) } else { Step.split(u8(rng.below(5))) }
+  })
+
+  run(merged + granted + parted + List.filled(4, Step.answer_as_staff(0, :accept)))
 }
