@@ -61,8 +61,10 @@ Splitting
   side is split again.
 - Accepting a decision copies the value to the identity that the customer is signed in with.
 - After a mistaken merge, staff are asked whether to move each personal membership that was first
-  granted while merged, if the other side isn't in that group. They can't once it has been revoked,
-  or the identity that would get it has joined the group or been reclaimed.
+  granted while merged, if the other side isn't in that group. It would go to that side's identity
+  that made the merge or, if that's an employer's, to the one whose id the account has.
+- They can't move it once it has been revoked, or the identity that would get it has joined the
+  group, been reclaimed, or is no longer in an account with either identity that made the merge.
 
 Reclaiming
 - Staff reclaim on an employer's behalf. The identity's sessions end and its addresses are cleared.

@@ -134,18 +134,23 @@ fn reason_to_ask(merge: Stamp, was: Resolved, own: Resolved?, part: Account) -> 
   none
 }
 
-// Asks staff about each membership that `holder` was granted while merged, and that `other` loses.
-// One that came through an employer's identity always leaves with it, so there's nothing to ask.
+// Asks staff about each membership that `holder` was granted while merged, and that the account of
+// `other_end` loses. One that came through an employer's identity always leaves with it, so there's
+// nothing to ask.
 pub fn ask_about_memberships(
   edit state: State,
   edit tx: Tx,
   merge: Stamp,
   holder: Account,
-  other: Account,
+  other_end: IdentityId,
 ) -> List<Open> {
   claim identical(state, State { ..old state, decisions: state.decisions })
   claim only_asks_staff(holder, old state, state)
 
+  other = accounts.of_identity(state, other_end)
+
+  // A personal identity is preferred, so that a reclaim won't take the membership away.
+  move_to = if state.identity(other_end).employer is none { other_end } else { other.identities[0] }
   var opened = List<Open>()
   for identity in holder.identities {
     if state.identity(identity).employer is not none { continue }
@@ -153,12 +158,7 @@ pub fn ask_about_memberships(
       first_granted = membership.first_granted
       is_missing = not other.identities.any(id => state.memberships.has((id, group)))
       if first_granted > merge and is_missing {
-        question = MembershipQuestion {
-          group,
-          first_granted,
-          held_by: identity,
-          move_to: other.identities[0],
-        }
+        question = MembershipQuestion { group, first_granted, held_by: identity, move_to }
 
         opened.push(open(edit state, edit tx, identity, merge, :membership(question)))
       }
@@ -270,7 +270,7 @@ pub fn answer_as_staff(edit state: State, edit tx: Tx, id: Stamp, answer: Answer
   decision = error.found(state.decisions.get(id))
   :membership(question) = decision.question else fail error.not_found()
   if answer is :accept {
-    role = role_to_move(state, id, question) else fail error.conflict(
+    role = role_to_move(state, id, decision.merge, question) else fail error.conflict(
       "Things have changed, so this can only be declined.",
       code: "out_of_date",
     )
@@ -298,10 +298,14 @@ spec fn was_moved(asked: MembershipQuestion, before: State, after: State) -> Boo
 }
 
 // Returns none if a move would take it from an employer's identity, bring back a revoked
-// membership, overwrite a newer one, or give it to an identity that has changed hands.
-fn role_to_move(state: State, asked: Stamp, question: MembershipQuestion) -> Role? {
+// membership, overwrite a newer one, or give it to an identity that has changed hands or been split
+// off from those that made the merge.
+fn role_to_move(state: State, asked: Stamp, merge: Stamp, question: MembershipQuestion) -> Role? {
   if state.identity(question.held_by).employer is not none { return none }
   if state.identity(question.move_to).was_reclaimed_after(asked) { return none }
+  receiver = accounts.of_identity(state, question.move_to)
+  if not receiver.identities.any(id => history.made_merge(state, id, merge)) { return none }
+
   membership = try state.memberships.get((question.held_by, question.group))
   if membership.first_granted != question.first_granted { return none }
   if state.memberships.has((question.move_to, question.group)) { return none }

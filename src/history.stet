@@ -43,6 +43,13 @@ pub spec fn was_recorded(before: State, after: State, identity: IdentityId, what
   }
 }
 
+// Whether the identity was one of the two that made a merge, which may have been undone since. A
+// merge is recorded straight after it gets its id, so only the next entry can say so.
+pub fn made_merge(state: State, identity: IdentityId, merge: Stamp) -> Bool {
+  next = state.history.all().under(identity).after((identity, merge)).limit(1).values()
+  next is [event] and event.what is :merged(made) and made.merge == merge
+}
+
 pub data Entry { id: Stamp, identity: IdentityId, event: Event }
 
 // What happened to an identity before it was reclaimed is about its earlier holder, so only staff

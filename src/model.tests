@@ -104,8 +104,14 @@ fn Model.offers_to(self, who: Who) -> List<Offer> {
 // What staff are to be asked once `edge` is undone, as the key, its holder and who would get it.
 fn Model.moves_after(self, edge: Edge) -> Set<(Key, Who, Who)> {
   var moves = Set<(Key, Who, Who)>()
-  for (own, other) in [(@account(edge.a), @account(edge.b)), (@account(edge.b), @account(edge.a))] {
-    target = other.first_where(who => not is_employers(who)) else other[0]
+  for (own_end, other_end) in [(edge.a, edge.b), (edge.b, edge.a)] {
+    (own, other) = (@account(own_end), @account(other_end))
+    target = if not is_employers(other_end) {
+      other_end
+    } else {
+      other.first_where(who => not is_employers(who)) else other[0]
+    }
+
     for (holder, key), grant in @grants {
       is_in_question = own.has(holder) and not is_employers(holder) and grant.since > edge.time
       if is_in_question and not other.any(who => @grants.has((who, key))) {

@@ -36,14 +36,15 @@ pub fn split(edit state: State, edit tx: Tx, merge: Stamp) -> Outcome {
   merged = settings.of_account(state, accounts.of_identity(state, link.first.identity))
   unlink(edit state, edit tx, merge, link, :mistake)
 
-  first = accounts.of_identity(state, link.first.identity)
-  second = accounts.of_identity(state, link.second.identity)
+  (first_end, second_end) = (link.first.identity, link.second.identity)
+  first = accounts.of_identity(state, first_end)
+  second = accounts.of_identity(state, second_end)
   proposals.keep_apart(edit state, first, second)
 
-  var opened = decisions.ask_about_settings(edit state, edit tx, merge, merged, link.first.identity)
-  opened += decisions.ask_about_memberships(edit state, edit tx, merge, first, second)
-  opened += decisions.ask_about_settings(edit state, edit tx, merge, merged, link.second.identity)
-  opened += decisions.ask_about_memberships(edit state, edit tx, merge, second, first)
+  var opened = decisions.ask_about_settings(edit state, edit tx, merge, merged, first_end)
+  opened += decisions.ask_about_memberships(edit state, edit tx, merge, first, second_end)
+  opened += decisions.ask_about_settings(edit state, edit tx, merge, merged, second_end)
+  opened += decisions.ask_about_memberships(edit state, edit tx, merge, second, first_end)
   Outcome { parts: [first, second], opened }
 }
 
