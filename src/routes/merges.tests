@@ -1,5 +1,5 @@
 import tasks
-import server/scenarios { move_clock }
+import server/scenarios { move_clock, wait }
 import ../scenes { at_home, at_work, give_role, merge_body, sign_in, staff, with_server }
 
 with scenarios
@@ -153,5 +153,19 @@ test "a change through either identity is the whole account's" {
     third.set("theme", "blue")
     _ = at_home("ann").merge(third)
     expect home.value_of("theme") == "blue"
+  })
+}
+
+test "a customer can't merge and split without end, but can merge again the next day" {
+  with_server(() => {
+    for _ in 0..30 {
+      _ = at_home("ann").split(at_home("ann").merge(at_work("ann")))
+    }
+
+    expect at_home("ann").try_merge(at_work("ann")).status() == 429
+    expect at_home("bo").try_merge(at_work("bo")).status() == 201
+
+    wait(25h)
+    expect at_home("ann").try_merge(at_work("ann")).status() == 201
   })
 }
