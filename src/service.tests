@@ -60,6 +60,41 @@ test "a change that races a split is either asked about, or was made after it" {
   })
 }
 
+// Who signs in to make each merge: an identity that has the settings, or a new one that has just
+// been merged with it.
+type Asker = the_owner | a_newcomer
+
+fn sign_in_for(name: Str, asker: Asker, round: Int, edit merges: List<Text>) -> Person? {
+  if asker is :the_owner { return at_home(name) }
+  joined = at_home("{name}{round}").try_merge(at_home(name))
+  if joined.status() == 429 { return none }
+  merges.push(joined.text_at("id"))
+  at_home("{name}{round}")
+}
+
+// History is kept for good, so without this one customer could fill the store for everyone.
+test "however a customer goes about it, a day's merges record a clash at most 30 times" {
+  (mine, other, swaps_sides) = (each(Asker.all), each(Asker.all), each(false, true))
+  with_server(() => {
+    for name in ["a", "b"] { at_home(name).set("theme", name) }
+    var recorded = 0
+    for round in 0..32 {
+      (first, second) = if swaps_sides and round % 2 == 1 { ("b", "a") } else { ("a", "b") }
+      var merges = List<Text>()
+      caller = sign_in_for(first, mine, round, edit merges) else break
+      merged = caller.try_merge(sign_in_for(second, other, round, edit merges) else break)
+      if merged.status() == 429 { break }
+      recorded += merged.int_at("clashes.settings.size")
+      merges.push(merged.text_at("id"))
+      for id in merges {
+        expect staff().post("/merges/{id}/split", "").status() == 200
+      }
+    }
+
+    expect 10 <= recorded <= 30
+  })
+}
+
 // A merged account that has been through a split, so that every route has something to work on.
 fn set_up_customer(name: Str) -> Customer {
   (home, mistake) = (at_home(name), at_home("{name}-mistake"))
