@@ -78,5 +78,7 @@ Limits
 - An account has at most 10 identities. Each has at most 10 addresses, 500 memberships, 100
   settings of 1,000 bytes, and 100 sessions, past which its oldest ends.
 - The name of a group or a setting has 1 to 100 of `a-z 0-9 . _ - :`.
-- An identity may make 1,000 changes to settings a day. A restart resets that count.
+- An identity may make 1,000 changes to settings a day, besides the decisions that it accepts.
+- An identity may be in 30 requests to merge a day, on either side, and whichever of its account's
+  identities signed in. A refused one counts too, but a preview doesn't. A restart resets both counts.
 - Two accounts can't merge while they have over 1,000 open decisions. No quota refuses a split.

@@ -2,6 +2,7 @@
 import json { Json }
 import sha256
 import server/http { Created, Reply, Request, Response }
+import server/rate
 import server/verbs { Verbs }
 import ../access { Customer }
 import ../accounts
@@ -37,12 +38,28 @@ fn preview(customer: Customer, request: Request, wanted: MergeRequest) -> Clashe
 }
 
 fn merge(customer: Customer, request: Request, wanted: MergeRequest) -> Response {
+  count_attempt(customer, wanted.other_token)
   database.write(request, customer.caller, (state, tx) => {
     other = session_of(state, wanted.other_token, tx.now)
     made = merges.merge(edit state, edit tx, other, wanted.choices)
     account = accounts.of_session(state, tx.user_id).id(state)
     Created(MergeView { id: made.id, account, clashes: Clashes.of(made.settlement) }).respond()
   })
+}
+
+// A merge puts both values of each clash in the history, which is kept for good.
+const attempts = rate.Rate { name: "merges", n: 30, per: 24h }
+
+// Fails with 429 if any identity of either account has been in too many. They all count, since a
+// new identity could otherwise sign in for the ones whose settings clash.
+fn count_attempt(customer: Customer, other_token: Str) {
+  state = database.state()
+
+  // An unknown token merges nothing, and the write says so.
+  other = sign_ins.find_session(state, sha256.sha256(other_token), Clock.now()) else return
+  identities = accounts.of_session(state, customer.caller.id).identities
+    + accounts.of_session(state, other).identities
+  for identity in Set.of(identities) { rate.enforce(attempts, Str(identity)) }
 }
 
 fn session_of(state: State, token: Str, now: Moment) -> Text {
