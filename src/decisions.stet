@@ -319,6 +319,10 @@ pub fn hand_over(edit state: State, edit tx: Tx, reclaimed: IdentityId, heir: Id
   claim state.keeps_history_of(old state)
 
   claim keeps_others(old state, state, reclaimed)
+  claim every id: Stamp {
+    if (old state).decisions.row(id) is none { state.decisions.row(id) is none }
+  }
+
   claim if heir != reclaimed { state.asks_nothing_of(reclaimed) }
   claim every id: Stamp {
     if (old state).decisions.row(id) is some(was) and was.is_for(reclaimed) {
