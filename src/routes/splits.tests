@@ -51,3 +51,22 @@ test "a customer can't split someone else's account" {
     expect at_home("ann").identity_count() == 2
   })
 }
+
+test "a removal from before a merge doesn't hide the other side's value when a third leaves" {
+  with_server(() => {
+    at_home("ann").set("theme", "blue")
+    at_work("ann").set("theme", "dark")
+    at_home("old").set("theme", "red")
+    _ = at_home("spare").merge(at_home("old"))
+    expect at_home("spare").client.delete("/me/settings/theme").status() == 204
+
+    _ = at_work("ann").merge(at_home("ann"))
+    last = at_home("ann").merge(at_home("spare"))
+    expect at_home("ann").value_of("theme") == "dark"
+
+    _ = scenes.reclaim(at_work("ann"))
+    expect at_home("ann").value_of("theme") == "blue"
+    _ = at_home("ann").split(last)
+    expect at_home("old").client.get("/me").json_at("settings") == "\{}"
+  })
+}
