@@ -39,7 +39,7 @@ type Step =
   | answer_as_staff(u8, Answer)
 
 data Edge { id: Stamp, a: Who, b: Who, time: Int }
-data Write { value: Text?, time: Int, is_copy: Bool = false }
+data Write { value: Text?, time: Int, is_copy: Bool = false, was_removed: Bool = false }
 data Grant { role: Role, since: Int }
 
 // A question for staff: should this membership move, now that `undone` is?
@@ -234,6 +234,10 @@ fn World.add_write(edit self, who: Who, key: Key, was: Text?, write: Write) {
   }
 
   @model.writes[(who, key)] = write
+  if write.value is not none { return }
+  for peer in @model.account(who) {
+    if edit @model.writes.get((peer, key)) is some(held) { held.was_removed = true }
+  }
 }
 
 fn World.grant(edit self, who: Who, key: Key, role: Role?) {
@@ -496,10 +500,18 @@ fn World.expect_model(self) {
     for key in Key.all {
       expect groups.get(key.name)?.role == @model.role(who, key)
 
-      written =
-        peers.filter_map(peer => @model.writes.get((peer, key))).map(write => copy write.value)
+      writes = peers.filter_map(peer => @model.writes.get((peer, key)))
       value = @value(who, key)
-      expect written.has(value) or (written.is_empty() and value is none)
+      expect writes.any(write => write.value == value) or (writes.is_empty() and value is none)
+
+      // A setting is only missing if each of its values was in an account that removed it.
+      expect value is not none or writes.all(write => write.was_removed)
+
+      // A change that was made for all of these identities stands, whoever has left since.
+      if writes.max_by(write => write.time) is some(latest)
+          and @model.edges.all(edge => edge.time < latest.time or not peers.has(edge.a)) {
+        expect value == latest.value
+      }
     }
   }
 }
@@ -595,4 +607,19 @@ test "and one in which staff only answer once a large account has been taken apa
   })
 
   run(merged + granted + parted + List.filled(4, Step.answer_as_staff(0, :accept)))
+}
+
+test "and one in which accounts that have removed a setting are merged and split" (seed: u16) {
+  var rng = random.new(seed)
+  steps = everyone.map(who => Step.set(who, :a, Word.all[rng.below(3)]))
+  run(
+    steps + List.filled_by(20, _ => {
+      (a, b) = (rng.below(5), rng.below(5))
+      match rng.below(8) {
+        0 => Step.set(a, :a, none)
+        1..=5 => :merge(a, b, none)
+        else => :split(u8(a))
+      }
+    })
+  )
 }
