@@ -51,6 +51,7 @@ Merging
   were merged away still lead to it, and come back in a split.
 - A setting that clashes with no choice given keeps the caller's value. A choice about one that
   doesn't clash is refused. A removed setting doesn't clash, and gives way to the other's value.
+- A removal hides only the values that its account had when it was made, or last kept by a merge.
 - Where both are in a group, both grants stay and the higher role counts.
 
 Splitting

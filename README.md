@@ -93,10 +93,14 @@ store is left to that check alone.
      anything away, as a proposal or a refusal might, is only tested.
 4. **A split loses nothing.** It changes no stored membership or setting. An account's settings are
    exactly those that are stored under its identities, less what a reclaim withholds, and the value
-   in use is the latest that was written or kept by a merge. If that was written since the merge
-   that a split or a reclaim undoes, each side that loses it is offered it, except a reclaimed
-   identity. The questions about reopened clashes and about memberships, which identity inherits a
-   reclaimed one's decisions, and that accepting an offer puts its value in use, are only tested.
+   in use is the latest that was written or kept by a merge and that no removal hides. Only the
+   account's own removals hide one. If the value in use was written since the merge that a split or
+   a reclaim undoes, each side that loses it is offered it, except a reclaimed identity. New
+   questions about settings go only to the identities that made that merge. These are only tested:
+   - which values a removal hides
+   - the questions about reopened clashes and about memberships, and whom a membership may move to
+   - which identity inherits a reclaimed one's decisions
+   - that accepting an offer puts its value in use
 5. **Everything has a source.**
    - Each grant and value in an account's view is a stored one, and names the identity that it's
      stored under. The view leaves out no grant, and no value of a setting that the account has.

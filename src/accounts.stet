@@ -170,3 +170,18 @@ pub fn with_id(state: State, id: AccountId) -> Account {
 
 // A personal identity is preferred, so that the id doesn't leave when an employer reclaims theirs.
 pub fn Account.id(self, state: State) -> AccountId { state.identity(@identities[0]).own_account }
+
+// The identities that the account's merges up to `stamp` join to `start`.
+pub fn Account.joined_to(self, start: IdentityId, stamp: Stamp) -> List<IdentityId> {
+  var joined: List<IdentityId> = [start], done = 0
+  while done < joined.size {
+    end = joined[done]
+    for (id, link) in @links {
+      if id <= stamp and link.ends().has(end) { joined.push_unique(link.across_from(end)) }
+    }
+
+    done += 1
+  }
+
+  joined
+}

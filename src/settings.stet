@@ -1,6 +1,7 @@
 // Settings. Each value is stored under the identity that the customer was signed in with, and is
 // only ever overwritten through that identity. Where an account's identities have several values
-// for one name, the one that was written, or kept by a merge, most recently is in use.
+// for one name, the one that was written, or kept by a merge, most recently is in use, unless it
+// has been removed.
 import error
 import server/saved_state { Tx }
 import ./accounts { Account }
@@ -30,7 +31,8 @@ fn is_withheld(state: State, identity: IdentityId, setting: Setting) -> Bool {
 }
 
 pub fn of_account(state: State, account: Account) -> Map<Name, Resolved> {
-  // Each value came through one of the account's own identities, and the latest is in use.
+  // Each value came through one of the account's own identities, and the latest that hasn't been
+  // removed is in use.
   claim every name, resolved in result { is_resolved(state, account, name, resolved) }
 
   // Every value that came through them is in use or set aside.
@@ -51,7 +53,7 @@ pub fn of_account(state: State, account: Account) -> Map<Name, Resolved> {
       if is_withheld(state, identity, setting) { continue }
       var held = Held { identity, setting, kept_by: keeper(account, identity, name, setting) }
       if edit found.get(name) is some(resolved) {
-        if held.in_use_since() > resolved.in_use.in_use_since() {
+        if displaces(state, account, name, held, resolved.in_use) {
           swap(edit held, edit resolved.in_use)
         }
 
@@ -63,6 +65,30 @@ pub fn of_account(state: State, account: Account) -> Map<Name, Resolved> {
   }
 
   found
+}
+
+fn displaces(state: State, account: Account, name: Name, held: Held, other: Held) -> Bool {
+  is_gone = is_removed(state, account, name, held)
+  if is_gone != is_removed(state, account, name, other) { return not is_gone }
+  held.in_use_since() > other.in_use_since()
+}
+
+// Whether it's a removal, or a value that one hides. A removal only hides the values that its
+// account had when it was made or last kept, and not those that a later merge brought.
+fn is_removed(state: State, account: Account, name: Name, held: Held) -> Bool {
+  // Only a removal through one of the account's own identities hides a value.
+  claim if result and held.setting.value is not none {
+    any id in account.identities {
+      state.settings.row((id, name)) is some(row) and row.value is none and counts(state, id, row)
+    }
+  }
+
+  held.setting.value is none or account.identities.any(identity => {
+    setting = state.settings.get((identity, name)) else return false
+    if setting.value is not none or is_withheld(state, identity, setting) { return false }
+    removed = keeper(account, identity, name, setting) else setting.stamp
+    removed > held.in_use_since() and account.joined_to(identity, removed).has(held.identity)
+  })
 }
 
 fn keeper(account: Account, identity: IdentityId, name: Name, setting: Setting) -> Stamp? {
@@ -171,7 +197,12 @@ pub spec fn counts(state: State, identity: IdentityId, setting: Setting) -> Bool
 
 spec fn is_resolved(state: State, account: Account, name: Name, resolved: Resolved) -> Bool {
   is_held(state, account, name, resolved.in_use) and every held in resolved.set_aside {
-    is_held(state, account, name, held) and since(held) <= since(resolved.in_use)
+    is_held(state, account, name, held)
+      and if is_removed(state, account, name, resolved.in_use) {
+        is_removed(state, account, name, held) and since(held) <= since(resolved.in_use)
+      } else {
+        is_removed(state, account, name, held) or since(held) <= since(resolved.in_use)
+      }
   }
 }
 
