@@ -169,3 +169,16 @@ test "a customer can't merge and split without end, but can merge again the next
     expect at_home("ann").try_merge(at_work("ann")).status() == 201
   })
 }
+
+test "the limit on merges covers each identity of both accounts, and doesn't stop a split" {
+  with_server(() => {
+    for _ in 0..29 {
+      _ = at_home("ann").split(at_home("ann").merge(at_work("ann")))
+    }
+
+    last = at_home("ann").merge(at_home("spare"))
+    expect at_home("spare").try_merge(at_home("bo")).status() == 429
+    expect at_home("bo").try_merge(at_home("spare")).status() == 429
+    expect at_home("ann").split(last).status() == 200
+  })
+}

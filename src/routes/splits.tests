@@ -70,3 +70,18 @@ test "a removal from before a merge doesn't hide the other side's value when a t
     expect at_home("old").client.get("/me").json_at("settings") == "\{}"
   })
 }
+
+test "a removal that a merge kept goes on hiding both sides' values when a third leaves" {
+  with_server(() => {
+    merges = ["ann", "bo"].map(name => {
+      at_home(name).set("theme", name)
+      merge = at_home(name).merge(at_work(name))
+      expect at_work(name).client.delete("/me/settings/theme").status() == 204
+      merge
+    })
+
+    _ = at_home("ann").merge(at_home("bo"))
+    _ = at_home("ann").split(merges[0])
+    expect at_home("ann").client.get("/me").json_at("settings") == "\{}"
+  })
+}
