@@ -74,7 +74,8 @@ store is left to that check alone.
    two identities, both unused and under ten minutes old, and one of them the caller's. No route
    starts a session except for the front end, or renews one. An account is exactly the identities
    and links that a chain of links joins, so a matching address can't add to it. Within the limits,
-   two such sign-ins to different accounts do get a merge, if no choices are sent.
+   two such sign-ins to different accounts do get a merge, if no choices are sent. Two to the same
+   account never do.
 2. **A split undoes a merge.** Any merge can be split. If nothing comes between the two, every
    account has exactly the id, identities, merges, memberships and settings that `GET /me` showed
    before (src/round_trip.stet). That nobody is then asked anything is only tested.
@@ -96,10 +97,12 @@ store is left to that check alone.
    in use is the latest that was written or kept by a merge and that no removal hides. Only the
    account's own removals hide one. If the value in use was written since the merge that a split or
    a reclaim undoes, each side that loses it is offered it, except a reclaimed identity. New
-   questions about settings go only to the identities that made that merge. These are only tested:
+   questions about settings go only to the identities that made that merge. A merge or a split
+   leaves each open decision as it was. These are only tested:
    - which values a removal hides
    - the questions about reopened clashes and about memberships, and whom a membership may move to
    - which identity inherits a reclaimed one's decisions
+   - that other routes close no decision but the one that's answered
    - that accepting an offer puts its value in use
 5. **Everything has a source.**
    - Each grant and value in an account's view is a stored one, and names the identity that it's

@@ -120,6 +120,13 @@ pub fn merge(
       and new_sign_in(old state, other_session, (old tx).now) == made.second.identity
   }
 
+  // A second link within an account would leave it whole when the first was undone.
+  claim if succeeds and state.links.row(result.id) is some(made) {
+    not accounts.of_identity(old state, made.first.identity).identities.has(made.second.identity)
+  }
+
+  claim identical(state.decisions, old state.decisions)
+
   // Only a choice can get two accounts that may be merged refused.
   claim if choices.is_empty()
       and Pair.of(old state, (old tx).user_id, other_session, (old tx).now) returns _ {

@@ -21,6 +21,14 @@ pub fn split(edit state: State, edit tx: Tx, merge: Stamp) -> Outcome {
   claim succeeds == ((old state).links.row(merge) is not none)
   claim state.links.row(merge) is none and state.links.differs_only_at(old state.links, merge)
   claim state.keeps_history_of(old state) and state.records_links_since(old state)
+
+  // Open decisions stand, and new ones about settings go to the two identities that made the merge.
+  claim every id: Stamp {
+    if (old state).decisions.row(id) is some(open) {
+      identical(state.decisions.row(id), some(open))
+    }
+  }
+
   claim decisions.asks_only_who_merged(old state, state)
 
   // Each side is offered what it loses of the settings that were changed while merged.
