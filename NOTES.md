@@ -15,10 +15,17 @@
   finds none there, just as if the customer had removed it.
 - **May staff move a personal membership to an employer's identity?** Yes, by accepting a decision.
   That says it was meant for that identity, so it then leaves with it, and its next holder has it.
+- **May a next holder be proposed the earlier holder's other identities?** Yes, if one of them still
+  has the work address. They see its id and issuer, as anyone with that address would. The
+  alternative is never to propose them, even when the same person gets the identity back.
+- **Should a split offer a change that's no longer in use?** No. If a later merge or change has set
+  it aside, it leaves with its identity and nobody is asked, even if that later merge is undone too.
+  The alternative is to offer every value that was written while merged.
 - **Can an identity gain, lose or change its employer?** No. A sign-in that says so is refused,
   because it could hand a personal identity's memberships to an employer.
 - **How long is history kept?** For good. The spec has no way to erase an account, so there's none.
-  It's all held in memory as well as on disk.
+  It's all held in memory as well as on disk. The daily limits still let each identity add about 8 MB
+  a day, and only the front end can limit how many identities a person has.
 
 ## Rules that must always hold
 
@@ -42,7 +49,8 @@ Signing in
 Proposals
 - Identities that share an address, ignoring ASCII case, are proposed to each other. A proposal
   shows only the other's id and issuer, and that address. A merge doesn't need one.
-- An identity isn't proposed again once it's dismissed, or split off as a mistake.
+- An identity isn't proposed again once it's dismissed, or split off as a mistake. A reclaimed
+  identity starts afresh, and may be proposed any of them.
 
 Merging
 - Linking a new identity is a merge with the empty account that its first sign-in made.
@@ -57,7 +65,8 @@ Merging
 Splitting
 - Any merge can be undone, by staff or through any of the account's identities, and the others stand.
 - Each side keeps its own identities' history, including the clashes of the merge that was undone.
-- A side is also asked about a setting if the value that settled a later merge's clash has left.
+- A side is also asked about a setting if the value that a later merge kept has left, and its
+  identities' remaining values differ.
 - A side's decisions are held by its identity that made the merge, and stay with that one if the
   side is split again.
 - Accepting a decision copies the value to the identity that the customer is signed in with.

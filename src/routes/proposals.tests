@@ -61,3 +61,16 @@ test "identities that a reclaim separates are proposed to each other, until one 
     expect at_work("second-job").proposal_count() == 0 and at_home("ann").proposal_count() == 0
   })
 }
+
+test "a next holder is proposed an identity with their address, as anyone would be" {
+  with_server(() => {
+    social = sign_in("social", "secret-subject", none, ["ann@acme.test", "secret@mail.test"])
+    _ = social.split(social.merge(at_work("ann")))
+    expect at_work("ann").proposal_count() == 0
+
+    _ = reclaim(at_work("ann"))
+    proposed = at_work("ann").client.get("/me/proposals")
+    expect proposed.text_at("items.0.identity") == social.identity
+    expect not proposed.contains("secret")
+  })
+}
