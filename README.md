@@ -130,7 +130,8 @@ The proofs stop at these points:
   route can save such a link.
 - They cover the calls that return, and don't rule out a panic, which ends its request unsaved.
 
-Proposals and the limits are only tested, apart from the two limits on a merge. The tests include:
+Proposals and the limits are only tested, apart from those on a merge's identities and open
+decisions. The tests include:
 
 - generated sequences of changes beside a plain model, which also predicts every entry of the history
 - scenes that are played with two different secrets, to compare all that a next holder and a
