@@ -2,30 +2,9 @@
 
 ## Open questions about the spec
 
-- **What counts as access that "came through" an employer's identity?** Every membership is granted
-  through exactly one identity, which whoever grants it has to name. If staff name a personal
-  identity, the membership is a personal one, even if the group is the employer's.
-- **What happens to merges that a reclaimed identity proved?** They are all undone, since the
-  employer could sign in as that identity. So two personal accounts that were joined only through
-  it come apart too, and are proposed to each other again.
-- **Who gets a setting that was changed while merged?** The identity that the customer was signed
-  in with, even an employer's. The other side goes back to its own value, and is asked about it.
-- **Who gets a value that a decision copied to an employer's identity?** Not its next holder, since
-  it came through another identity. If the copy replaced that identity's own value, the next holder
-  finds none there, just as if the customer had removed it.
-- **May staff move a personal membership to an employer's identity?** Yes, by accepting a decision.
-  That says it was meant for that identity, so it then leaves with it, and its next holder has it.
-- **May a next holder be proposed the earlier holder's other identities?** Yes, if one of them still
-  has the work address. They see its id and issuer, as anyone with that address would. The
-  alternative is never to propose them, even when the same person gets the identity back.
-- **Should a split offer a change that's no longer in use?** No. If a later merge or change has set
-  it aside, it leaves with its identity and nobody is asked, even if that later merge is undone too.
-  The alternative is to offer every value that was written while merged.
-- **Can an identity gain, lose or change its employer?** No. A sign-in that says so is refused,
-  because it could hand a personal identity's memberships to an employer.
-- **How long is history kept?** For good. The spec has no way to erase an account, so there's none.
-  It's all held in memory as well as on disk. The daily limits still let each identity add about 8 MB
-  a day, and only the front end can limit how many identities a person has.
+- **Should a split ask about a grant that settling moved during a mistaken merge?** It doesn't. The
+  grant stays with the work identity, which may be someone else's, and staff have to revoke it. The
+  preview shows each move beforehand, and the personal identity's history shows it afterward.
 
 ## Rules that must always hold
 
@@ -39,11 +18,15 @@
    through, and if my account loses a setting that way, I'm asked whether I want it.
 5. I can always find out where a membership or a setting came from, and how a clash was settled.
 6. Nobody outside my account can change my settings, and no customer can grant themselves access.
+7. Nobody is ever in an employer's group except through one of that employer's identities.
+8. Giving a group an owner gives no account a role above the one that it had, and changes no other
+   group.
 
 ## Other rules
 
 Signing in
 - An identity is its issuer and subject, compared exactly. Each sign-in replaces its addresses.
+- An identity can't gain, lose or change its employer. A sign-in that says so is refused.
 - A session lasts 12 hours, and follows its identity through merges and splits.
 
 Proposals
@@ -51,6 +34,28 @@ Proposals
   shows only the other's id and issuer, and that address. A merge doesn't need one.
 - An identity isn't proposed again once it's dismissed, or split off as a mistake. A reclaimed
   identity starts afresh, and may be proposed any of them.
+- A next holder is proposed the earlier holder's other identities if they still have the work address.
+
+Memberships
+- Each is granted through exactly one identity, which staff name. If that's a personal identity, the
+  membership is a personal one, whatever the group is called. An owned group takes no such grant.
+- Staff may move a personal membership to an employer's identity, by accepting a decision or by
+  settling. It then counts as having come through that one: it leaves with it, and its next holder
+  has it.
+
+Owning a group
+- A group has no owner until staff name one, and never more than one. Employers are compared exactly.
+- Naming one is refused, in this order, if another employer owns the group, if another's identity is
+  in it, if a personal identity is in it and staff didn't ask to settle, or if a move would take an
+  identity past its limit. A move to one that's already in the group takes no room.
+- Settling moves each personal grant to its account's oldest identity of that employer, or revokes it
+  if there's none. The receiver ends with the highest of its own role and those moved to it.
+- Each identity whose role changes gets one entry in its history, which names the owner. A moved
+  grant's says where it went, but the receiver's doesn't say where it came from.
+- If the receiver's role changes, its grant is the caller's, as of then. Otherwise it's left as it was.
+- Getting an owner declines the group's open staff decisions, in the caller's name.
+- Naming the present owner again changes nothing, and removing an owner changes no grant.
+- A preview holds nothing in place. Settling goes by the grants and accounts that there are then.
 
 Merging
 - Linking a new identity is a merge with the empty account that its first sign-in made.
@@ -65,6 +70,10 @@ Merging
 Splitting
 - Any merge can be undone, by staff or through any of the account's identities, and the others stand.
 - Each side keeps its own identities' history, including the clashes of the merge that was undone.
+- A setting that was changed while merged stays with the identity that the customer was signed in
+  with, even an employer's. The other side goes back to its own value, and is asked about it.
+- Nobody is asked about a change that a later merge or change has set aside, even if that later
+  merge is undone too. It leaves with its identity.
 - A side is also asked about a setting if the value that a later merge kept has left, and its
   identities' remaining values differ.
 - A side's decisions are held by its identity that made the merge, and stay with that one if the
@@ -78,10 +87,13 @@ Splitting
 
 Reclaiming
 - Staff reclaim on an employer's behalf. The identity's sessions end and its addresses are cleared.
+- Every merge that it proved is undone. So two personal accounts that were joined only through it
+  come apart too, and are proposed to each other again.
 - It can still sign in, to an account of its own, which is asked nothing. Only staff can see its
   history from before the reclaim.
 - It keeps the values that were set through it, but none that an accepted decision copied to it, and
-  none of its removals. Staff then see those only in its history.
+  none of its removals. Staff then see those only in its history. If a copy replaced its own value,
+  the next holder finds none there.
 - Its open decisions pass to the identity that it was first merged with, or are declined if it's alone.
 
 Limits
@@ -92,3 +104,5 @@ Limits
 - An identity may be in 30 requests to merge a day, on either side, and whichever of its account's
   identities signed in. A refused one counts too, but a preview doesn't. A restart resets both counts.
 - Two accounts can't merge while they have over 1,000 open decisions. No quota refuses a split.
+- History is kept for good, in memory as well as on disk, and no account can be erased. Each identity
+  can add about 8 MB a day, and only the front end can limit how many identities a person has.
