@@ -11,6 +11,7 @@ import ./next_holder
 import ./round_trip
 import ./routes/accounts
 import ./routes/decisions
+import ./routes/groups
 import ./routes/history
 import ./routes/memberships
 import ./routes/merges
@@ -24,6 +25,7 @@ fn add_routes(edit router: http.Router<Text>) {
   sign_ins.add_routes(edit router)
   accounts.add_routes(edit router)
   memberships.add_routes(edit router)
+  groups.add_routes(edit router)
   setting_routes.add_routes(edit router)
   proposals.add_routes(edit router)
   merges.add_routes(edit router)

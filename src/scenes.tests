@@ -86,3 +86,14 @@ pub fn Person.accept_oldest(self) {
 pub fn reclaim(person: Person) -> Reply {
   staff().post("/identities/{person.identity}/reclaim", `{"employer":"acme"}`)
 }
+
+// Reads one of staff's lists to its end, and returns a field of each item. `path` has a query.
+pub fn listed(path: Str, field: Str) -> List<Text> {
+  var found = List<Text>(), cursor = ""
+  loop {
+    page = staff().get("{path}&from={cursor}")
+    for i in 0..page.int_at("items.size") { found.push(page.text_at("items.{i}.{field}")) }
+    if page.json_at("next") == "null" { return found }
+    cursor = page.text_at("next")
+  }
+}

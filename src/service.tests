@@ -116,7 +116,9 @@ fn set_up_customer(name: Str) -> Customer {
   Customer {
     people: [home.client, work.client],
     staff: [staff(), front_end()],
-    staff_only: ["/sign-ins", "/accounts/*", "/identities/*", "/merges/*", "/decisions/*"],
+    staff_only: [
+      "/sign-ins", "/accounts/*", "/identities/*", "/merges/*", "/decisions/*", "/groups/*",
+    ],
     leavers: [(spare.client, leave)],
   }
 }

@@ -93,6 +93,12 @@ pub data Membership {
   first_granted: Stamp,  // A change of role leaves this as it is.
 }
 
+pub data MembershipIndexes { group: store.Index<Text> }
+
+MembershipIndexes is store.Indexes<(IdentityId, Name), Membership> {
+  fn add_keys(edit self, key: (IdentityId, Name), _membership: Membership) { @group.add(key.1) }
+}
+
 // A setting's value. It's stored under the identity that it came through. None is a removal,
 // which hides the values of the account's other identities without erasing them.
 pub data Setting {
@@ -138,7 +144,8 @@ pub data State {
   identities: store.Table<IdentityId, Identity, store.InMemory, IdentityIndexes> = store.Table(),
   sessions: store.Table<Text, Session, store.InMemory, SessionIndexes> = store.Table(),
   links: store.Table<Stamp, Link, store.InMemory, LinkIndexes> = store.Table(),
-  memberships: store.Table<(IdentityId, Name), Membership> = store.Table(),
+  memberships: store.Table<(IdentityId, Name), Membership, store.InMemory, MembershipIndexes> =
+    store.Table(),
   settings: store.Table<(IdentityId, Name), Setting> = store.Table(),
   decisions: store.Table<Stamp, Decision, store.InMemory, DecisionIndexes> = store.Table(),
   pairs: store.Table<(IdentityId, IdentityId), Standing> = store.Table(),
