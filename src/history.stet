@@ -46,8 +46,23 @@ pub spec fn was_recorded(before: State, after: State, identity: IdentityId, what
 // Whether the identity was one of the two that made a merge, which may have been undone since. A
 // merge is recorded straight after it gets its id, so only the next entry can say so.
 pub fn made_merge(state: State, identity: IdentityId, merge: Stamp) -> Bool {
-  next = state.history.all().under(identity).after((identity, merge)).limit(1).values()
-  next is [event] and event.what is :merged(made) and made.merge == merge
+  next_after(state, identity, merge) is some(event)
+    and event.what is :merged(made)
+    and made.merge == merge
+}
+
+// A reclaim is recorded straight after it gets its stamp, so the next entry has its time.
+pub fn last_reclaimed_at(state: State, identity: IdentityId) -> Moment? {
+  stamp = try state.identity(identity).reclaimed
+  if next_after(state, identity, stamp) is some(event) and event.what is :reclaimed(_) {
+    return event.at
+  }
+
+  panic("a reclaim is missing from the history")
+}
+
+fn next_after(state: State, identity: IdentityId, stamp: Stamp) -> Event? {
+  state.history.all().under(identity).after((identity, stamp)).limit(1).values().first()
 }
 
 pub data Entry { id: Stamp, identity: IdentityId, event: Event }

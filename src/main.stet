@@ -13,6 +13,7 @@ import ./routes/accounts
 import ./routes/decisions
 import ./routes/groups
 import ./routes/history
+import ./routes/identities
 import ./routes/memberships
 import ./routes/merges
 import ./routes/proposals
@@ -24,6 +25,7 @@ import ./state { database }
 fn add_routes(edit router: http.Router<Text>) {
   sign_ins.add_routes(edit router)
   accounts.add_routes(edit router)
+  identities.add_routes(edit router)
   memberships.add_routes(edit router)
   groups.add_routes(edit router)
   setting_routes.add_routes(edit router)

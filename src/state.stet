@@ -29,6 +29,7 @@ pub data IdentityIndexes {
   login: store.Index<(Text, Text)>,
   own_account: store.Index<AccountId>,
   address: store.Index<Text>,
+  employer: store.Index<Text>,
 }
 
 IdentityIndexes is store.Indexes<IdentityId, Identity> {
@@ -36,6 +37,7 @@ IdentityIndexes is store.Indexes<IdentityId, Identity> {
     @login.add_unique((identity.issuer, identity.subject))
     @own_account.add_unique(identity.own_account)
     for key in identity.address_keys() { @address.add(key) }
+    if identity.employer is some(employer) { @employer.add(employer) }
   }
 }
 

@@ -8,7 +8,7 @@ import ../events { Question }
 import ../memberships { Access }
 import ../settings { Held, Resolved }
 import ../state { Decision, State }
-import ../values { AccountId, IdentityId, Name, PageSize }
+import ../values { AccountId, IdentityId, Label, Name, PageSize }
 
 pub data IdentityView {
   id: IdentityId,
@@ -155,6 +155,8 @@ pub fn DecisionView.of(open: Open) -> DecisionView {
 
 // `from` is the `next` of the page before.
 pub data Paging is http.Query { from: Text?, limit: PageSize = 50 }
+
+pub data OfEmployer is http.Query { employer: Label }
 
 pub data Listing<T> { items: List<T>, next: Text? }
 pub Listing<T: Json> is Json { writes_null = true }
