@@ -312,6 +312,13 @@ fn role_to_move(state: State, asked: Stamp, merge: Stamp, question: MembershipQu
   membership.role
 }
 
+// Staff are only asked about personal memberships, and a group that gets an owner has none left.
+pub fn decline_all_about(edit state: State, edit tx: Tx, group: Name) {
+  for (id, decision) in state.decisions.all_with_key(it => it.group, group).to_list() {
+    close(edit state, edit tx, Open { id, decision }, :decline)
+  }
+}
+
 // A customer's decisions show their other identities' values, so they can't stay with one that's
 // reclaimed. With no `heir` they're declined, and each value is still where it came from.
 pub fn hand_over(edit state: State, edit tx: Tx, reclaimed: IdentityId, heir: IdentityId?) {

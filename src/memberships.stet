@@ -24,7 +24,14 @@ pub fn grant(edit state: State, edit tx: Tx, identity: IdentityId, group: Name, 
   }
 
   check_role(tx, staff_role)
-  if not state.identities.has(identity) { fail error.not_found() }
+  employer = error.found(state.identities.get(identity)).employer
+  if state.owners.get(group) is some(owner) and employer != owner.employer {
+    fail error.conflict(
+      "That group is only for its owner's identities.",
+      code: "not_owners_identity",
+    )
+  }
+
   earlier = state.memberships.get((identity, group))
   was = earlier?.role
   if was == role { return }

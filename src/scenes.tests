@@ -43,9 +43,17 @@ pub fn next_holder_of(name: Str) -> Person {
   Person { ..person, client: bearer("next holder", person.token) }
 }
 
-pub fn give_role(person: Person, group: Str, role: Str) {
+pub fn try_grant(person: Person, group: Str, role: Str) -> Reply {
   body = json.object().put("role", role).finish()
-  expect staff().put("/identities/{person.identity}/memberships/{group}", body).status() == 204
+  staff().put("/identities/{person.identity}/memberships/{group}", body)
+}
+
+pub fn give_role(person: Person, group: Str, role: Str) {
+  expect try_grant(person, group, role).status() == 204
+}
+
+pub fn name_owner(group: Str, employer: Str = "acme") -> Reply {
+  staff().put("/groups/{group}/owner", json.object().put("employer", employer).finish())
 }
 
 pub fn Person.set(self, name: Str, value: Str) {

@@ -4,7 +4,8 @@ import server/access_test { Customer }
 import server/request_search
 import server/scenarios { Reply }
 import ./scenes {
-  Person, at_home, at_work, front_end, give_role, merge_body, reclaim, sign_in, staff, with_server,
+  Person, at_home, at_work, front_end, give_role, merge_body, name_owner, reclaim, sign_in, staff,
+  with_server,
 }
 
 with scenarios
@@ -105,6 +106,7 @@ fn set_up_customer(name: Str) -> Customer {
 
   (again, work) = (at_home(name), at_work(name))
   give_role(work, "wiki", "admin")
+  expect name_owner("wiki").status() == 200
   work.set("desk", "{name}'s desk")
   _ = again.client.post("/me/merges/preview", merge_body(work, "\{}"))
   _ = again.merge(work)

@@ -101,6 +101,15 @@ MembershipIndexes is store.Indexes<(IdentityId, Name), Membership> {
   fn add_keys(edit self, key: (IdentityId, Name), _membership: Membership) { @group.add(key.1) }
 }
 
+// The employer that owns a group. Other groups have no row.
+pub data Owner { employer: Label }
+
+pub data OwnerIndexes { employer: store.Index<Text> }
+
+OwnerIndexes is store.Indexes<Name, Owner> {
+  fn add_keys(edit self, _group: Name, owner: Owner) { @employer.add(owner.employer) }
+}
+
 // A setting's value. It's stored under the identity that it came through. None is a removal,
 // which hides the values of the account's other identities without erasing them.
 pub data Setting {
@@ -117,13 +126,20 @@ pub spec fn Decision.is_for(self, customer: IdentityId) -> Bool {
   @identity == customer and @question is :setting(_)
 }
 
-pub data DecisionIndexes { for_customer: store.Index<IdentityId>, for_staff: store.Index<Stamp> }
+pub data DecisionIndexes {
+  for_customer: store.Index<IdentityId>,
+  for_staff: store.Index<Stamp>,
+  group: store.Index<Text>,
+}
 
 DecisionIndexes is store.Indexes<Stamp, Decision> {
   fn add_keys(edit self, id: Stamp, decision: Decision) {
     match decision.question {
       :setting(_) => @for_customer.add(decision.identity)
-      :membership(_) => @for_staff.add(id)
+      :membership(asked) => {
+        @for_staff.add(id)
+        @group.add(asked.group)
+      }
     }
   }
 }
@@ -148,6 +164,7 @@ pub data State {
   links: store.Table<Stamp, Link, store.InMemory, LinkIndexes> = store.Table(),
   memberships: store.Table<(IdentityId, Name), Membership, store.InMemory, MembershipIndexes> =
     store.Table(),
+  owners: store.Table<Name, Owner, store.InMemory, OwnerIndexes> = store.Table(),
   settings: store.Table<(IdentityId, Name), Setting> = store.Table(),
   decisions: store.Table<Stamp, Decision, store.InMemory, DecisionIndexes> = store.Table(),
   pairs: store.Table<(IdentityId, IdentityId), Standing> = store.Table(),
@@ -238,8 +255,17 @@ pub State is saved_state.Stored {
 
   fn rules(before: State, after: State, edit tx: Tx) {
     // A new table won't compile until it's listed here.
-    State { identities, sessions, links, memberships, settings, decisions: _, pairs: _, history } =
-      after
+    State {
+      identities,
+      sessions,
+      links,
+      memberships,
+      owners,
+      settings,
+      decisions: _,
+      pairs: _,
+      history,
+    } = after
 
     identities_last = identities.all_changes(before.identities, (_, old_row, new_row) => {
       was = old_row else return true
@@ -317,6 +343,31 @@ pub State is saved_state.Stored {
     )
     proved require kept_with_employer
 
+    owned_by_staff = owners.all_changes(before.owners, (_, old_row, new_row) => {
+      tx.role == staff_role and (old_row is none or new_row is none)
+    })
+
+    kept_owners =
+      tx.keeps_rule("only staff add or remove an owner, and none is replaced", owned_by_staff)
+    proved require kept_owners
+
+    // It can be broken by a grant or by a new owner. An identity's employer never changes.
+    grants_suit_owners = memberships.all_changes(before.memberships, ((id, group), _, new_row) => {
+      owner = owners.get(group) else return true
+      new_row is none or identities.get(id)?.employer == owner.employer
+    })
+
+    owners_suit_grants = owners.all_changes(before.owners, (group, _, new_row) => {
+      owner = new_row else return true
+      after.has_only_members_from(group, owner.employer)
+    })
+
+    kept_groups = tx.keeps_rule(
+      "only its owner's identities are in a group",
+      grants_suit_owners and owners_suit_grants,
+    )
+    proved require kept_groups
+
     by_holder = settings.all_changes(before.settings, ((identity, _), _, _) => {
       before.sessions.get(tx.user_id)?.identity == identity
     })
@@ -358,6 +409,11 @@ fn State.is_cut_off(self, identity: IdentityId) -> Bool {
 
   prove if sessions.size > 0 { @sessions.row(sessions[0])?.identity == identity }
   links.is_empty() and sessions.is_empty()
+}
+
+fn State.has_only_members_from(self, group: Name, employer: Label) -> Bool {
+  members = @memberships.all_with_key(it => it.group, group).keys()
+  members.all(((id, _)) => @identities.get(id)?.employer == employer)
 }
 
 fn has_news(before: State, after: State, identity: IdentityId) -> Bool {

@@ -215,3 +215,30 @@ test "a reclaim is by staff, cuts its identity off, and is never erased" {
   expect broken_by_reclaim(each(BadReclaim.all))
     == "a reclaim is by staff, cuts its identity off, and is never erased"
 }
+
+fn own_wiki(edit state: State, employer: Label) { state.owners.put("wiki", Owner { employer }) }
+
+test "only staff add or remove an owner, and none is replaced" {
+  rule = "only staff add or remove an owner, and none is replaced"
+  var owned = two_people()
+  own_wiki(edit owned, "acme")
+
+  role = each(customer_role, front_end_role, staff_role)
+  expected = if role == staff_role { "" } else { rule }
+  expect broken(two_people(), "ann", role, state => own_wiki(edit state, "acme")) == expected
+  expect broken(owned, "ann", role, state => state.owners.remove("wiki")) == expected
+  expect broken(owned, "ann", role, state => own_wiki(edit state, "bolt")) == rule
+}
+
+test "only its owner's identities are in a group, whichever comes first" {
+  employer: Label? = each(none, "acme", "bolt")
+  expected = if employer == "acme" { "" } else { "only its owner's identities are in a group" }
+  var owned = two_people()
+  owned.identities.put(ann, Identity { ..owned.identity(ann), employer })
+  var joined = copy owned
+  own_wiki(edit owned, "acme")
+  grant_to_ann(edit joined, ann)
+
+  expect broken(owned, "staff:sam", staff_role, state => grant_to_ann(edit state, ann)) == expected
+  expect broken(joined, "staff:sam", staff_role, state => own_wiki(edit state, "acme")) == expected
+}

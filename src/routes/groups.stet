@@ -1,15 +1,58 @@
-// Who's in a group.
+// Who owns a group, and who's in it.
+import error
 import json { Json }
-import server/http { Request }
+import server/http { Request, Response }
 import server/verbs { Verbs }
 import ../access { Staff }
 import ../accounts
+import ../groups
 import ../state { database, Membership, State }
-import ../values { AccountId, IdentityId, Name, Role }
-import ./views { Listing, Paging }
+import ../values { AccountId, IdentityId, Label, Name, Role }
+import ./views { Listing, OfEmployer, Paging }
 
 pub fn add_routes(edit router: http.Router<Text>) {
   router.read("GET /groups/:group/members", list_members)
+  router.read("GET /groups", list_owned)
+  router.read("GET /groups/:group/owner", show_owner)
+  router.write("PUT /groups/:group/owner", set_owner)
+  router.write("DELETE /groups/:group/owner", remove_owner)
+}
+
+data Ownership is Json { employer: Label }
+
+fn show_owner(_: Staff, request: Request, group: Name) -> Ownership {
+  database.read(request, state => {
+    Ownership { employer: error.found(state.owners.get(group)).employer }
+  })
+}
+
+fn set_owner(staff: Staff, request: Request, group: Name, new: Ownership) -> Response {
+  database.write(request, staff.caller, (state, tx) => {
+    groups.set_owner(edit state, edit tx, group, new.employer)
+    http.json(200, `{"moved":[],"revoked":[]}`)
+  })
+}
+
+fn remove_owner(staff: Staff, request: Request, group: Name) -> Response {
+  database.write(request, staff.caller, (state, tx) => {
+    groups.remove_owner(edit state, tx, group)
+    http.empty(204)
+  })
+}
+
+data GroupView is Json { group: Name }
+
+fn list_owned(
+  _: Staff,
+  request: Request,
+  wanted: OfEmployer,
+  paging: Paging,
+) -> Listing<GroupView> {
+  database.read(request, state => {
+    rows = state.owners.all_with_key(it => it.employer, wanted.employer)
+    page = rows.page(paging.from else "", paging.limit, (group, _) => some(GroupView { group }))
+    Listing { items: page.items, next: page.next }
+  })
 }
 
 data MemberView {
