@@ -1,6 +1,6 @@
 // The entries of an identity's history. They're stored, and are also sent to callers as they are.
 import json { Json }
-import ./values { AccountId, IdentityId, Name, Role, Stamp, Value }
+import ./values { AccountId, IdentityId, Label, Name, Role, Stamp, Value }
 
 // `by` is "customer", or the name of one of the staff.
 pub data Event { at: Moment, by: Text, what: What }
@@ -17,8 +17,16 @@ pub type What =
 
 pub What is Json { tag = :member("type") }
 
-// `was` is none for a new membership, and `now` is none for one that was revoked.
-pub data MembershipChange { group: Name, was: Role?, now: Role? }
+// `was` is none for a new membership, and `now` is none for one that was revoked. Only a
+// change that settled a group for its `owner` has the last two, and other entries leave them out.
+pub data MembershipChange {
+  group: Name,
+  was: Role?,
+  now: Role?,
+  owner: Label?? = none,
+  moved_to: IdentityId?? = none,
+}
+
 pub MembershipChange is Json { writes_null = true }
 
 // `was` and `now` are the whole account's values.

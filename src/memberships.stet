@@ -6,11 +6,19 @@ import ./accounts { Account }
 import ./events { MembershipChange }
 import ./history
 import ./state { check_role, Membership, staff_role, State }
-import ./values { IdentityId, Name, Role }
+import ./values { IdentityId, Label, Name, Role }
 
 pub const max_per_identity = 500
 
-pub fn grant(edit state: State, edit tx: Tx, identity: IdentityId, group: Name, role: Role) {
+// `owner` is the employer that the group is being settled for, if it is. The history says so.
+pub fn grant(
+  edit state: State,
+  edit tx: Tx,
+  identity: IdentityId,
+  group: Name,
+  role: Role,
+  owner: Label? = none,
+) {
   claim state.memberships.differs_only_at(old state.memberships, (identity, group))
   claim if succeeds { state.memberships.row((identity, group))?.role == role }
   claim if succeeds and (old state).memberships.row((identity, group))?.role != role {
@@ -18,6 +26,7 @@ pub fn grant(edit state: State, edit tx: Tx, identity: IdentityId, group: Name, 
       group,
       was: (old state).memberships.row((identity, group))?.role,
       now: role,
+      owner: owner.map(it => some(it)),
     }
 
     history.was_recorded(old state, state, identity, :membership_changed(granted))
@@ -25,7 +34,7 @@ pub fn grant(edit state: State, edit tx: Tx, identity: IdentityId, group: Name, 
 
   check_role(tx, staff_role)
   employer = error.found(state.identities.get(identity)).employer
-  if state.owners.get(group) is some(owner) and employer != owner.employer {
+  if state.owners.get(group) is some(owned) and employer != owned.employer {
     fail error.conflict(
       "That group is only for its owner's identities.",
       code: "not_owners_identity",
@@ -35,22 +44,43 @@ pub fn grant(edit state: State, edit tx: Tx, identity: IdentityId, group: Name, 
   earlier = state.memberships.get((identity, group))
   was = earlier?.role
   if was == role { return }
-  if was is none and state.memberships.count_under(identity) >= max_per_identity {
-    fail error.conflict("That identity has too many memberships.", code: "too_many_memberships")
-  }
+  check_room(state, identity, group)
 
   first_granted = earlier?.first_granted else tx.new_id()
   membership = Membership { role, granted_by: history.actor(tx), granted_at: tx.now, first_granted }
   state.memberships.put((identity, group), membership)
-  change = MembershipChange { group, was, now: role }
+  change = MembershipChange { group, was, now: role, owner: owner.map(it => some(it)) }
   history.record(edit state, edit tx, identity, :membership_changed(change))
 }
 
-pub fn revoke(edit state: State, edit tx: Tx, identity: IdentityId, group: Name) {
+// Fails with 409 if joining the group would take the identity past its limit.
+pub fn check_room(state: State, identity: IdentityId, group: Name) {
+  is_member = state.memberships.has((identity, group))
+  if not is_member and state.memberships.count_under(identity) >= max_per_identity {
+    fail error.conflict("That identity has too many memberships.", code: "too_many_memberships")
+  }
+}
+
+// `owner` is as in `grant`, and `moved_to` is the identity that settling gives the role to.
+pub fn revoke(
+  edit state: State,
+  edit tx: Tx,
+  identity: IdentityId,
+  group: Name,
+  owner: Label? = none,
+  moved_to: IdentityId? = none,
+) {
   claim state.memberships.differs_only_at(old state.memberships, (identity, group))
   claim if (old tx).role == staff_role
       and (old state).memberships.row((identity, group)) is some(held) {
-    revoked = MembershipChange { group, was: held.role, now: none }
+    revoked = MembershipChange {
+      group,
+      was: held.role,
+      now: none,
+      owner: owner.map(it => some(it)),
+      moved_to: moved_to.map(it => some(it)),
+    }
+
     succeeds
       and state.memberships.row((identity, group)) is none
       and history.was_recorded(old state, state, identity, :membership_changed(revoked))
@@ -59,7 +89,14 @@ pub fn revoke(edit state: State, edit tx: Tx, identity: IdentityId, group: Name)
   check_role(tx, staff_role)
   was = error.found(state.memberships.get((identity, group))).role
   state.memberships.remove((identity, group))
-  change = MembershipChange { group, was, now: none }
+  change = MembershipChange {
+    group,
+    was,
+    now: none,
+    owner: owner.map(it => some(it)),
+    moved_to: moved_to.map(it => some(it)),
+  }
+
   history.record(edit state, edit tx, identity, :membership_changed(change))
 }
 

@@ -56,6 +56,10 @@ pub fn name_owner(group: Str, employer: Str = "acme") -> Reply {
   staff().put("/groups/{group}/owner", json.object().put("employer", employer).finish())
 }
 
+pub fn settle(group: Str) -> Reply {
+  staff().put("/groups/{group}/owner", `{"employer":"acme","settle":true}`)
+}
+
 pub fn Person.set(self, name: Str, value: Str) {
   body = json.object().put("value", value).finish()
   expect @client.put("/me/settings/{name}", body).status() == 204

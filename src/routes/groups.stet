@@ -5,7 +5,7 @@ import server/http { Request, Response }
 import server/verbs { Verbs }
 import ../access { Staff }
 import ../accounts
-import ../groups
+import ../groups { Plan }
 import ../state { database, Membership, State }
 import ../values { AccountId, IdentityId, Label, Name, Role }
 import ./views { Listing, OfEmployer, Paging }
@@ -14,8 +14,13 @@ pub fn add_routes(edit router: http.Router<Text>) {
   router.read("GET /groups/:group/members", list_members)
   router.read("GET /groups", list_owned)
   router.read("GET /groups/:group/owner", show_owner)
-  router.write("PUT /groups/:group/owner", set_owner)
   router.write("DELETE /groups/:group/owner", remove_owner)
+
+  // A group is settled in one change, however many grants it has.
+  router.with(http.Options { cpu: 10s }, settling => {
+    settling.read("POST /groups/:group/owner/preview", preview)
+    settling.write("PUT /groups/:group/owner", set_owner)
+  })
 }
 
 data Ownership is Json { employer: Label }
@@ -26,10 +31,16 @@ fn show_owner(_: Staff, request: Request, group: Name) -> Ownership {
   })
 }
 
-fn set_owner(staff: Staff, request: Request, group: Name, new: Ownership) -> Response {
+fn preview(_: Staff, request: Request, group: Name, wanted: Ownership) -> Plan {
+  database.read(request, state => groups.plan_for(state, group, wanted.employer, settle: true))
+}
+
+data NewOwner is Json { employer: Label, settle: Bool = false }
+
+fn set_owner(staff: Staff, request: Request, group: Name, new: NewOwner) -> Response {
   database.write(request, staff.caller, (state, tx) => {
-    groups.set_owner(edit state, edit tx, group, new.employer)
-    http.json(200, `{"moved":[],"revoked":[]}`)
+    tx.allow_when_full()
+    http.json_of(200, groups.set_owner(edit state, edit tx, group, new.employer, new.settle))
   })
 }
 

@@ -1,7 +1,7 @@
-import server/scenarios { Reply, kill, start }
+import server/scenarios { Reply, kill, start, wait }
 import ../scenes {
-  Person, at_home, at_work, front_end, give_role, listed, name_owner, sign_in, staff, try_grant,
-  with_server,
+  Person, at_home, at_work, front_end, give_role, listed, name_owner, next_holder_of, reclaim,
+  settle, sign_in, staff, try_grant, with_server,
 }
 
 with scenarios
@@ -93,6 +93,7 @@ test "only staff use the routes about groups and employers" {
       }
 
       expect client.put(owner, body).status() == 403 and client.delete(owner).status() == 403
+      expect client.post("{owner}/preview", body).status() == 403
     }
   })
 }
@@ -142,5 +143,151 @@ test "a group's decisions are declined when it gets an owner, and not when that'
 
     expect name_owner("wiki").body == nothing_settled
     expect listed("/decisions?limit=1", "id").is_empty()
+  })
+}
+
+fn try_preview(group: Str) -> Reply {
+  staff().post("/groups/{group}/owner/preview", `{"employer":"acme"}`)
+}
+
+fn history_of(person: Person) -> Reply { staff().get("/accounts/{person.account}/history") }
+
+test "settling moves or revokes each personal grant, so that a reclaim is complete" {
+  with_server(() => {
+    (home, work, bo) = (at_home("ann"), at_work("ann"), at_home("bo"))
+    _ = home.merge(work)
+    for (person, role) in [(bo, "member"), (home, "admin"), (work, "viewer")] {
+      give_role(person, "acme:wiki", role)
+    }
+
+    expect conflict(name_owner("acme:wiki")) == "personal_members"
+    previewed = try_preview("acme:wiki")
+    expect previewed.json_at("moved")
+      == "[\{\"identity\":\"{home.identity}\",\"role\":\"admin\",\"to\":\"{work.identity}\"}]"
+    expect previewed.json_at("revoked") == "[\{\"identity\":\"{bo.identity}\",\"role\":\"member\"}]"
+    expect members("acme:wiki").size == 3 and has_no_owner("acme:wiki")
+
+    expect settle("acme:wiki").body == previewed.body
+    expect members("acme:wiki") == [work.identity] and members("acme:wiki", "role") == ["admin"]
+    expect members("acme:wiki", "account") == [home.account]
+    expect try_preview("acme:wiki").body == nothing_settled
+    expect settle("acme:wiki").body == nothing_settled
+
+    (history, changed) = (history_of(home), `{"type":"membership_changed","group":"acme:wiki",`)
+    expect history.text_at("items.0.identity") == work.identity
+    expect history.json_at("items.0.what")
+      == changed + `"was":"viewer","now":"admin","owner":"acme"}`
+    expect history.text_at("items.1.identity") == home.identity
+    expect history.json_at("items.1.what")
+      == changed + `"was":"admin","now":null,"owner":"acme","moved_to":"` + work.identity + `"}`
+    expect history_of(bo).json_at("items.0.what")
+      == changed + `"was":"member","now":null,"owner":"acme"}`
+
+    _ = reclaim(work)
+    expect home.client.get("/me").json_at("memberships") == "\{}"
+    left = staff().get("/identities?employer=acme")
+    expect left.text_at("items.0.account") == work.account
+      and left.json_at("items.0.addresses") == "[]"
+    expect left.int_at("items.0.memberships") == 1
+      and left.json_at("items.0.reclaimed_at") != "null"
+
+    holder = next_holder_of("ann").client
+    expect holder.get("/me").text_at("memberships.acme:wiki.role") == "admin"
+    for path in ["/me", "/me/history"] { expect not holder.get(path).contains(home.identity) }
+  })
+}
+
+test "an account's grants all move to its oldest identity of the employer, in one entry" {
+  with_server(() => {
+    (home, second, bolt) = (at_home("ann"), at_home("ann2"), at_bolt("ann"))
+    (work, newer) = (at_work("ann"), at_work("ann2"))
+    for other in [newer, bolt, work, second] { _ = at_home("ann").merge(other) }
+    for (person, role) in [(home, "member"), (second, "owner"), (newer, "viewer")] {
+      give_role(person, "docs", role)
+    }
+
+    settled = settle("docs")
+    for i, person in [home, second] {
+      expect settled.text_at("moved.{i}.identity") == person.identity
+      expect settled.text_at("moved.{i}.to") == work.identity
+    }
+
+    expect members("docs") == [work.identity, newer.identity]
+    expect members("docs", "role") == ["owner", "viewer"]
+
+    history = history_of(work)
+    expect [0, 1, 2, 3].map(i => history.text_at("items.{i}.identity"))
+      == [home.identity, work.identity, second.identity, newer.identity]
+    expect history.json_at("items.1.what.was") == "null"
+      and history.text_at("items.1.what.now") == "owner"
+  })
+}
+
+test "a receiver that has as high a role keeps its grant, and gets no entry" {
+  role = each("viewer", "admin")
+  with_server(() => {
+    (home, work) = (at_home("ann"), at_work("ann"))
+    _ = home.merge(work)
+    give_role(work, "docs", "admin")
+    before = staff().get("/groups/docs/members").body
+    give_role(home, "docs", role)
+    wait(1h)
+
+    expect settle("docs").text_at("moved.0.role") == role
+    expect staff().get("/groups/docs/members").body == before
+    history = history_of(work)
+    expect history.text_at("items.0.what.moved_to") == work.identity
+    expect history.text_at("items.1.identity") == home.identity
+  })
+}
+
+test "settling is refused for the first reason that applies, and changes nothing" {
+  with_server(() => {
+    (home, work, bolt) = (at_home("ann"), at_work("ann"), at_bolt("bo"))
+    _ = home.merge(work)
+    for person in [home, bolt] { give_role(person, "joint", "member") }
+    for i in 0..500 { give_role(work, "group-{i}", "viewer") }
+    for reply in [name_owner("joint"), settle("joint"), try_preview("joint")] {
+      expect conflict(reply) == "other_employer"
+    }
+
+    revoke(bolt, "joint")
+    before = history_of(home).body
+    expect conflict(name_owner("joint")) == "personal_members"
+    for reply in [settle("joint"), try_preview("joint")] {
+      expect conflict(reply) == "too_many_memberships"
+    }
+
+    expect members("joint") == [home.identity] and has_no_owner("joint")
+    expect history_of(home).body == before
+
+    // Raising a role takes no room, and two moves to one identity take only one place.
+    give_role(home, "group-0", "admin")
+    expect settle("group-0").status() == 200 and members("group-0", "role") == ["admin"]
+    revoke(work, "group-0")
+    _ = at_home("ann").merge(at_home("ann2"))
+    give_role(at_home("ann2"), "joint", "member")
+    expect settle("joint").int_at("moved.size") == 2
+
+    give_role(bolt, "bolts", "member")
+    _ = name_owner("bolts", "bolt")
+    for reply in [settle("bolts"), try_preview("bolts")] { expect conflict(reply) == "other_owner" }
+  })
+}
+
+test "settling declines the group's open decisions, and no others" {
+  with_server(() => {
+    (home, work) = (at_home("ann"), at_work("ann"))
+    merge = home.merge(work)
+    for group in ["acme:wiki", "chess"] { give_role(home, group, "member") }
+    expect staff().post("/merges/{merge}/split", "").int_at("decisions.size") == 2
+
+    expect settle("acme:wiki").text_at("revoked.0.identity") == home.identity
+    expect members("acme:wiki").is_empty() and members("chess") == [home.identity]
+    expect listed("/decisions?limit=1", "question.group") == ["chess"]
+    history = home.client.get("/me/history")
+    expect history.text_at("items.0.what.question.group") == "acme:wiki"
+    expect history.text_at("items.0.what.answer") == "decline"
+      and history.text_at("items.0.by") == "staff:sam"
   })
 }
