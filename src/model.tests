@@ -11,6 +11,7 @@ import ./events {
   Answer, Candidate, Decided, Event, MembershipChange, MembershipClash, Merged, Question, Reclaimed,
   SettingChange, SettingClash, SettingQuestion, Side, SplitReason, Undone, What,
 }
+import ./groups { Moved, Plan, Revoked }
 import ./history { Reader }
 import ./memberships
 import ./merges
@@ -21,12 +22,13 @@ import ./settings
 import ./sign_ins { Report }
 import ./splits { Outcome }
 import ./state { customer_role, front_end_role, staff_role, State }
-import ./values { AccountId, IdentityId, Role, Stamp }
+import ./values { AccountId, IdentityId, Label, Role, Stamp }
 
 // Even numbers are an employer's identities. There are few of everything, so that steps overlap.
 type Who = Int where 0 <= it < 5
 type Key = a | b
 type Word = red | green | blue
+type Employer = acme | bolt
 
 type Step =
   | set(Who, Key, Word?)
@@ -37,6 +39,8 @@ type Step =
   | accept_all(Who)
   | decline_oldest(Who)
   | answer_as_staff(u8, Answer)
+  | set_owner(Key, Employer, Bool)
+  | remove_owner(Key)
 
 data Edge { id: Stamp, a: Who, b: Who, time: Int }
 data Write { value: Text?, time: Int, is_copy: Bool = false, was_removed: Bool = false }
@@ -62,6 +66,7 @@ data Note { about: List<Who>, time: Int, by: Text, what: What }
 type Model {
   edges: List<Edge> = [],
   grants: Map<(Who, Key), Grant> = Map(),
+  owners: Map<Key, Employer> = Map(),
   writes: Map<(Who, Key), Write> = Map(),  // The last that each identity made.
   moves: List<Move> = [],
   offers: List<Offer> = [],
@@ -70,6 +75,12 @@ type Model {
 }
 
 fn is_employers(who: Who) -> Bool { who % 2 == 0 }
+
+table employer_of(who: Who) -> Employer? {
+  0 or 2 => :acme
+  4      => :bolt
+  else   => none
+}
 
 fn Model.account(self, who: Who) -> List<Who> {
   var found: List<Who> = [who]
@@ -131,6 +142,23 @@ fn Model.can_make(self, move: Move) -> Bool {
     and not (@last_reclaimed.get(move.target) is some(time) and time > move.time)
 }
 
+// The group's grants, oldest identity first.
+fn Model.members(self, key: Key) -> List<(Who, Role)> {
+  everyone.filter_map(who => (who, try @grants.get((who, key))?.role))
+}
+
+// The code that naming this owner is refused with. Nobody here comes near a limit.
+fn Model.refusal(self, key: Key, employer: Employer, settle: Bool) -> Text? {
+  if @owners.has(key) and @owners.get(key) != employer { return "other_owner" }
+  members = @members(key).map(member => member.0)
+  if members.any(who => is_employers(who) and employer_of(who) != employer) {
+    return "other_employer"
+  }
+
+  if not settle and not members.all(is_employers) { return "personal_members" }
+  none
+}
+
 type World {
   state: State = State {},
   ids: List<IdentityId> = [],
@@ -173,9 +201,15 @@ fn World.as_staff<T: Owned>(edit self, make: fn(edit State, edit Tx) -> T) -> T 
   @change(sam, staff_role, make)
 }
 
+fn World.expect_conflict(edit self, code: Str, make: fn(edit State, edit Tx) fails error.Error) {
+  var trial = copy @state, tx = @new_tx(sam, staff_role), refusal: error.Error? = none
+  make(edit trial, edit tx) catch e { refusal = e }
+  expect refusal?.status == 409 and refusal?.code == code
+}
+
 // Returns the new session's id.
 fn World.sign_in(edit self, who: Who) -> Text {
-  employer: Text? = if is_employers(who) { "acme" } else { none }
+  employer: Text? = employer_of(who).map(it => "{it.name}")
   report = Report {
     issuer: "test",
     subject: "{who}",
@@ -243,6 +277,12 @@ fn World.add_write(edit self, who: Who, key: Key, was: Text?, write: Write) {
 fn World.grant(edit self, who: Who, key: Key, role: Role?) {
   id = copy @ids[who]
   if role is some(new) {
+    if @model.owners.get(key) is some(owner) and employer_of(who) != owner {
+      return @expect_conflict("not_owners_identity", (state, tx) => {
+        memberships.grant(edit state, edit tx, id, key.name, new)
+      })
+    }
+
     @as_staff((state, tx) => memberships.grant(edit state, edit tx, id, key.name, new))
   } else if @model.grants.has((who, key)) {
     @as_staff((state, tx) => memberships.revoke(edit state, edit tx, id, key.name))
@@ -251,14 +291,63 @@ fn World.grant(edit self, who: Who, key: Key, role: Role?) {
   @add_grant(who, key, role)
 }
 
-fn World.add_grant(edit self, who: Who, key: Key, role: Role?) {
+fn World.add_grant(
+  edit self,
+  who: Who,
+  key: Key,
+  role: Role?,
+  owner: Employer? = none,
+  moved_to: Who? = none,
+) {
   earlier = @model.grants.swap_remove((who, key))
   if role is some(new) {
     @model.grants[(who, key)] = Grant { role: new, since: earlier?.since else @time }
   }
 
-  change = MembershipChange { group: key.name, was: earlier?.role, now: role }
+  var change = MembershipChange { group: key.name, was: earlier?.role, now: role }
+  if owner is some(employer) { change.owner = some(some(employer.name)) }
+  if moved_to is some(to) { change.moved_to = some(some(@ids[to])) }
   if change.was != change.now { @note([who], sam, :membership_changed(change)) }
+}
+
+fn World.set_owner(edit self, key: Key, employer: Employer, settle: Bool) {
+  if @model.refusal(key, employer, settle) is some(code) {
+    return @expect_conflict(code, (state, tx) => {
+      _ = groups.set_owner(edit state, edit tx, key.name, employer.name, settle)
+    })
+  }
+
+  previewed = groups.plan_for(@state, key.name, employer.name, settle: true)
+  made =
+    @as_staff((state, tx) => groups.set_owner(edit state, edit tx, key.name, employer.name, settle))
+
+  before = copy @model
+  var expected = Plan {}, received = Map<Who, List<Role>>()
+  for (who, role) in before.members(key) {
+    if is_employers(who) {
+      received.get_or_insert(who, []).push(role)
+    } else if before.account(who).first_where(peer => employer_of(peer) == employer) is some(to) {
+      received.get_or_insert(to, []).push(role)
+      expected.moved.push(Moved { identity: @ids[who], role, to: @ids[to] })
+      @add_grant(who, key, none, employer, moved_to: to)
+    } else {
+      expected.revoked.push(Revoked { identity: @ids[who], role })
+      @add_grant(who, key, none, employer)
+    }
+  }
+
+  for who, roles in received {
+    @add_grant(who, key, roles.max_by(role => Int(role)), employer)
+  }
+
+  for move in before.moves.filter(move => move.key == key) { @note_staff_answer(move, :decline) }
+  @model.moves.retain(move => move.key != key)
+  @model.owners[key] = employer
+
+  expect made == expected and previewed == expected
+  for who in everyone {
+    expect [none, before.role(who, key)].has(@model.role(who, key))
+  }
 }
 
 fn World.merge(edit self, a: Who, b: Who, choice: Side?) {
@@ -411,15 +500,19 @@ fn World.answer_as_staff(edit self, at: Int, wanted: Answer) {
 
 fn World.answer(edit self, move: Move, answer: Answer) {
   @as_staff((state, tx) => decisions.answer_as_staff(edit state, edit tx, move.id, answer))
+  @note_staff_answer(move, answer)
+}
+
+fn World.note_staff_answer(edit self, move: Move, answer: Answer) {
   about: List<Who> = if answer is :accept { [move.source, move.target] } else { [move.source] }
   @note(about, sam, :decided(Decided { decision: move.id, question: move.question, answer }))
 }
 
-fn World.reclaim(edit self, who: Who) {
+fn World.reclaim(edit self, who: Who, employer: Label) {
   (before, id) = (copy self, copy @ids[who])
   @model.edges.retain(edge => edge.a != who and edge.b != who)
   @model.writes.retain(((writer, _), write) => writer != who or not write.is_copy)
-  outcome = @as_staff((state, tx) => reclaims.reclaim(edit state, edit tx, id, "acme"))
+  outcome = @as_staff((state, tx) => reclaims.reclaim(edit state, edit tx, id, employer))
   @model.last_reclaimed[who] = @time
   if before.model.edges.first_where(edge => edge.a == who or edge.b == who) is some(oldest) {
     for edit offer in @model.offers {
@@ -430,7 +523,7 @@ fn World.reclaim(edit self, who: Who) {
   }
 
   for offer in @model.offers_to(who) { @note_answer(offer, sam, :decline) }
-  @note([who], sam, :reclaimed(Reclaimed { employer: "acme" }))
+  @note([who], sam, :reclaimed(Reclaimed { employer }))
   @model.offers.retain(offer => offer.to != who)
   @add_offers(before, outcome)
   @expect_next_holder_sees_only_its_own(who)
@@ -488,6 +581,12 @@ fn all_pages<T: Copy + Owned>(read_page: fn(Stamp?) -> Page<T>) -> List<T> {
 fn World.expect_model(self) {
   expect @state.decisions.all_by(it => it.for_staff).keys()
     == @model.moves.map(move => copy move.id)
+  for key in Key.all {
+    expect @state.owners.get(key.name)?.employer == @model.owners.get(key)?.name
+    members = @state.memberships.all_with_key(it => it.group, key.name).to_list()
+    expect members.map((((id, _), held)) => (@number_of(id), held.role)) == @model.members(key)
+  }
+
   for who in everyone {
     (peers, account) = (@model.account(who), accounts.of_identity(@state, @ids[who]))
     expect account.identities.sorted() == peers.map(peer => copy @ids[peer])
@@ -496,9 +595,9 @@ fn World.expect_model(self) {
     expect asked.map(open => (copy open.id, @number_of(open.decision.identity)))
       == @model.offers_to(who).map(offer => (copy offer.id, offer.to))
 
-    groups = memberships.of_account(@state, account)
+    roles = memberships.of_account(@state, account)
     for key in Key.all {
-      expect groups.get(key.name)?.role == @model.role(who, key)
+      expect roles.get(key.name)?.role == @model.role(who, key)
 
       writes = peers.filter_map(peer => @model.writes.get((peer, key)))
       value = @value(who, key)
@@ -543,7 +642,7 @@ fn run(steps: [Step]) {
         world.merge(a, b, choice)
       }
       :split(n) => if not world.model.edges.is_empty() { world.split(n % world.model.edges.size) }
-      :reclaim(who) => if is_employers(who) { world.reclaim(who) }
+      :reclaim(who) => if employer_of(who) is some(employer) { world.reclaim(who, employer.name) }
       :accept_all(who) => for offer in world.model.offers_to(who) {
         world.answer_offer(who, offer, :accept)
       }
@@ -552,6 +651,10 @@ fn run(steps: [Step]) {
       }
       :answer_as_staff(n, answer) => if not world.model.moves.is_empty() {
         world.answer_as_staff(n % world.model.moves.size, answer)
+      }
+      :set_owner(key, employer, settle) => world.set_owner(key, employer, settle)
+      :remove_owner(key) => if world.model.owners.swap_remove(key) is not none {
+        world.as_staff((state, tx) => groups.remove_owner(edit state, tx, key.name))
       }
     }
 
@@ -622,4 +725,21 @@ test "and one in which accounts that have removed a setting are merged and split
       }
     })
   )
+}
+
+test "and one in which groups gain and lose owners" (seed: u16) {
+  var rng = random.new(seed)
+  run(List.filled_by(60, _ => {
+    (a, b, key) = (rng.below(5), rng.below(5), Key.all[rng.below(2)])
+    match rng.below(20) {
+      0..=6 => Step.grant(a, key, Role.all[rng.below(4)])
+      7 => :grant(4, key, none)
+      8..=11 => :merge(a, b, none)
+      12..=13 => :split(u8(a))
+      14 => :reclaim(a)
+      15 => :answer_as_staff(u8(a), :accept)
+      16..=17 => :set_owner(key, if a == 0 { :bolt } else { :acme }, b != 0)
+      else => :remove_owner(key)
+    }
+  }))
 }

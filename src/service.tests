@@ -4,8 +4,8 @@ import server/access_test { Customer }
 import server/request_search
 import server/scenarios { Reply }
 import ./scenes {
-  Person, at_home, at_work, front_end, give_role, merge_body, name_owner, reclaim, sign_in, staff,
-  with_server,
+  Person, at_home, at_work, front_end, give_role, listed, merge_body, name_owner, reclaim, settle,
+  sign_in, staff, try_grant, with_server,
 }
 
 with scenarios
@@ -61,6 +61,43 @@ test "a change that races a split is either asked about, or was made after it" {
   })
 }
 
+test "whatever fails, a group is settled completely or not at all" {
+  with_server(() => {
+    (home, work, bo) = (at_home("ann"), at_work("ann"), at_home("bo"))
+    _ = home.merge(work)
+    for person in [home, bo] { give_role(person, "wiki", "admin") }
+    reply = simulate(() => settle("wiki"))
+
+    is_done = staff().get("/groups/wiki/owner").status() == 200
+    if reply.end is :status(200) { expect is_done }
+    expected: List<Text> = if is_done { [work.identity] } else { [home.identity, bo.identity] }
+    expect listed("/groups/wiki/members?limit=9", "identity") == expected
+  })
+}
+
+test "a personal grant or a move that races a new owner is either settled or refused" {
+  with_server(() => {
+    (ann, bo, cy) = (at_home("ann"), at_home("bo"), at_home("cy"))
+    merge = ann.merge(bo)
+    give_role(ann, "wiki", "admin")
+    decision = staff().post("/merges/{merge}/split", "").text_at("decisions.0.id")
+    (settled, (granted, moved)) = simulate(
+      only: [],
+      () => tasks.all(
+        () => settle("wiki"),
+        () => tasks.all(
+          () => try_grant(cy, "wiki", "admin"),
+          () => staff().post("/decisions/{decision}", `{"answer":"accept"}`),
+        ),
+      ),
+    )
+
+    expect granted.status() == if settled.contains(cy.identity) { 204 } else { 409 }
+    expect moved.status() == if settled.contains(bo.identity) { 204 } else { 404 }
+    expect listed("/groups/wiki/members?limit=9", "identity").is_empty()
+  })
+}
+
 // Who signs in to make each merge: an identity that has the settings, or a new one that has just
 // been merged with it.
 type Asker = the_owner | a_newcomer
@@ -107,6 +144,7 @@ fn set_up_customer(name: Str) -> Customer {
   (again, work) = (at_home(name), at_work(name))
   give_role(work, "wiki", "admin")
   expect name_owner("wiki").status() == 200
+  _ = staff().post("/groups/club/owner/preview", `{"employer":"acme"}`)
   work.set("desk", "{name}'s desk")
   _ = again.client.post("/me/merges/preview", merge_body(work, "\{}"))
   _ = again.merge(work)
