@@ -1,5 +1,5 @@
 #!/usr/bin/env python3
-"""Takes the largest account that the limits allow through every route of the built server."""
+"""Takes the largest account that the limits allow, and a large group, through the built server."""
 import http.client
 import json
 import os
@@ -10,6 +10,7 @@ from concurrent.futures import ThreadPoolExecutor
 
 FRONT_END, STAFF = "front-end-token-for-the-script", "staff-token-for-the-script"
 IDENTITIES, SETTINGS, MEMBERSHIPS, ADDRESSES = 10, 100, 500, 10
+GRANTS = 10_000
 
 connections = threading.local()
 slowest = {}
@@ -130,6 +131,48 @@ def test_most_decisions():
     assert merge(1, 2, status=409)["error"] == "too_many_decisions"
 
 
+def all_pages(route, *parts):
+    items, cursor = [], ""
+    while cursor is not None:
+        page = call(STAFF, route + "limit=200&from={}", *parts, cursor)
+        items += page["items"]
+        cursor = page["next"]
+    return items
+
+
+def test_large_group():
+    """Every grant is moved when the group is settled, and has an open decision to decline."""
+    group, employer = name("large", 0), "e" * 255
+
+    def join(who):
+        def sign_in_at(issuer, employer=None):
+            report = {"issuer": issuer, "subject": str(who), "employer": employer, "addresses": []}
+            return call(FRONT_END, "POST /sign-ins", body=report)
+
+        def merge_home_with(other):
+            home = sign_in_at("home")
+            return home, call(home["token"], "POST /me/merges", body={"other_token": other["token"]})
+
+        work = sign_in_at("work", employer)
+        merge_home_with(work)
+        home, mistake = merge_home_with(sign_in_at("stranger"))
+        call(STAFF, "PUT /identities/{}/memberships/{}", home["identity"], group, body={"role": "admin"})
+        assert len(call(STAFF, "POST /merges/{}/split", mistake["id"])["decisions"]) == 1
+        moved.append({"identity": home["identity"], "role": "admin", "to": work["identity"]})
+
+    moved = []
+    for_each(join, range(GRANTS))
+    expected = {"moved": sorted(moved, key=lambda move: move["identity"]), "revoked": []}
+    assert call(STAFF, "POST /groups/{}/owner/preview", group, body={"employer": employer}) == expected
+    assert call(STAFF, "PUT /groups/{}/owner", group, body={"employer": employer, "settle": True}) == expected
+
+    receivers = sorted(move["to"] for move in moved)
+    for listed in [all_pages("GET /groups/{}/members?", group), all_pages("GET /identities?employer={}&", employer)]:
+        assert [item["identity"] for item in listed] == receivers
+    assert all_pages("GET /groups?employer={}&", employer) == [{"group": group}]
+    assert all(item["question"]["group"] != group for item in all_pages("GET /decisions?"))
+
+
 def test_rate_limit():
     token = sign_in(20)["token"]
     for_each(lambda _: call(token, "DELETE /me/settings/unset"), range(1000))
@@ -140,6 +183,7 @@ server = start()
 try:
     test_most_clashes()
     test_most_decisions()
+    test_large_group()
     test_rate_limit()
 
     saved = me(1)
