@@ -16,8 +16,9 @@ pub fn add_routes(edit router: http.Router<Text>) {
   router.read("GET /groups/:group/owner", show_owner)
   router.write("DELETE /groups/:group/owner", remove_owner)
 
-  // A group is settled in one change, however many grants it has.
-  router.with(http.Options { cpu: 10s }, settling => {
+  // A group is settled in one change, however many grants it has. 10,000 take about five seconds if
+  // they're all in the largest accounts.
+  router.with(http.Options { cpu: 30s }, settling => {
     settling.read("POST /groups/:group/owner/preview", preview)
     settling.write("PUT /groups/:group/owner", set_owner)
   })
