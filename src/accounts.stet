@@ -17,6 +17,8 @@ pub fn of_identity(state: State, start: IdentityId) -> Account {
     }
   }
 
+  claim every id: IdentityId { result.identities.has(id) == are_joined(state, start, id) }
+
   // An identity that has no link is alone in its account, and is in nobody else's.
   claim if state.is_unlinked(start) {
     every id in result.identities { id == start }
@@ -41,6 +43,7 @@ pub fn of_identity(state: State, start: IdentityId) -> Account {
       }
     }
 
+    invariant every found in identities { are_joined(state, start, found) }
     invariant 0 <= done <= identities.size
     invariant identities.all_distinct(it => it) and links.all_distinct(it => it.0)
     invariant every i in 0..done { has_links_of(state, identities[i], identities, links) }
@@ -63,6 +66,7 @@ pub fn of_identity(state: State, start: IdentityId) -> Account {
       }
 
       invariant identities.has(start)
+      invariant every found in identities { are_joined(state, start, found) }
       invariant if state.is_unlinked(start) {
         every found in identities { found == start }
       }
@@ -148,6 +152,13 @@ spec fn has_link(
   identities.has(link.first.identity)
     and identities.has(link.second.identity)
     and (link.first.identity != end or any row in links { row.0 == id })
+}
+
+// Whether a chain of links joins the two, so that they can't be parted without cutting one.
+pub spec fn are_joined(state: State, a: IdentityId, b: IdentityId) -> Bool {
+  every group: List<IdentityId> {
+    if no_link_leaves(state, group) { group.has(a) == group.has(b) }
+  }
 }
 
 spec fn no_link_leaves(state: State, group: List<IdentityId>) -> Bool {

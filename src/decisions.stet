@@ -314,8 +314,30 @@ fn role_to_move(state: State, asked: Stamp, merge: Stamp, question: MembershipQu
 
 // Staff are only asked about personal memberships, and a group that gets an owner has none left.
 pub fn decline_all_about(edit state: State, edit tx: Tx, group: Name) {
-  for (id, decision) in state.decisions.all_with_key(it => it.group, group).to_list() {
+  claim identical(state, State { ..old state, decisions: state.decisions, history: state.history })
+  claim state.keeps_history_of(old state)
+  claim closes_just_those_about(group, old state, state)
+
+  rows = state.decisions.all_with_key(it => it.group, group).to_list()
+  for done, (id, decision) in rows {
+    invariant state.keeps_history_of(old state)
+    invariant every i in 0..done { state.decisions.row(rows[i].0) is none }
+    invariant every key: Stamp {
+      identical(state.decisions.row(key), (old state).decisions.row(key))
+        or any i in 0..done { rows[i].0 == key }
+    }
+
     close(edit state, edit tx, Open { id, decision }, :decline)
+  }
+}
+
+pub spec fn closes_just_those_about(group: Name, before: State, after: State) -> Bool {
+  every id: Stamp {
+    if before.decisions.row(id)?.question is some(:membership(asked)) and asked.group == group {
+      after.decisions.row(id) is none
+    } else {
+      identical(after.decisions.row(id), before.decisions.row(id))
+    }
   }
 }
 

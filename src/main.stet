@@ -7,6 +7,7 @@ import server/config
 import server/http
 import server/saved_state
 import ./access
+import ./new_owner
 import ./next_holder
 import ./round_trip
 import ./routes/accounts

@@ -194,6 +194,30 @@ pub spec fn State.is_personal(self, identity: IdentityId) -> Bool {
   @identities.row(identity) is some(row) and row.employer is none
 }
 
+pub spec fn State.works_for(self, identity: IdentityId, employer: Label) -> Bool {
+  @identities.row(identity)?.employer == employer
+}
+
+// Whether each of the group's grants is through one of that employer's identities.
+pub spec fn State.is_only_for(self, group: Name, employer: Label) -> Bool {
+  every id: IdentityId {
+    @memberships.row((id, group)) is none or @works_for(id, employer)
+  }
+}
+
+// Whether nobody is in an employer's group except through one of that employer's identities.
+spec fn State.keeps_outsiders_out(self) -> Bool {
+  every group: Name {
+    if @owners.row(group) is some(owner) { @is_only_for(group, owner.employer) }
+  }
+}
+
+// That's true of a new store, and of one from before groups had owners. `State.rules` keeps it so.
+pub proof fn starts_without_outsiders(state: State) {
+  require identical(state.owners, State {}.owners)
+  claim state.keeps_outsiders_out()
+}
+
 pub spec fn State.is_unlinked(self, identity: IdentityId) -> Bool {
   every id: Stamp {
     if @links.row(id) is some(link) {
@@ -367,6 +391,9 @@ pub State is saved_state.Stored {
       grants_suit_owners and owners_suit_grants,
     )
     proved require kept_groups
+    if not tx.skips_proof {
+      proved require if before.keeps_outsiders_out() { after.keeps_outsiders_out() }
+    }
 
     by_holder = settings.all_changes(before.settings, ((identity, _), _, _) => {
       before.sessions.get(tx.user_id)?.identity == identity
@@ -412,6 +439,8 @@ fn State.is_cut_off(self, identity: IdentityId) -> Bool {
 }
 
 fn State.has_only_members_from(self, group: Name, employer: Label) -> Bool {
+  claim result == @is_only_for(group, employer)
+
   members = @memberships.all_with_key(it => it.group, group).keys()
   members.all(((id, _)) => @identities.get(id)?.employer == employer)
 }
