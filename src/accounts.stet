@@ -184,15 +184,51 @@ pub fn Account.id(self, state: State) -> AccountId { state.identity(@identities[
 
 // The identities that the account's merges up to `stamp` join to `start`.
 pub fn Account.joined_to(self, start: IdentityId, stamp: Stamp) -> List<IdentityId> {
+  claim every id: IdentityId { result.has(id) == @were_joined(start, id, stamp) }
+
   var joined: List<IdentityId> = [start], done = 0
   while done < joined.size {
+    invariant 0 <= done <= joined.size and joined.has(start)
+    invariant every found in joined { @were_joined(start, found, stamp) }
+    invariant every i in 0..done {
+      every merge in @links { follows(merge, stamp, joined[i], joined) }
+    }
+
     end = joined[done]
-    for (id, link) in @links {
+    for at, (id, link) in @links {
+      invariant done < joined.size and joined[done] == end and joined.has(start)
+      invariant every found in joined { @were_joined(start, found, stamp) }
+      invariant every i in 0..done {
+        every merge in @links { follows(merge, stamp, joined[i], joined) }
+      }
+
+      invariant every j in 0..at { follows(@links[j], stamp, end, joined) }
+
       if id <= stamp and link.ends().has(end) { joined.push_unique(link.across_from(end)) }
     }
 
     done += 1
   }
 
+  prove @no_merge_leaves(joined, stamp)
   joined
+}
+
+// Like `are_joined`, but with only the account's merges up to `stamp`.
+pub spec fn Account.were_joined(self, a: IdentityId, b: IdentityId, stamp: Stamp) -> Bool {
+  every group: List<IdentityId> {
+    if @no_merge_leaves(group, stamp) { group.has(a) == group.has(b) }
+  }
+}
+
+spec fn Account.no_merge_leaves(self, group: List<IdentityId>, stamp: Stamp) -> Bool {
+  every (id, link) in @links {
+    id > stamp or group.has(link.first.identity) == group.has(link.second.identity)
+  }
+}
+
+// Whether `found` has both ends of the merge, if it was made by `stamp` and `end` is one of them.
+spec fn follows(merge: (Stamp, Link), stamp: Stamp, end: IdentityId, found: [IdentityId]) -> Bool {
+  (first, second) = (merge.1.first.identity, merge.1.second.identity)
+  merge.0 > stamp or (first != end and second != end) or (found.has(first) and found.has(second))
 }

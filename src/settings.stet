@@ -67,6 +67,24 @@ pub fn of_account(state: State, account: Account) -> Map<Name, Resolved> {
   found
 }
 
+// A value that a removal hides is never in use. And while the account has one that no removal
+// hides, the setting doesn't go missing.
+pub proof fn removals_hide_just_those(state: State, account: Account, name: Name, held: Held) {
+  require is_held(state, account, name, held)
+  claim if of_account(state, account) returns found {
+    found.get(name) is some(resolved)
+      and (resolved.in_use.setting.value is none
+        or not hides(state, account, name, held, resolved.in_use))
+      and (resolved.in_use.setting.value is not none or is_out_of_use(state, account, name, held))
+  }
+
+  prove every other: Held {
+    if other.identity == held.identity and is_held(state, account, name, other) {
+      identical(other, held)
+    }
+  }
+}
+
 fn displaces(state: State, account: Account, name: Name, held: Held, other: Held) -> Bool {
   is_gone = is_removed(state, account, name, held)
   if is_gone != is_removed(state, account, name, other) { return not is_gone }
@@ -76,19 +94,39 @@ fn displaces(state: State, account: Account, name: Name, held: Held, other: Held
 // Whether it's a removal, or a value that one hides. A removal only hides the values that its
 // account had when it was made or last kept, and not those that a later merge brought.
 fn is_removed(state: State, account: Account, name: Name, held: Held) -> Bool {
-  // Only a removal through one of the account's own identities hides a value.
-  claim if result and held.setting.value is not none {
-    any id in account.identities {
-      state.settings.row((id, name)) is some(row) and row.value is none and counts(state, id, row)
+  claim result == is_out_of_use(state, account, name, held)
+
+  held.setting.value is none
+    or account.identities.any(identity => has_removed(state, account, name, identity, held))
+}
+
+fn has_removed(
+  state: State,
+  account: Account,
+  name: Name,
+  identity: IdentityId,
+  held: Held,
+) -> Bool {
+  claim if account.identities.has(identity) {
+    result == any removal: Held {
+      removal.identity == identity and hides(state, account, name, removal, held)
     }
   }
 
-  held.setting.value is none or account.identities.any(identity => {
-    setting = state.settings.get((identity, name)) else return false
-    if setting.value is not none or is_withheld(state, identity, setting) { return false }
-    removed = keeper(account, identity, name, setting) else setting.stamp
+  setting = state.settings.get((identity, name)) else return false
+  if setting.value is not none or is_withheld(state, identity, setting) { return false }
+  own = Held { identity, setting, kept_by: keeper(account, identity, name, setting) }
+  removed = own.in_use_since()
+  prove every other: Held {
+    if other.identity == identity and is_held(state, account, name, other) {
+      since(other) == removed
+    }
+  }
+
+  is_hidden =
     removed > held.in_use_since() and account.joined_to(identity, removed).has(held.identity)
-  })
+  prove if account.identities.has(identity) { is_hidden == hides(state, account, name, own, held) }
+  is_hidden
 }
 
 fn keeper(account: Account, identity: IdentityId, name: Name, setting: Setting) -> Stamp? {
@@ -198,12 +236,25 @@ pub spec fn counts(state: State, identity: IdentityId, setting: Setting) -> Bool
 spec fn is_resolved(state: State, account: Account, name: Name, resolved: Resolved) -> Bool {
   is_held(state, account, name, resolved.in_use) and every held in resolved.set_aside {
     is_held(state, account, name, held)
-      and if is_removed(state, account, name, resolved.in_use) {
-        is_removed(state, account, name, held) and since(held) <= since(resolved.in_use)
+      and if is_out_of_use(state, account, name, resolved.in_use) {
+        is_out_of_use(state, account, name, held) and since(held) <= since(resolved.in_use)
       } else {
-        is_removed(state, account, name, held) or since(held) <= since(resolved.in_use)
+        is_out_of_use(state, account, name, held) or since(held) <= since(resolved.in_use)
       }
   }
+}
+
+spec fn is_out_of_use(state: State, account: Account, name: Name, held: Held) -> Bool {
+  held.setting.value is none or any removal: Held { hides(state, account, name, removal, held) }
+}
+
+// Whether `removal` is one of the account's, and its account had `held` when it was made or last
+// kept.
+spec fn hides(state: State, account: Account, name: Name, removal: Held, held: Held) -> Bool {
+  is_held(state, account, name, removal)
+    and removal.setting.value is none
+    and since(held) < since(removal)
+    and account.were_joined(removal.identity, held.identity, since(removal))
 }
 
 spec fn since(held: Held) -> Stamp { held.kept_by else held.setting.stamp }
