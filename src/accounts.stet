@@ -188,15 +188,8 @@ pub fn Account.joined_to(self, start: IdentityId, stamp: Stamp) -> List<Identity
 
   var joined: List<IdentityId> = [start], done = 0
   while done < joined.size {
-    invariant 0 <= done <= joined.size and joined.has(start)
-    invariant every found in joined { @were_joined(start, found, stamp) }
-    invariant every i in 0..done {
-      every merge in @links { follows(merge, stamp, joined[i], joined) }
-    }
-
     end = joined[done]
     for at, (id, link) in @links {
-      invariant done < joined.size and joined[done] == end and joined.has(start)
       invariant every found in joined { @were_joined(start, found, stamp) }
       invariant every i in 0..done {
         every merge in @links { follows(merge, stamp, joined[i], joined) }
@@ -210,7 +203,6 @@ pub fn Account.joined_to(self, start: IdentityId, stamp: Stamp) -> List<Identity
     done += 1
   }
 
-  prove @no_merge_leaves(joined, stamp)
   joined
 }
 

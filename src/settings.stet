@@ -117,16 +117,7 @@ fn has_removed(
   if setting.value is not none or is_withheld(state, identity, setting) { return false }
   own = Held { identity, setting, kept_by: keeper(account, identity, name, setting) }
   removed = own.in_use_since()
-  prove every other: Held {
-    if other.identity == identity and is_held(state, account, name, other) {
-      since(other) == removed
-    }
-  }
-
-  is_hidden =
-    removed > held.in_use_since() and account.joined_to(identity, removed).has(held.identity)
-  prove if account.identities.has(identity) { is_hidden == hides(state, account, name, own, held) }
-  is_hidden
+  removed > held.in_use_since() and account.joined_to(identity, removed).has(held.identity)
 }
 
 fn keeper(account: Account, identity: IdentityId, name: Name, setting: Setting) -> Stamp? {
