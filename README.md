@@ -5,7 +5,9 @@ can split them again.
 
 Every membership and setting is stored under the identity that it came through, and a merge is just
 a link between two identities. So a split has nothing to move back. It removes the link, and lists
-the later changes that need a decision. [NOTES.md](NOTES.md) has the detailed rules.
+the later changes that need a decision. An employer can own a group, which then takes only its
+identities, so that reclaiming one is all that offboarding needs. [NOTES.md](NOTES.md) has the
+detailed rules.
 
 ## Running it
 
@@ -41,7 +43,8 @@ In another shell, this merges two accounts, and then has the employer take its i
 Bodies are JSON, and callers send a bearer token. A customer's is the `token` of a sign-in. Lists
 take `limit` and `from`, and return `items` and `next`, which is the following page's `from`. An
 error is `{"error": code, "message": text}`. To retry a write safely, send an `idempotency-key`
-header. A repeated sign-in gets 409 instead, since its token is only shown once.
+header. A repeated sign-in gets 409 instead, since its token is only shown once. So does a
+repeated settling whose reply was over 1 MiB, which is a little over 10,000 moves.
 
 | Caller | Route | What it does |
 |-|-|-|
@@ -62,6 +65,12 @@ header. A repeated sign-in gets 409 instead, since its token is only shown once.
 | | `POST /merges/:id/split` | Undoes a merge, and returns both accounts and every decision |
 | | `POST /identities/:id/reclaim` | Takes an identity back for its `{employer}`, and returns the same |
 | | `GET /decisions`, `POST /decisions/:id` | Lists and answers open decisions about memberships |
+| | `PUT /groups/:group/owner` | Makes `{employer}` the owner. With `settle: true`, it moves or revokes the group's personal grants. Returns `{moved, revoked}` |
+| | `POST /groups/:group/owner/preview` | Takes `{employer}`, and only says what settling would do |
+| | `GET`, `DELETE /groups/:group/owner` | Shows the owner, or removes it |
+| | `GET /groups/:group/members` | Lists any group's grants, each with its identity and account |
+| | `GET /groups?employer=` | Lists the groups that an employer owns |
+| | `GET /identities?employer=` | Lists its identities, each with its count of grants and its latest reclaim |
 | Anyone | `GET /healthz` | Whether the server is ready |
 
 ## What's proved, and what's only tested
@@ -94,15 +103,18 @@ store is left to that check alone.
      anything away, as a proposal or a refusal might, is only tested.
 4. **A split loses nothing.** It changes no stored membership or setting. An account's settings are
    exactly those that are stored under its identities, less what a reclaim withholds, and the value
-   in use is the latest that was written or kept by a merge and that no removal hides. Only the
-   account's own removals hide one. If the value in use was written since the merge that a split or
-   a reclaim undoes, each side that loses it is offered it, except a reclaimed identity. New
-   questions about settings go only to the identities that made that merge. A merge or a split
-   leaves each open decision as it was. These are only tested:
-   - which values a removal hides
+   in use is the latest that was written or kept by a merge and that no removal hides. A removal
+   dates from when it was made or last kept. It hides exactly the values that were last written or
+   kept before then, under the identities that its account's standing merges had joined to it by
+   then. A hidden value is never in use, and a setting is missing only if all its values are hidden.
+
+   If the value in use was written since the merge that a split or a reclaim undoes, each side that
+   loses it is offered it, except a reclaimed identity. New questions about settings go only to the
+   identities that made that merge. A merge or a split leaves each open decision as it was. These
+   are only tested:
    - the questions about reopened clashes and about memberships, and whom a membership may move to
    - which identity inherits a reclaimed one's decisions
-   - that other routes close no decision but the one that's answered
+   - that other routes close no decision but the one that's answered (for a new owner, see 8)
    - that accepting an offer puts its value in use
 5. **Everything has a source.**
    - Each grant and value in an account's view is a stored one, and names the identity that it's
@@ -118,6 +130,20 @@ store is left to that check alone.
    stored setting except for whoever is signed in as its identity, or undoes a merge except for
    staff or the account itself. A customer can answer only their own account's decisions, and an
    account's lists of history and decisions have only its own.
+7. **Only an employer's identities are in its groups.** That's true of a store with no owners, as a
+   new or an older one is, and every route keeps it true. No route adds or removes an owner except
+   for staff, or replaces one.
+8. **A new owner raises no role.** Afterward no account has a higher role in that group, and each has
+   the same in every other (src/new_owner.stet). No other group's grants, owner or decisions change.
+   - The reply lists every personal grant and no other, and is what a preview gives for the same
+     state. Each is moved to its account's oldest identity of that employer, or revoked if there's
+     none. Without `settle`, none is.
+   - A receiver ends with the highest of its own role and those moved to it. The group's open
+     decisions are closed, and naming the present owner again changes nothing.
+   - The preview of an unowned group isn't refused if no other employer is in it, and none of this
+     one's identities is full.
+   - These are only tested: that settling succeeds whenever its preview does, which refusal is
+     given, the order of the reply, what settling writes in the history, and the three lists.
 
 The proofs stop at these points:
 
@@ -137,4 +163,4 @@ decisions. The tests include:
 - scenes that are played with two different secrets, to compare all that a next holder and a
   stranger are sent
 - races, crashes, disk faults and generated requests
-- the largest account, on the built server
+- the largest account, and a group of 10,000 grants, on the built server
