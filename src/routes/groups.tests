@@ -173,6 +173,8 @@ test "settling moves or revokes each personal grant, so that a reclaim is comple
     expect try_preview("acme:wiki").body == nothing_settled
     expect settle("acme:wiki").body == nothing_settled
 
+    kill()
+    start([])
     (history, changed) = (history_of(home), `{"type":"membership_changed","group":"acme:wiki",`)
     expect history.text_at("items.0.identity") == work.identity
     expect history.json_at("items.0.what")
