@@ -2,9 +2,11 @@
 
 ## Open questions about the spec
 
-- **Should a split ask about a grant that settling moved during a mistaken merge?** It doesn't. The
-  grant stays with the work identity, which may be someone else's, and staff have to revoke it. The
-  preview shows each move beforehand, and the personal identity's history shows it afterward.
+- **Should staff be able to move a role off an employer's identity?** The ticket for moves makes no
+  exception, but the account would keep that role after a reclaim, against rule 3. So such a move
+  gets 409 `employers_identity`, even to another identity of the same employer. It's allowed if the
+  receiver already has as high a role, since nothing then passes to it. Staff can still revoke and
+  grant.
 
 ## Rules that must always hold
 
@@ -21,6 +23,8 @@
 7. Nobody is ever in an employer's group except through one of that employer's identities.
 8. Giving a group an owner gives no account a role above the one that it had, and changes no other
    group.
+9. Straight after staff move a membership between my identities, every account has the same role in
+   every group as it had just before.
 
 ## Other rules
 
@@ -39,9 +43,19 @@ Proposals
 Memberships
 - Each is granted through exactly one identity, which staff name. If that's a personal identity, the
   membership is a personal one, whatever the group is called. An owned group takes no such grant.
-- Staff may move a personal membership to an employer's identity, by accepting a decision or by
-  settling. It then counts as having come through that one: it leaves with it, and its next holder
-  has it.
+- Staff may move a personal membership to an employer's identity, directly, by accepting a decision
+  or by settling. It then counts as having come through that one: it leaves with it, and its next
+  holder has it.
+
+Moving a membership
+- Staff may move a grant to another identity in its account, which ends with the higher of its own
+  role and the moved one. If its role changes, its grant is the caller's, as of then. Otherwise it's
+  left as it was.
+- The first identity gets one entry in its history, which says where the grant went. The receiver
+  gets an ordinary one if its role changes. Neither names an owner.
+- A receiver that wasn't in the group counts as first granted it by the move. One that was takes no
+  room under its limit.
+- An open decision about the moved grant stays open and can only be declined, even if it's moved back.
 
 Owning a group
 - A group has no owner until staff name one, and never more than one. Employers are compared exactly.
@@ -84,6 +98,10 @@ Splitting
   that made the merge or, if that's an employer's, to the one whose id the account has.
 - They can't move it once it has been revoked, or the identity that would get it has joined the
   group, been reclaimed, or is no longer in an account with either identity that made the merge.
+- A split doesn't ask about a grant that settling or a move gave to a work identity during a mistaken
+  merge. It stays with that identity, which may be someone else's, and staff have to revoke it. The
+  personal identity's history shows where it went.
+- Nor does it ask about a grant from before the merge whose role a move raised.
 
 Reclaiming
 - Staff reclaim on an employer's behalf. The identity's sessions end and its addresses are cleared.
