@@ -153,12 +153,7 @@ fn make_move(edit state: State, edit tx: Tx, group: Name, owner: Label, move: Mo
   claim changes_only(group, old state, state) and identical(state.owners, old state.owners)
   claim state.keeps_history_of(old state) and records_grants(group, old state, state)
 
-  memberships.revoke(edit state, edit tx, move.identity, group, owner, moved_to: move.to)
-  if state.memberships.get((move.to, group)) is some(own) and own.role.rank >= move.role.rank {
-    return
-  }
-
-  memberships.grant(edit state, edit tx, move.to, group, move.role, owner)
+  memberships.transfer(edit state, edit tx, move.identity, group, move.to, owner)
 }
 
 // Fails with 404 if the group has no owner.

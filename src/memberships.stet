@@ -61,7 +61,7 @@ pub fn check_room(state: State, identity: IdentityId, group: Name) {
   }
 }
 
-// `owner` is as in `grant`, and `moved_to` is the identity that settling gives the role to.
+// `owner` is as in `grant`, and `moved_to` is the identity that `transfer` gives the role to.
 pub fn revoke(
   edit state: State,
   edit tx: Tx,
@@ -98,6 +98,26 @@ pub fn revoke(
   }
 
   history.record(edit state, edit tx, identity, :membership_changed(change))
+}
+
+// Revokes `identity`'s grant, and gives its role to `to` unless that has as high a one. `owner` is
+// as in `grant`.
+pub fn transfer(
+  edit state: State,
+  edit tx: Tx,
+  identity: IdentityId,
+  group: Name,
+  to: IdentityId,
+  owner: Label? = none,
+) {
+  role = error.found(state.memberships.get((identity, group))).role
+  revoke(edit state, edit tx, identity, group, owner, moved_to: to)
+  if would_raise(state, to, group, role) { grant(edit state, edit tx, to, group, role, owner) }
+}
+
+fn would_raise(state: State, identity: IdentityId, group: Name, role: Role) -> Bool {
+  own = state.memberships.get((identity, group)) else return true
+  role.rank > own.role.rank
 }
 
 pub data Grant { identity: IdentityId, role: Role, granted_by: Text, granted_at: Moment }

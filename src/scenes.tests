@@ -109,3 +109,19 @@ pub fn listed(path: Str, field: Str) -> List<Text> {
     cursor = page.text_at("next")
   }
 }
+
+// Returns the code of a 409.
+pub fn conflict(reply: Reply) -> Text {
+  expect reply.status() == 409
+  reply.text_at("error")
+}
+
+pub fn revoke(person: Person, group: Str) {
+  expect staff().delete("/identities/{person.identity}/memberships/{group}").status() == 204
+}
+
+pub fn members(group: Str, field: Str = "identity") -> List<Text> {
+  listed("/groups/{group}/members?limit=1", field)
+}
+
+pub fn history_of(person: Person) -> Reply { staff().get("/accounts/{person.account}/history") }

@@ -1,7 +1,7 @@
 import server/scenarios { Reply, kill, start, wait }
 import ../scenes {
-  Person, at_home, at_work, front_end, give_role, listed, name_owner, next_holder_of, reclaim,
-  settle, sign_in, staff, try_grant, with_server,
+  Person, at_home, at_work, conflict, front_end, give_role, history_of, listed, members, name_owner,
+  next_holder_of, reclaim, revoke, settle, sign_in, staff, try_grant, with_server,
 }
 
 with scenarios
@@ -34,20 +34,6 @@ test "a group lists each grant, oldest identity first, with its account's presen
 const nothing_settled = `{"moved":[],"revoked":[]}`
 
 fn at_bolt(name: Str) -> Person { sign_in("bolt-sso", name, "bolt", []) }
-
-// Returns the code of a 409.
-fn conflict(reply: Reply) -> Text {
-  expect reply.status() == 409
-  reply.text_at("error")
-}
-
-fn revoke(person: Person, group: Str) {
-  expect staff().delete("/identities/{person.identity}/memberships/{group}").status() == 204
-}
-
-fn members(group: Str, field: Str = "identity") -> List<Text> {
-  listed("/groups/{group}/members?limit=1", field)
-}
 
 fn has_no_owner(group: Str) -> Bool { staff().get("/groups/{group}/owner").status() == 404 }
 
@@ -149,8 +135,6 @@ test "a group's decisions are declined when it gets an owner, and not when that'
 fn try_preview(group: Str) -> Reply {
   staff().post("/groups/{group}/owner/preview", `{"employer":"acme"}`)
 }
-
-fn history_of(person: Person) -> Reply { staff().get("/accounts/{person.account}/history") }
 
 test "settling moves or revokes each personal grant, so that a reclaim is complete" {
   with_server(() => {
