@@ -62,6 +62,7 @@ repeated settling whose reply was over 1 MiB, which is a little over 10,000 move
 | Staff | `GET /accounts/:id`, `GET /accounts?issuer=&subject=` | Any account, as in `GET /me` |
 | | `GET /accounts/:id/history` | Its whole history |
 | | `PUT`, `DELETE /identities/:id/memberships/:group` | Grants a `{role}` of `viewer`, `member`, `admin` or `owner`, or revokes it |
+| | `POST /identities/:id/memberships/:group/move` | Moves that grant `{to}` another identity in the same account, which ends with the higher of its own role and the moved one |
 | | `POST /merges/:id/split` | Undoes a merge, and returns both accounts and every decision |
 | | `POST /identities/:id/reclaim` | Takes an identity back for its `{employer}`, and returns the same |
 | | `GET /decisions`, `POST /decisions/:id` | Lists and answers open decisions about memberships |
@@ -72,6 +73,16 @@ repeated settling whose reply was over 1 MiB, which is a little over 10,000 move
 | | `GET /groups?employer=` | Lists the groups that an employer owns |
 | | `GET /identities?employer=` | Lists its identities, each with its count of grants and its latest reclaim |
 | Anyone | `GET /healthz` | Whether the server is ready |
+
+A move gets 204, or 404 if either identity is unknown or the first has no grant in that group.
+Otherwise a refusal changes nothing, and is a 409 with the first of these codes that applies:
+
+1. `same_identity`: `to` is the first identity.
+2. `other_account`: `to` isn't in its account.
+3. `too_many_memberships`: the move would take `to` past its limit.
+4. `not_owners_identity`: the group has an owner, and `to` isn't one of its identities.
+5. `employers_identity`: the first identity is an employer's, and `to` doesn't already have as high
+   a role. The account would keep that role after a reclaim.
 
 ## What's proved, and what's only tested
 

@@ -17,8 +17,9 @@ pub type What =
 
 pub What is Json { tag = :member("type") }
 
-// `was` is none for a new membership, and `now` is none for one that was revoked. Only a
-// change that settled a group for its `owner` has the last two, and other entries leave them out.
+// `was` is none for a new membership, and `now` is none for one that was revoked or moved. An entry
+// leaves out `owner` unless it settled a group for that employer, and `moved_to` unless settling or
+// a move by staff sent the grant to that identity.
 pub data MembershipChange {
   group: Name,
   was: Role?,

@@ -33,13 +33,7 @@ pub fn grant(
   }
 
   check_role(tx, staff_role)
-  employer = error.found(state.identities.get(identity)).employer
-  if state.owners.get(group) is some(owned) and employer != owned.employer {
-    fail error.conflict(
-      "That group is only for its owner's identities.",
-      code: "not_owners_identity",
-    )
-  }
+  check_owner(state, identity, group)
 
   earlier = state.memberships.get((identity, group))
   was = earlier?.role
@@ -51,6 +45,17 @@ pub fn grant(
   state.memberships.put((identity, group), membership)
   change = MembershipChange { group, was, now: role, owner: owner.map(it => some(it)) }
   history.record(edit state, edit tx, identity, :membership_changed(change))
+}
+
+// Fails with 404 if there's no such identity, and with 409 if the group's owner isn't its employer.
+fn check_owner(state: State, identity: IdentityId, group: Name) {
+  employer = error.found(state.identities.get(identity)).employer
+  if state.owners.get(group) is some(owned) and employer != owned.employer {
+    fail error.conflict(
+      "That group is only for its owner's identities.",
+      code: "not_owners_identity",
+    )
+  }
 }
 
 // Fails with 409 if joining the group would take the identity past its limit.
@@ -98,6 +103,33 @@ pub fn revoke(
   }
 
   history.record(edit state, edit tx, identity, :membership_changed(change))
+}
+
+// Moves a grant to another identity in its account. Callers rely on the order of the refusals.
+pub fn move(edit state: State, edit tx: Tx, identity: IdentityId, group: Name, to: IdentityId) {
+  check_role(tx, staff_role)
+  role = error.found(state.memberships.get((identity, group))).role
+  if not state.identities.has(to) { fail error.not_found() }
+  if to == identity {
+    fail error.conflict("That's the same identity.", code: "same_identity")
+  }
+
+  if not accounts.of_identity(state, identity).identities.has(to) {
+    fail error.conflict("That identity is in another account.", code: "other_account")
+  }
+
+  check_room(state, to, group)
+  check_owner(state, to, group)
+
+  // The account would still have the role once the employer had reclaimed its identity.
+  if state.identity(identity).employer is not none and would_raise(state, to, group, role) {
+    fail error.conflict(
+      "A role that came through an employer's identity has to leave with it.",
+      code: "employers_identity",
+    )
+  }
+
+  transfer(edit state, edit tx, identity, group, to)
 }
 
 // Revokes `identity`'s grant, and gives its role to `to` unless that has as high a one. `owner` is

@@ -5,9 +5,14 @@ import ./main
 
 const front_end_token = "front-end-token-for-tests"
 const staff_token = "staff-token-for-tests"
+const other_staff_token = "other-staff-token-for-tests"
 
 pub fn with_server(scene: fn()) {
-  tokens = ["FRONT_END_TOKENS=web:{front_end_token}", "STAFF_TOKENS=sam:{staff_token}"]
+  tokens = [
+    "FRONT_END_TOKENS=web:{front_end_token}",
+    "STAFF_TOKENS=sam:{staff_token},tess:{other_staff_token}",
+  ]
+
   scenarios.run(main.main, settings: tokens, scene)
 }
 
@@ -17,6 +22,7 @@ fn bearer(name: Str, token: Str) -> TestClient {
 
 pub fn front_end() -> TestClient { bearer("front end", front_end_token) }
 pub fn staff() -> TestClient { bearer("staff", staff_token) }
+pub fn other_staff() -> TestClient { bearer("other staff", other_staff_token) }
 
 // One sign-in. `account` is the id that the identity's account had then.
 pub data Person { client: TestClient, token: Text, identity: Text, account: Text }
@@ -50,6 +56,11 @@ pub fn try_grant(person: Person, group: Str, role: Str) -> Reply {
 
 pub fn give_role(person: Person, group: Str, role: Str) {
   expect try_grant(person, group, role).status() == 204
+}
+
+pub fn try_move(person: Person, group: Str, to: Person, caller: TestClient = staff()) -> Reply {
+  body = json.object().put("to", to.identity).finish()
+  caller.post("/identities/{person.identity}/memberships/{group}/move", body)
 }
 
 pub fn name_owner(group: Str, employer: Str = "acme") -> Reply {

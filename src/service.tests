@@ -5,7 +5,7 @@ import server/request_search
 import server/scenarios { Reply }
 import ./scenes {
   Person, at_home, at_work, front_end, give_role, listed, merge_body, name_owner, reclaim, settle,
-  sign_in, staff, try_grant, with_server,
+  sign_in, staff, try_grant, try_move, with_server,
 }
 
 with scenarios
@@ -148,6 +148,8 @@ fn set_up_customer(name: Str) -> Customer {
   work.set("desk", "{name}'s desk")
   _ = again.client.post("/me/merges/preview", merge_body(work, "\{}"))
   _ = again.merge(work)
+  give_role(home, "lunch", "member")
+  expect try_move(home, "lunch", work).status() == 204
   _ = sign_in("social", name, none, ["{name}@mail.test"])
 
   spare = at_work("{name}-spare")

@@ -1,5 +1,5 @@
-// Granting and revoking. These name an identity and not an account, so that every membership has
-// an identity to leave with.
+// Granting, revoking and moving. These name an identity and not an account, so that every
+// membership has an identity to leave with.
 import json { Json }
 import server/http { Request, Response }
 import server/verbs { Verbs }
@@ -11,6 +11,7 @@ import ../values { IdentityId, Name, Role }
 pub fn add_routes(edit router: http.Router<Text>) {
   router.write("PUT /identities/:identity/memberships/:group", grant)
   router.write("DELETE /identities/:identity/memberships/:group", revoke)
+  router.write("POST /identities/:identity/memberships/:group/move", move)
 }
 
 data NewRole is Json { role: Role }
@@ -32,6 +33,21 @@ fn revoke(staff: Staff, request: Request, identity: IdentityId, group: Name) -> 
   database.write(request, staff.caller, (state, tx) => {
     tx.allow_when_full()
     memberships.revoke(edit state, edit tx, identity, group)
+    http.empty(204)
+  })
+}
+
+data Destination is Json { to: IdentityId }
+
+fn move(
+  staff: Staff,
+  request: Request,
+  identity: IdentityId,
+  group: Name,
+  destination: Destination,
+) -> Response {
+  database.write(request, staff.caller, (state, tx) => {
+    memberships.move(edit state, edit tx, identity, group, destination.to)
     http.empty(204)
   })
 }
