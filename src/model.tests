@@ -33,6 +33,7 @@ type Employer = acme | bolt
 type Step =
   | set(Who, Key, Word?)
   | grant(Who, Key, Role?)
+  | move_grant(Who, Key, Who)
   | merge(Who, Who, Side?)
   | split(u8)
   | reclaim(Who)
@@ -157,6 +158,22 @@ fn Model.refusal(self, key: Key, employer: Employer, settle: Bool) -> Text? {
 
   if not settle and not members.all(is_employers) { return "personal_members" }
   none
+}
+
+// The code that moving `who`'s grant is refused with. Nobody here comes near a limit.
+fn Model.move_refusal(self, who: Who, key: Key, role: Role, to: Who) -> Text? {
+  if to == who { return "same_identity" }
+  if not @account(who).has(to) { return "other_account" }
+  if @owners.has(key) and @owners.get(key) != employer_of(to) { return "not_owners_identity" }
+  if is_employers(who) and @role_on_receiving(to, key, role) != @grants.get((to, key))?.role {
+    return "employers_identity"
+  }
+
+  none
+}
+
+fn Model.role_on_receiving(self, to: Who, key: Key, moved: Role) -> Role {
+  if @grants.get((to, key)) is some(own) and Int(own.role) > Int(moved) { own.role } else { moved }
 }
 
 type World {
@@ -308,6 +325,31 @@ fn World.add_grant(
   if owner is some(employer) { change.owner = some(some(employer.name)) }
   if moved_to is some(to) { change.moved_to = some(some(@ids[to])) }
   if change.was != change.now { @note([who], sam, :membership_changed(change)) }
+}
+
+fn World.move_grant(edit self, who: Who, key: Key, to: Who) {
+  (source, target) = (copy @ids[who], copy @ids[to])
+  role = @model.grants.get((who, key))?.role else {
+    var trial = copy @state, tx = @new_tx(sam, staff_role)
+    expect memberships.move(edit trial, edit tx, source, key.name, target) fails error.Error {
+      status: 404,
+      ..,
+    }
+
+    return
+  }
+
+  if @model.move_refusal(who, key, role, to) is some(code) {
+    return @expect_conflict(code, (state, tx) => {
+      memberships.move(edit state, edit tx, source, key.name, target)
+    })
+  }
+
+  before = copy @model
+  @as_staff((state, tx) => memberships.move(edit state, edit tx, source, key.name, target))
+  @add_grant(who, key, none, moved_to: to)
+  @add_grant(to, key, before.role_on_receiving(to, key, role))
+  expect everyone.all(anyone => @model.role(anyone, key) == before.role(anyone, key))
 }
 
 fn World.set_owner(edit self, key: Key, employer: Employer, settle: Bool) {
@@ -637,6 +679,7 @@ fn run(steps: [Step]) {
     match step {
       :set(who, key, word) => world.set(who, key, word.map(it => "{it.name}"))
       :grant(who, key, role) => world.grant(who, key, role)
+      :move_grant(who, key, to) => world.move_grant(who, key, to)
       :merge(a, b, choice) => if not world.model.account(a).has(b) {
         world.expect_round_trip(a, b, choice)
         world.merge(a, b, choice)
@@ -739,6 +782,23 @@ test "and one in which groups gain and lose owners" (seed: u16) {
       14 => :reclaim(a)
       15 => :answer_as_staff(u8(a), :accept)
       16..=17 => :set_owner(key, if a == 0 { :bolt } else { :acme }, b != 0)
+      else => :remove_owner(key)
+    }
+  }))
+}
+
+test "and one in which grants are moved between merges, splits and answers" (seed: u16) {
+  var rng = random.new(seed)
+  run(List.filled_by(60, _ => {
+    (a, b, key) = (rng.below(5), rng.below(5), Key.all[rng.below(2)])
+    match rng.below(24) {
+      0..=4 => Step.grant(a, key, Role.all[rng.below(4)])
+      5..=13 => :move_grant(a, key, b)
+      14..=17 => :merge(a, b, none)
+      18..=19 => :split(u8(a))
+      20 => :reclaim(a)
+      21 => :answer_as_staff(u8(a), :accept)
+      22 => :set_owner(key, :acme, true)
       else => :remove_owner(key)
     }
   }))

@@ -4,8 +4,8 @@ import server/access_test { Customer }
 import server/request_search
 import server/scenarios { Reply }
 import ./scenes {
-  Person, at_home, at_work, front_end, give_role, listed, merge_body, name_owner, reclaim, settle,
-  sign_in, staff, try_grant, try_move, with_server,
+  Person, at_home, at_work, front_end, conflict, give_role, history_of, listed, members, merge_body,
+  name_owner, other_staff, reclaim, settle, sign_in, staff, try_grant, try_move, with_server,
 }
 
 with scenarios
@@ -95,6 +95,55 @@ test "a personal grant or a move that races a new owner is either settled or ref
     expect granted.status() == if settled.contains(cy.identity) { 204 } else { 409 }
     expect moved.status() == if settled.contains(bo.identity) { 204 } else { 404 }
     expect listed("/groups/wiki/members?limit=9", "identity").is_empty()
+  })
+}
+
+test "whatever fails, a grant is moved completely or not at all, and a retry moves it once" {
+  with_server(() => {
+    (home, second) = (at_home("ann"), at_home("ann2"))
+    _ = home.merge(second)
+    give_role(home, "chess", "admin")
+    earlier = history_of(home).int_at("items.size")
+    caller = staff().with_header("idempotency-key", "move")
+    reply = simulate(() => try_move(home, "chess", second, caller))
+
+    is_done = members("chess") != [home.identity]
+    if reply.end is :status(204) { expect is_done }
+    if is_done { expect members("chess") == [second.identity] }
+    expect history_of(home).int_at("items.size") == earlier + if is_done { 2 } else { 0 }
+
+    expect try_move(home, "chess", second, caller).status() == 204
+    expect members("chess") == [second.identity]
+    expect history_of(home).int_at("items.size") == earlier + 2
+  })
+}
+
+test "of two moves and a reclaim that race, at most one moves the grant, and only in its account" {
+  with_server(() => {
+    (home, second, work) = (at_home("ann"), at_home("ann2"), at_work("ann"))
+    for other in [second, work] { _ = at_home("ann").merge(other) }
+    give_role(home, "chess", "admin")
+    (reclaimed, (to_second, to_work)) = simulate(
+      only: [],
+      () => tasks.all(
+        () => reclaim(work),
+        () => tasks.all(
+          () => try_move(home, "chess", second),
+          () => try_move(home, "chess", work, other_staff()),
+        ),
+      ),
+    )
+
+    expect reclaimed.status() == 200
+    if to_work.status() == 204 {
+      expect to_second.status() == 404 and members("chess") == [work.identity]
+
+      // The move came before the reclaim, or it would be the identity's latest entry.
+      expect history_of(work).text_at("items.0.what.type") != "membership_changed"
+    } else {
+      expect to_work.status() == 404 or conflict(to_work) == "other_account"
+      expect to_second.status() == 204 and members("chess") == [second.identity]
+    }
   })
 }
 

@@ -1,5 +1,8 @@
 import server/scenarios
-import ../scenes { at_home, at_work, give_role, merge_body, reclaim, staff, with_server }
+import ../scenes {
+  at_home, at_work, conflict, give_role, listed, members, merge_body, reclaim, staff, try_move,
+  with_server,
+}
 
 with scenarios
 
@@ -223,5 +226,55 @@ test "a membership isn't moved to a stranger who was merged in when it was asked
     } else {
       expect at_home("ann").client.get("/me").text_at("memberships.club.role") == "owner"
     }
+  })
+}
+
+test "a split asks about a moved grant as if the move had first granted it" {
+  with_server(() => {
+    (first, second) = (at_home("old"), at_home("new"))
+    give_role(first, "chess", "member")
+    merge = first.merge(second)
+    _ = at_home("old").merge(at_work("ann"))
+    expect try_move(first, "chess", second).status() == 204
+
+    asked = staff().post("/merges/{merge}/split", "")
+    expect members("chess") == [second.identity] and asked.int_at("decisions.size") == 1
+    expect asked.text_at("decisions.0.question.held_by") == second.identity
+    expect asked.text_at("decisions.0.question.move_to") == first.identity
+
+    expect staff().post("/decisions/{asked.text_at("decisions.0.id")}", accept).status() == 204
+    expect members("chess") == [first.identity]
+  })
+}
+
+test "but not if it went to a work identity, or raised a role from before the merge" {
+  is_at_work = each(false, true)
+  with_server(() => {
+    (home, to) = (at_home("ann"), if is_at_work { at_work("bo") } else { at_home("bo") })
+    give_role(home, "chess", "admin")
+    if not is_at_work { give_role(to, "chess", "viewer") }
+    merge = home.merge(to)
+    expect try_move(home, "chess", to).status() == 204
+
+    expect staff().post("/merges/{merge}/split", "").int_at("decisions.size") == 0
+    expect members("chess") == [to.identity] and members("chess", "role") == ["admin"]
+  })
+}
+
+test "a decision about a grant that has been moved can only be declined, even if it's moved back" {
+  is_moved_back = each(false, true)
+  with_server(() => {
+    (home, second) = (at_home("ann"), at_home("ann2"))
+    _ = home.merge(second)
+    mistake = at_home("ann").merge(at_home("bo"))
+    give_role(home, "club", "member")
+    id = staff().post("/merges/{mistake}/split", "").text_at("decisions.0.id")
+    expect try_move(home, "club", second).status() == 204
+    if is_moved_back { expect try_move(second, "club", home).status() == 204 }
+
+    expect listed("/decisions?limit=1", "id") == [id]
+    expect conflict(staff().post("/decisions/{id}", accept)) == "out_of_date"
+    expect staff().post("/decisions/{id}", `{"answer":"decline"}`).status() == 204
+    expect members("club") == [if is_moved_back { home.identity } else { second.identity }]
   })
 }
