@@ -224,6 +224,13 @@ test "each route keeps customers apart" {
 fn set_up_for_search(name: Str) -> Customer {
   customer = set_up_customer(name)
   _ = reclaim(at_work("{name}-former"))
+  (first, second) = (at_home("{name}-first"), at_home("{name}-second"))
+  _ = first.merge(second)
+  give_role(first, "chess", "member")
+  for (source, to) in [(first, second), (second, first)] {
+    expect try_move(source, "chess", to).status() == 204
+  }
+
   unused = at_home(name)
   _ = unused.client.post("/me/merges/preview", merge_body(at_home("{name}-new"), "\{}"))
   Customer { ..customer, people: [unused.client] + customer.people }

@@ -114,6 +114,15 @@ def test_most_decisions():
     assert refused["error"] == "too_many_memberships"
     call(person["token"], "DELETE /me/settings/{}", name(1, 0))
 
+    # Every identity is full, so a grant can only move once another has made room.
+    route, first, second = "POST /identities/{}/memberships/{}/move", sign_in(1)["identity"], sign_in(9)["identity"]
+    refused = call(STAFF, route, first, name(1, 0), body={"to": second}, status=409)
+    assert refused["error"] == "too_many_memberships"
+    call(STAFF, "DELETE /identities/{}/memberships/{}", second, name(9, 0))
+    call(STAFF, route, first, name(1, 0), body={"to": second}, status=204)
+    assert [grant["identity"] for grant in me(1)["memberships"][name(1, 0)]["grants"]] == [second]
+    call(STAFF, "PUT /identities/{}/memberships/{}", first, name(9, 0), body={"role": "member"})
+
     for_each(lambda i: sign_in(1 + i % 9, f"issuer-{i}"), range(2000))
     for route in ["GET /me/proposals?limit=200", "GET /me/history?limit=200"]:
         assert len(call(person["token"], route)["items"]) == 200
