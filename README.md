@@ -106,7 +106,8 @@ store is left to that check alone.
      between them stand. No route marks an identity as reclaimed except for staff, leaves it a link
      or a session in doing so, or erases that mark.
    - No route takes a membership off an employer's identity in a change that grants one. Accepting a
-     staff decision moves just the membership in question, and only off a personal identity.
+     staff decision moves just the membership in question, and only off a personal identity. A move
+     off an employer's identity changes no other grant.
    - Straight after a reclaim, the identity's account shows no other identity, no decision, no
      earlier history, and no membership or setting but its own (src/next_holder.stet). Whatever an
      accepted decision stores is marked as a copy, and no account shows a copy, or a customer any
@@ -155,6 +156,14 @@ store is left to that check alone.
      one's identities is full.
    - These are only tested: that settling succeeds whenever its preview does, which refusal is
      given, the order of the reply, what settling writes in the history, and the three lists.
+9. **A move changes no account's roles.** Afterward every account has the role that it had in every
+   group (src/same_roles.stet).
+   - The first identity loses its grant. The receiver's is left as it was if it has as high a role,
+     and otherwise has the moved one. Nothing else that's stored changes, except the history.
+   - A move by staff succeeds exactly when none of the refusals above applies, and a refused one
+     changes nothing.
+   - These are only tested: which refusal is given, who a raised grant is from and when, what a move
+     writes in the history, and what it means for decisions and later splits.
 
 The proofs stop at these points:
 

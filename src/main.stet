@@ -10,6 +10,7 @@ import ./access
 import ./new_owner
 import ./next_holder
 import ./round_trip
+import ./same_roles
 import ./routes/accounts
 import ./routes/decisions
 import ./routes/groups

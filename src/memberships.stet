@@ -107,6 +107,15 @@ pub fn revoke(
 
 // Moves a grant to another identity in its account. Callers rely on the order of the refusals.
 pub fn move(edit state: State, edit tx: Tx, identity: IdentityId, group: Name, to: IdentityId) {
+  claim if succeeds { was_moved(old state, state, identity, group, to) }
+  claim if fails { identical(state, old state) }
+  claim succeeds == ((old tx).role == staff_role and can_move(old state, identity, group, to))
+
+  // Nothing that came through an employer's identity is passed on to another.
+  claim if not (old state).is_personal(identity) {
+    state.memberships.differs_only_at(old state.memberships, (identity, group))
+  }
+
   check_role(tx, staff_role)
   role = error.found(state.memberships.get((identity, group))).role
   if not state.identities.has(to) { fail error.not_found() }
@@ -130,6 +139,42 @@ pub fn move(edit state: State, edit tx: Tx, identity: IdentityId, group: Name, t
   }
 
   transfer(edit state, edit tx, identity, group, to)
+}
+
+spec fn can_move(state: State, identity: IdentityId, group: Name, to: IdentityId) -> Bool {
+  own = state.memberships.row((to, group))
+  state.memberships.row((identity, group)) is some(held)
+    and state.identities.row(to) is not none
+    and to != identity
+    and accounts.are_joined(state, identity, to)
+    and (own is not none or state.memberships.count_in(:under(to)) < 500)
+    and (if state.owners.row(group) is some(owner) { state.works_for(to, owner.employer) })
+    and (state.is_personal(identity) or (own?.role.rank else 0) >= held.role.rank)
+}
+
+// Whether the grant is gone, `to` has the higher of the two roles, and nothing else has changed but
+// the history.
+spec fn was_moved(
+  before: State,
+  after: State,
+  identity: IdentityId,
+  group: Name,
+  to: IdentityId,
+) -> Bool {
+  (source, target) = ((identity, group), (to, group))
+  identical(after, State { ..before, memberships: after.memberships, history: after.history })
+    and before.memberships.row(source) is some(held)
+    and after.memberships.row(source) is none
+    and (if before.memberships.row(target) is some(own) and own.role.rank >= held.role.rank {
+      identical(after.memberships.row(target), some(own))
+    } else {
+      after.memberships.row(target)?.role == held.role
+    })
+    and every key: (IdentityId, Name) {
+      key == source
+        or key == target
+        or identical(after.memberships.row(key), before.memberships.row(key))
+    }
 }
 
 // Revokes `identity`'s grant, and gives its role to `to` unless that has as high a one. `owner` is

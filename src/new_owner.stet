@@ -38,7 +38,7 @@ pub fn raises_no_role(
   proof_only(if any_group == group { (now?.rank else 0) <= (was?.rank else 0) } else { now == was })
 }
 
-fn role_of(state: State, identity: IdentityId, group: Name) -> Role? {
+pub fn role_of(state: State, identity: IdentityId, group: Name) -> Role? {
   claim if result is some(role) {
     any id: IdentityId {
       accounts.are_joined(state, identity, id) and state.memberships.row((id, group))?.role == role
