@@ -44,7 +44,8 @@ Bodies are JSON, and callers send a bearer token. A customer's is the `token` of
 take `limit` and `from`, and return `items` and `next`, which is the following page's `from`. An
 error is `{"error": code, "message": text}`. To retry a write safely, send an `idempotency-key`
 header. A repeated sign-in gets 409 instead, since its token is only shown once. So does a
-repeated settling whose reply was over 1 MiB, which is a little over 10,000 moves.
+repeated settling, merge, split or reclaim whose reply was over 1 MiB. For settling, that's a little
+over 10,000 moves.
 
 | Caller | Route | What it does |
 |-|-|-|
@@ -86,16 +87,17 @@ Otherwise a refusal changes nothing, and is a 409 with the first of these codes 
 
 ## What's proved, and what's only tested
 
-The numbers are those of the rules in [NOTES.md](NOTES.md). A sentence about every route is a rule of
-the store, so it's also checked on each change, which isn't saved if it breaks one. No rule of the
-store is left to that check alone.
+The numbers are those of the rules in [NOTES.md](NOTES.md). What's said of every route ("No route…")
+is proved, and is also checked on each change, which isn't saved if it breaks the rule. The gaps that
+several rules share come after the list.
 
-1. **No route merges without proof of control.** A new link always uses up a sign-in to each of its
-   two identities, both unused and under ten minutes old, and one of them the caller's. No route
-   starts a session except for the front end, or renews one. An account is exactly the identities
-   and links that a chain of links joins, so a matching address can't add to it. Within the limits,
-   two such sign-ins to different accounts do get a merge, if no choices are sent. Two to the same
-   account never do.
+1. **No route merges without proof of control.**
+   - A merge uses up a sign-in to each of its two identities. Both are unused and under ten minutes
+     old, and one is the caller's. Only the front end starts a session, and none is renewed.
+   - An account is exactly the identities that a chain of merges joins.
+   - Within the limits, two such sign-ins to different accounts do get a merge, if no choices are
+     sent. Two to the same account never do.
+   - Only tested: that a sign-in finds its identity by issuer and subject, and never by an address.
 2. **A split undoes a merge.** Any merge can be split. If nothing comes between the two, every
    account has exactly the id, identities, merges, memberships and settings that `GET /me` showed
    before (src/round_trip.stet). That nobody is then asked anything is only tested.
@@ -108,76 +110,83 @@ store is left to that check alone.
    - No route takes a membership off an employer's identity in a change that grants one. Accepting a
      staff decision moves just the membership in question, and only off a personal identity. A move
      off an employer's identity changes no other grant.
-   - Straight after a reclaim, the identity's account shows no other identity, no decision, no
-     earlier history, and no membership or setting but its own (src/next_holder.stet). Whatever an
-     accepted decision stores is marked as a copy, and no account shows a copy, or a customer any
-     history, from before its identity's last reclaim. That no other reply gives the next holder
-     anything away, as a proposal or a refusal might, is only tested.
-4. **A split loses nothing.** It changes no stored membership or setting. An account's settings are
-   exactly those that are stored under its identities, less what a reclaim withholds, and the value
-   in use is the latest that was written or kept by a merge and that no removal hides. A removal
-   dates from when it was made or last kept. It hides exactly the values that were last written or
-   kept before then, under the identities that its account's standing merges had joined to it by
-   then. A hidden value is never in use, and a setting is missing only if all its values are hidden.
-
-   If the value in use was written since the merge that a split or a reclaim undoes, each side that
-   loses it is offered it, except a reclaimed identity. New questions about settings go only to the
-   identities that made that merge. A merge or a split leaves each open decision as it was. These
-   are only tested:
-   - the questions about reopened clashes and about memberships, and whom a membership may move to
-   - which identity inherits a reclaimed one's decisions
-   - that other routes close no decision but the one that's answered (for a new owner, see 8)
-   - that accepting an offer puts its value in use
+   - Straight after a reclaim, the identity's next holder sees no other identity, no decision, and
+     only the memberships and settings that are stored under it (src/next_holder.stet). Those include
+     values that the customer set while signed in with it, and grants that staff moved to it.
+   - No customer sees an identity's history from before its last reclaim, or a value that an accepted
+     decision copied to it before then.
+   - Only tested: that no other reply, such as a proposal or a refusal, tells the next holder more
+     than NOTES.md allows.
+4. **A split erases no stored membership or setting, and offers back later changes to settings.**
+   - An account's settings are exactly those stored under its identities, less what a reclaim
+     withholds. The value in use is the one most recently written, or kept by a merge, that no
+     removal hides. A setting is missing only if all its values are hidden.
+   - A removal dates from when it was made, or last kept by a merge. It hides exactly the values that
+     were last written or kept before then, and only those of identities already joined to it by
+     merges that still stand.
+   - If the value in use was written since the merge that a split or a reclaim undoes, each side that
+     loses it is offered it, except a reclaimed identity. A change that's no longer in use isn't
+     offered.
+   - New questions about settings go only to the identities that made that merge. A merge or a split
+     leaves each open decision as it was.
+   - Only tested: that setting a value, removing one or accepting an offer takes effect; the questions
+     about memberships and reopened clashes; whom a membership may move to; who inherits a reclaimed
+     identity's decisions; and that an answer closes no other decision.
 5. **Everything has a source.**
    - Each grant and value in an account's view is a stored one, and names the identity that it's
      stored under. The view leaves out no grant, and no value of a setting that the account has.
    - No route changes a membership, a setting or a link without adding to its identities' history,
      edits or removes history, or changes an identity's issuer, subject or employer.
    - A merge reports as clashes exactly the settings and the roles that differ between its two
-     accounts. It keeps the caller's value, unless they chose the other or had none. That the kept
-     value is then the one in use is only tested.
-   - The history says what each grant and revocation changed, and has each clash that a merge
-     reports. What the other entries say, and that a list's pages leave nothing out, are only tested.
+     accounts. It keeps the caller's value, unless they chose the other or had none.
+   - The history says what each grant and revocation changed, and has each clash that a merge reports.
+   - Only tested: that the value which a merge keeps is then in use, what the history's other entries
+     say, and that a grant or an entry says rightly who made it and when.
 6. **Outsiders can't change an account.** No route changes a membership except for staff, changes a
    stored setting except for whoever is signed in as its identity, or undoes a merge except for
    staff or the account itself. A customer can answer only their own account's decisions, and an
    account's lists of history and decisions have only its own.
-7. **Only an employer's identities are in its groups.** That's true of a store with no owners, as a
-   new or an older one is, and every route keeps it true. No route adds or removes an owner except
-   for staff, or replaces one.
-8. **A new owner raises no role.** Afterward no account has a higher role in that group, and each has
-   the same in every other (src/new_owner.stet). No other group's grants, owner or decisions change.
-   - The reply lists every personal grant and no other, and is what a preview gives for the same
-     state. Each is moved to its account's oldest identity of that employer, or revoked if there's
-     none. Without `settle`, none is.
+7. **Only an employer's identities are in its groups.** That's true before any group has an owner,
+   and every route keeps it true. No route adds or removes an owner except for staff, or replaces one.
+8. **A new owner raises no role.** Straight afterward, no account has a higher role in that group,
+   and each has the same in every other (src/new_owner.stet). No other group's grants, owner or
+   decisions change.
+   - The reply lists every personal grant and no other, as a preview at that moment would. Each is
+     moved to its account's oldest identity of that employer, or revoked if there's none. Without
+     `settle`, no grant is moved or revoked.
    - A receiver ends with the highest of its own role and those moved to it. The group's open
      decisions are closed, and naming the present owner again changes nothing.
    - The preview of an unowned group isn't refused if no other employer is in it, and none of this
-     one's identities is full.
-   - These are only tested: that settling succeeds whenever its preview does, which refusal is
-     given, the order of the reply, what settling writes in the history, and the three lists.
-9. **A move changes no account's roles.** Afterward every account has the role that it had in every
-   group (src/same_roles.stet).
+     one's identities is at its limit of memberships.
+   - Only tested: which refusal is given, the order of the reply, what settling writes in the history,
+     and that settling succeeds when its preview does. A very large group is an exception: 130,000
+     moves have worked, but 160,000 got 413 and changed nothing.
+9. **A move changes no account's roles.** Straight afterward, every account has the role that it had
+   in every group (src/same_roles.stet). In a later split or reclaim, the grant goes with its receiver.
    - The first identity loses its grant. The receiver's is left as it was if it has as high a role,
      and otherwise has the moved one. Nothing else that's stored changes, except the history.
    - A move by staff succeeds exactly when none of the refusals above applies, and a refused one
      changes nothing.
-   - These are only tested: which refusal is given, who a raised grant is from and when, what a move
-     writes in the history, and what it means for decisions and later splits.
+   - Only tested: which refusal is given, what a move writes in the history, and what it means for
+     decisions and later splits.
 
 The proofs stop at these points:
 
-- They take the storage library's word for what it does. "Earlier" and "since" go by its ids, and
-  nothing here proves that a later id sorts after an earlier one.
-- They start from the caller's role and session. Checking tokens is only tested.
-- Apart from the store's rules, they're about the functions that routes call. That a route passes
-  the right account, and turns the answer into JSON, is only tested.
-- That a reclaimed identity has no open decision supposes that no identity is linked to itself. No
-  route can save such a link.
-- They cover the calls that return, and don't rule out a panic, which ends its request unsaved.
+- **Who is calling.** They start from the caller's role and session. Checking tokens is only tested.
+  So is keeping customers out of staff's routes, apart from the changes that are named above.
+- **What came first.** "Before", "since", "oldest" and "most recently" go by the ids that things are
+  stamped with. That each setting, merge and reclaim is stamped in the order that it happened is only
+  tested. Hiding the past from a next holder, and offering back a later change, both rest on that.
+- **What's sent.** Apart from what's said of every route, they're about the functions that routes
+  call. That a route passes the right account and turns the answer into JSON is only tested. So is
+  that a list, such as a customer's decisions or history, leaves nothing out.
+- **Failures.** Where a request is said to succeed, a panic, a full store or the server's limits on
+  time and memory can still end it unsaved.
+- **What they assume.** They take the storage library's word for what it does. That a reclaimed
+  identity has no open decision supposes that none is linked to itself, which no route can save.
 
-Proposals and the limits are only tested, apart from those on a merge's identities and open
-decisions. The tests include:
+Proposals, staff's lists of groups, members and identities, and the limits are only tested, apart
+from the limits on a merge's identities and open decisions, and on a move. The tests include:
 
 - generated sequences of changes beside a plain model, which also predicts every entry of the history
 - scenes that are played with two different secrets, to compare all that a next holder and a

@@ -43,8 +43,8 @@ in 6.
    the preview gets 200, but settling gets 413 `over_memory` and saves nothing. 130,000 work, in
    10 s, during which other writes wait. NOTES.md has no limit on a group's size. Should it?
 8. **Repeating a large merge, split or reclaim doesn't return its reply.** Past 1 MiB, a repeat with
-   the same `idempotency-key` gets 409 `already_done`. Nothing is done twice, but README.md says
-   this only of settling. A reclaim of ten identities with 100 long settings each is 8 MB.
+   the same `idempotency-key` gets 409 `already_done`. Nothing is done twice, and README.md now says
+   so. The reply to a reclaim from ten identities with 100 long settings each is 8 MB.
 9. **`.` and `..` can't name a group or a setting,** though NOTES.md allows them. They get 400.
 
 The open question in NOTES.md stands too: a move between two identities of the same employer gets
