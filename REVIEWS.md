@@ -49,3 +49,62 @@ in 6.
 
 The open question in NOTES.md stands too: a move between two identities of the same employer gets
 409 `employers_identity` if it would raise the receiver's role.
+
+## 2027-01-07, a second look
+
+**One small bug found,** in proposals. This looked where the review above didn't, on the built server:
+
+- Proposals after dismissals, splits and reclaims, and their pages when addresses repeat.
+- Upgrades: 50 random stores that two earlier builds wrote (92a1bda and b9f223c), compared before and
+  after, and then used and restarted. Only copies on reclaimed identities changed, as rule 3 wants.
+- Whether a customer can make a reclaim too large. One with 8,100 decisions of 1,000 bytes took
+  0.25 s, and one after 600,000 dismissals 1.2 s. But see 11 for when memory is short.
+- 600,000 identities that each set a value and merged. None met a daily limit early.
+- Two answers to one decision racing a new owner, and six first sign-ins at once, 100 times each.
+- Data files cut short, changed or missing, and a second server on them. It either refused to start
+  or still had the last write, a reclaim. README.md's example works as it's written.
+
+### Bugs
+
+1. **After a reclaim, two accounts can be proposed in only one direction.** No data or access is lost.
+   - **Input:** `home`, `old` and `social` are personal identities, and `work` is Acme's. Merge `home`
+     with `old`. Merge `home` with `social`, and split that as a mistake. Merge `work` with `home`, and
+     then `work` with `social`. Reclaim `work`, and call `GET /me/proposals` as `home` and as `social`.
+   - **Right answer:** each is proposed the other. NOTES.md says that two personal accounts that were
+     joined only through the reclaimed identity "are proposed to each other again", and that's what
+     happens without `old`. If its rule that a mistake "isn't proposed again" is meant to win, then
+     neither should be proposed, with or without `old`.
+   - **What it did:** `home` got an empty list, and `social` was proposed `home`, as
+     `separated_by_reclaim`. That fits neither rule. The same happens if `home` dismisses a proposal
+     of `social` in place of the mistaken merge and its split.
+
+### For the owner to decide
+
+Each of these was seen, and NOTES.md or README.md allows it. The numbers go on from those above.
+
+10. **Accepting a staff decision moves the role that the grant has now, and the decision shows none.**
+    Ann's `old` has long been an owner of `chess`. While she's merged with Bo by mistake, her `new` is
+    made a viewer, so the split asks staff about that. Staff then move `old`'s grant to `new`, and
+    accept the decision. Bo is now an owner, and Ann has nothing. Should a changed role make a decision
+    `out_of_date`?
+11. **A full store can refuse a reclaim, so the leaver keeps their access.** This corrects 6, which
+    holds only for small accounts. With `STET_MEMORY=200M` and the store filled as in 6, take six
+    identities that each set 100 short values while merged with the work one. Its reclaim got 507 on
+    all 12 tries in a minute, and its session and membership stayed. With two identities, or with
+    `1G`, it took at most one retry. Revoking a grant still works. The very largest reclaim also got
+    500 on a nearly empty store with `256M`, but worked with `512M`. Should a reclaim always get through?
+12. **A stranger's removal can outlast the split, unasked.** Ann's `spare` identity removed `phone` in
+    an earlier merge, since undone. Her `home` has a `phone`, and is merged with Bo by mistake, who
+    removes it. She links `spare`, and Bo is split off. She has no `phone`, and no decision. Had `spare`
+    changed any other setting first, she'd have both, so it turns on something that she can't see.
+13. **An account that shows no settings can have too many.** `home` has 100, and all are removed
+    through `work`. A new one through `home` then gets 409 `too_many_settings`, since hidden values
+    count. Only the history says which names to remove again.
+14. **One unusual address refuses the whole sign-in,** with 400, though addresses only serve proposals.
+    `ann@corp` and `a@b_c.com` do it. Should such an address be left out instead?
+15. **The daily limits count retries, and outlast a reclaim.** Repeating the day's 1,000th change with
+    its `idempotency-key` gets 429, though it was saved. So does the 31st try of one saved merge. A
+    leaver who uses up the day's changes also leaves the next holder with 429.
+16. **Two reclaims can leave one person's accounts never proposed.** `home` is merged with `work1`,
+    that with `work2`, and that with `old`. Once both work identities are reclaimed, `home` and `old`
+    are apart, and nothing suggests linking them unless they share an address.
