@@ -2,11 +2,7 @@
 
 ## Open questions about the spec
 
-- **Should staff be able to move a role off an employer's identity?** The ticket for moves makes no
-  exception, but the account would keep that role after a reclaim, against rule 3. So such a move
-  gets 409 `employers_identity`, even to another identity of the same employer. It's allowed if the
-  receiver already has as high a role, since nothing then passes to it. Staff can still revoke and
-  grant.
+None.
 
 ## Rules that must always hold
 
@@ -55,6 +51,8 @@ Moving a membership
   gets an ordinary one if its role changes. Neither names an owner.
 - A receiver that wasn't in the group counts as first granted it by the move. One that was takes no
   room under its limit.
+- A move off an employer's identity gets 409 `employers_identity`, even to another identity of the
+  same employer, unless the receiver already has as high a role. Staff can still revoke and grant.
 - An open decision about the moved grant stays open and can only be declined, even if it's moved back.
 
 Owning a group
