@@ -1,51 +1,9 @@
 #!/usr/bin/env python3
 """Takes the largest account that the limits allow, and a large group, through the built server."""
-import http.client
-import json
-import os
-import subprocess
-import threading
-import time
-from concurrent.futures import ThreadPoolExecutor
+from service import FRONT_END, STAFF, all_pages, call, for_each, slowest, start
 
-FRONT_END, STAFF = "front-end-token-for-the-script", "staff-token-for-the-script"
 IDENTITIES, SETTINGS, MEMBERSHIPS, ADDRESSES = 10, 100, 500, 10
 GRANTS = 10_000
-
-connections = threading.local()
-slowest = {}
-
-
-def start():
-    tokens = {"FRONT_END_TOKENS": f"web:{FRONT_END}", "STAFF_TOKENS": f"sam:{STAFF}"}
-    server = subprocess.Popen(
-        [os.environ["PROGRAM"]],
-        env={**os.environ, **tokens},
-        stdout=subprocess.PIPE,
-        stderr=open("server.log", "a"),
-    )
-    assert server.stdout.readline(), "the server didn't start"
-    return server
-
-
-def call(token, route, *parts, body=None, status=None):
-    """`route` is a method and a path, with {} for each of `parts`."""
-    if not hasattr(connections, "own"):
-        connections.own = http.client.HTTPConnection("127.0.0.1", int(os.environ["PORT"]), timeout=60)
-    method, path = route.format(*parts).split(" ")
-    headers = {"authorization": f"Bearer {token}", "content-type": "application/json"}
-    began = time.monotonic()
-    connections.own.request(method, path, None if body is None else json.dumps(body), headers)
-    response = connections.own.getresponse()
-    reply = response.read()
-    slowest[route] = max(slowest.get(route, 0), time.monotonic() - began)
-    assert response.status in ([status] if status else [200, 201, 204]), (route, response.status, reply[:300])
-    return json.loads(reply) if reply else None
-
-
-def for_each(work, items):
-    with ThreadPoolExecutor(16) as pool:
-        list(pool.map(work, items))
 
 
 def sign_in(who, issuer="sso"):
@@ -140,15 +98,6 @@ def test_most_decisions():
     assert merge(1, 2, status=409)["error"] == "too_many_decisions"
 
 
-def all_pages(route, *parts):
-    items, cursor = [], ""
-    while cursor is not None:
-        page = call(STAFF, route + "limit=200&from={}", *parts, cursor)
-        items += page["items"]
-        cursor = page["next"]
-    return items
-
-
 def test_large_group():
     """Every grant is moved when the group is settled, and has an open decision to decline."""
     group, employer = name("large", 0), "e" * 255
@@ -198,7 +147,6 @@ try:
     saved = me(1)
     server.kill()
     server.wait()
-    del connections.own
     server = start()
     assert me(1) == saved
 
