@@ -6,6 +6,7 @@ import random
 import server/saved_state { Tx }
 import server/store { Page }
 import ./accounts
+import ./backlogs
 import ./decisions
 import ./events {
   Answer, Candidate, Decided, Event, MembershipChange, MembershipClash, Merged, Question, Reclaimed,
@@ -21,7 +22,7 @@ import ./routes/views { AccountView }
 import ./settings
 import ./sign_ins { Report }
 import ./splits { Outcome }
-import ./state { customer_role, front_end_role, staff_role, State }
+import ./state { customer_role, Decision, front_end_role, staff_role, State }
 import ./values { AccountId, IdentityId, Label, Role, Stamp }
 
 // Even numbers are an employer's identities. There are few of everything, so that steps overlap.
@@ -576,6 +577,44 @@ fn World.reclaim(edit self, who: Who, employer: Label) {
   }
 }
 
+// Reclaims that have no room, one after another, end as they would have if they'd had some.
+fn World.expect_same_from_backlogs(self, leavers: [Who]) {
+  var roomy = copy self, full = copy self
+  for who in leavers {
+    (id, employer) = (copy @ids[who], employer_of(who)?.name else continue)
+    outcome = roomy.as_staff((state, tx) => reclaims.reclaim(edit state, edit tx, id, employer))
+    parts = full.as_staff((state, tx) => reclaims.cut_off(edit state, edit tx, id, employer))
+    expect parts == outcome.parts.map(part => part.id(roomy.state))
+  }
+
+  while full.state.backlogs.size() > 0 {
+    full.change("", customer_role, (state, tx) => backlogs.step(edit state, edit tx))
+  }
+
+  expect full.state.pairs.all().to_list() == roomy.state.pairs.all().to_list()
+  for who in everyone { expect full.shown_to(who) == roomy.shown_to(who) }
+}
+
+// Its account, decisions and history, without the ids and times that decisions were opened with.
+fn World.shown_to(self, who: Who) -> List<Text> {
+  account = accounts.of_identity(@state, @ids[who])
+  var shown: List<Text> = [json.encode(AccountView.of(@state, account))]
+  for open in all_pages(cursor => decisions.page(@state, account, cursor, 200)) {
+    Decision { identity, merge, question, .. } = open.decision
+    shown.push("{identity} {merge} {json.encode(question)}")
+  }
+
+  for reader in Reader.all {
+    for entry in all_pages(cursor => history.page(@state, account, reader, cursor, 200)) {
+      var event = copy entry.event
+      if edit event.what is :decided(decided) { decided.decision = "" }
+      shown.push("{reader.name} {describe(event)}")
+    }
+  }
+
+  shown.sorted()
+}
+
 // The reclaimed identity has just the values that were set through it, and names no other identity.
 fn World.expect_next_holder_sees_only_its_own(self, who: Who) {
   account = accounts.of_identity(@state, @ids[who])
@@ -672,7 +711,7 @@ fn World.expect_history(self, who: Who, reader: Reader) {
 
 fn describe(event: Event) -> Text { "{event.at} {event.by} {json.encode(event.what)}" }
 
-fn run(steps: [Step]) {
+fn run(steps: [Step]) -> ignorable World {
   var world = World {}
   for who in everyone { _ = world.sign_in(who) }
   for step in steps {
@@ -707,14 +746,15 @@ fn run(steps: [Step]) {
   for who in everyone {
     for reader in Reader.all { world.expect_history(who, reader) }
   }
+
+  world
 }
 
 test "any sequence of changes agrees with the model" (steps: List<Step>) { run(steps) }
 
 // Generated lists are mostly short, and seldom build a large account and then take it apart.
-test "so does a long one that's mostly settings and merges" (seed: u16) {
-  var rng = random.new(seed)
-  run(List.filled_by(40, _ => {
+fn mostly_settings_and_merges(edit rng: random.Rng, count: Size) -> List<Step> {
+  List.filled_by(count, _ => {
     (a, b, key) = (rng.below(5), rng.below(5), Key.all[rng.below(2)])
     match rng.below(13) {
       0..=2 => Step.set(a, key, Word.all[rng.below(3)])
@@ -726,7 +766,20 @@ test "so does a long one that's mostly settings and merges" (seed: u16) {
       11 => :decline_oldest(a)
       else => :accept_all(a)
     }
-  }))
+  })
+}
+
+test "so does a long one that's mostly settings and merges" (seed: u16) {
+  var rng = random.new(seed)
+  run(mostly_settings_and_merges(edit rng, 40))
+}
+
+test "reclaims that leave backlogs end as they would have with room" (seed: u16) {
+  var rng = random.new(seed)
+  world = run(mostly_settings_and_merges(edit rng, 25))
+  for _ in 0..4 {
+    world.expect_same_from_backlogs(List.filled_by(1 + rng.below(4), _ => 2 * rng.below(3)))
+  }
 }
 
 test "and one that's mostly memberships, splits and answers by staff" (seed: u16) {

@@ -2,6 +2,7 @@
 // neither needs one nor looks at them.
 import error
 import json { Json }
+import system
 import server/store { Page }
 import ./accounts { Account }
 import ./pages
@@ -89,16 +90,21 @@ pub fn keep_apart(edit state: State, first: Account, second: Account) {
   }
 }
 
-// `neighbors` were joined only through the reclaimed identity, and may well be one person's.
-pub fn after_reclaim(edit state: State, reclaimed: IdentityId, neighbors: [IdentityId]) {
+// A reclaimed identity starts afresh. This forgets at most `limit` of the others.
+pub fn forget(edit state: State, reclaimed: IdentityId, limit: Size = system.no_limit) {
   claim identical(state, State { ..old state, pairs: state.pairs })
 
-  for (_, other) in state.pairs.all().under(reclaimed).keys() {
+  for (_, other) in state.pairs.all().under(reclaimed).limit(limit).keys() {
     state.pairs.remove((reclaimed, other))
     if state.pairs.get((other, reclaimed)) == :separated_by_reclaim {
       state.pairs.remove((other, reclaimed))
     }
   }
+}
+
+// `neighbors` were joined only through a reclaimed identity, and may well be one person's.
+pub fn after_reclaim(edit state: State, neighbors: [IdentityId]) {
+  claim identical(state, State { ..old state, pairs: state.pairs })
 
   for a in neighbors {
     for b in neighbors {

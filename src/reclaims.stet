@@ -9,8 +9,8 @@ import ./history
 import ./proposals
 import ./settings { Resolved }
 import ./splits { Outcome }
-import ./state { check_role, Identity, Link, links_stay_recorded, staff_role, State }
-import ./values { IdentityId, Label, Name, Stamp }
+import ./state { Backlog, check_role, Identity, Link, links_stay_recorded, staff_role, State }
+import ./values { AccountId, IdentityId, Label, Name, Stamp }
 
 // Leaves the identity alone in its account, with the memberships and settings that came through it.
 // The outcome's first part is that account.
@@ -22,22 +22,11 @@ pub fn reclaim(edit state: State, edit tx: Tx, id: IdentityId, employer: Label) 
   claim state.keeps_history_of(old state) and state.records_links_since(old state)
 
   // The identity is cut off, and has nothing left that leads to the customer.
-  claim if succeeds { state.is_unlinked(id) }
-  claim if succeeds {
-    every session: Text { state.sessions.row(session)?.identity != id }
-  }
-
+  claim if succeeds { has_changed_hands(state, id) }
   claim if succeeds and (old state).has_no_self_link() { state.asks_nothing_of(id) }
-  claim if succeeds {
-    state.identities.row(id) is some(taken)
-      and taken.addresses.is_empty()
-      and taken.reclaimed is not none
-  }
 
   // Other merges stand, as do other identities and their sessions and decisions. None is added.
-  claim state.identities.differs_only_at(old state.identities, id)
-  claim keeps_other_links(old state, state, id)
-  claim keeps_other_sessions(old state, state, id)
+  claim leaves_others_alone(old state, state, id)
   claim decisions.keeps_others(old state, state, id)
 
   // Each account that's left is offered what it loses of the settings that were changed while
@@ -57,12 +46,7 @@ pub fn reclaim(edit state: State, edit tx: Tx, id: IdentityId, employer: Label) 
 
   claim decisions.asks_only_who_merged(old state, state)
 
-  check_role(tx, staff_role)
-  identity = error.found(state.identities.get(id))
-  if identity.employer != employer {
-    fail error.conflict("That isn't this employer's identity.", code: "not_the_employer")
-  }
-
+  identity = claimed(state, tx, id, employer)
   merged = settings.of_account(state, accounts.of_identity(state, id))
   links = undo_merges(edit state, edit tx, id)
   spec unlinked = state
@@ -70,16 +54,71 @@ pub fn reclaim(edit state: State, edit tx: Tx, id: IdentityId, employer: Label) 
 
   neighbors = links.map(((_, link)) => link.across_from(id))
   decisions.hand_over(edit state, edit tx, id, heir: neighbors.first())
-  proposals.after_reclaim(edit state, id, neighbors)
+  proposals.forget(edit state, id)
+  proposals.after_reclaim(edit state, neighbors)
 
   outcome = ask_the_others(edit state, edit tx, id, links, merged)
-
-  // This comes last, since it hides from customers all that's been recorded for the identity so
-  // far, and the values that were copied to it.
-  state.identities.put(id, Identity { ..identity, addresses: [], reclaimed: tx.new_id() })
-  history.record(edit state, edit tx, id, :reclaimed(Reclaimed { employer }))
+  mark_reclaimed(edit state, edit tx, id, identity, employer)
   proof links_stay_recorded(old state, unlinked, state)
   outcome
+}
+
+// Does the part of `reclaim` that ends the leaver's access, which is always small, and leaves a
+// backlog for the rest. Returns the accounts that it leaves, in the same order.
+pub fn cut_off(edit state: State, edit tx: Tx, id: IdentityId, employer: Label) -> List<AccountId> {
+  claim succeeds
+    == ((old tx).role == staff_role and (old state).identities.row(id)?.employer == employer)
+  claim if fails { identical(state, old state) }
+  claim state.has_same_holdings(old state) and identical(state.decisions, old state.decisions)
+  claim state.keeps_history_of(old state) and state.records_links_since(old state)
+  claim if succeeds { has_changed_hands(state, id) }
+  claim leaves_others_alone(old state, state, id)
+
+  identity = claimed(state, tx, id, employer)
+  key = tx.new_id()
+  account = accounts.of_identity(state, id).identities
+  undone = undo_merges(edit state, edit tx, id)
+  spec unlinked = state
+  end_sessions(edit state, id)
+
+  neighbors = undone.map(((_, link)) => link.across_from(id))
+  proposals.after_reclaim(edit state, neighbors)
+  state.backlogs.insert(key, Backlog {
+    identity: id,
+    at: tx.now,
+    by: history.actor(tx),
+    reclaimed_before: identity.reclaimed,
+    account,
+    undone,
+  })
+
+  mark_reclaimed(edit state, edit tx, id, identity, employer)
+  proof links_stay_recorded(old state, unlinked, state)
+  [identity.own_account] + neighbors.map(end => accounts.of_identity(state, end).id(state))
+}
+
+// Fails unless staff are asking, and the identity is that employer's.
+fn claimed(state: State, tx: Tx, id: IdentityId, employer: Label) -> Identity {
+  check_role(tx, staff_role)
+  identity = error.found(state.identities.get(id))
+  if identity.employer != employer {
+    fail error.conflict("That isn't this employer's identity.", code: "not_the_employer")
+  }
+
+  identity
+}
+
+// This has to come last, since it hides from customers all that's been recorded for the identity so
+// far, and the values that were copied to it.
+fn mark_reclaimed(
+  edit state: State,
+  edit tx: Tx,
+  id: IdentityId,
+  identity: Identity,
+  employer: Label,
+) {
+  state.identities.put(id, Identity { ..identity, addresses: [], reclaimed: tx.new_id() })
+  history.record(edit state, edit tx, id, :reclaimed(Reclaimed { employer }))
 }
 
 // The employer could sign in as this identity, so no merge that it proved can be trusted. Returns
@@ -160,6 +199,21 @@ spec fn asks_across(id: IdentityId, links: [(Stamp, Link)], before: State, after
           new.merge == merge and new.identity == link.across_from(id)
         })
   }
+}
+
+// Whether it's marked as reclaimed, and has no link, session or address.
+spec fn has_changed_hands(state: State, id: IdentityId) -> Bool {
+  state.is_unlinked(id)
+    and (every session: Text { state.sessions.row(session)?.identity != id })
+    and state.identities.row(id) is some(taken)
+    and taken.addresses.is_empty()
+    and taken.reclaimed is not none
+}
+
+spec fn leaves_others_alone(before: State, after: State, id: IdentityId) -> Bool {
+  after.identities.differs_only_at(before.identities, id)
+    and keeps_other_links(before, after, id)
+    and keeps_other_sessions(before, after, id)
 }
 
 spec fn keeps_other_links(before: State, after: State, id: IdentityId) -> Bool {

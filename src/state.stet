@@ -147,6 +147,27 @@ DecisionIndexes is store.Indexes<Stamp, Decision> {
 // Whether to propose the second of two identities to the first, whatever their addresses are.
 pub type Standing = kept_apart | separated_by_reclaim
 
+// What's left to do for a reclaim of `identity` that only had room to cut it off. Its key is a
+// stamp from just before the reclaim's.
+pub data Backlog {
+  identity: IdentityId,
+  at: Moment,
+  by: Text,
+  reclaimed_before: Stamp?,
+  account: List<IdentityId>,    // The identities that were in its account.
+  undone: List<(Stamp, Link)>,  // Its merges, oldest first.
+  asked: Size = 0,              // How many of those have had their decisions opened.
+}
+
+pub data BacklogIndexes { identity: store.Index<IdentityId>, account: store.Index<IdentityId> }
+
+BacklogIndexes is store.Indexes<Stamp, Backlog> {
+  fn add_keys(edit self, _id: Stamp, backlog: Backlog) {
+    @identity.add(backlog.identity)
+    for identity in backlog.account { @account.add(identity) }
+  }
+}
+
 // The kinds of caller, as `tx.role` has them. They aren't ranks.
 pub const customer_role = 0
 pub const front_end_role = 1
@@ -169,6 +190,7 @@ pub data State {
   decisions: store.Table<Stamp, Decision, store.InMemory, DecisionIndexes> = store.Table(),
   pairs: store.Table<(IdentityId, IdentityId), Standing> = store.Table(),
   history: store.Table<(IdentityId, Stamp), Event> = store.Table(),
+  backlogs: store.Table<Stamp, Backlog, store.InMemory, BacklogIndexes> = store.Table(),
 }
 
 pub State is store.Tables
@@ -289,6 +311,7 @@ pub State is saved_state.Stored {
       decisions: _,
       pairs: _,
       history,
+      backlogs: _,
     } = after
 
     identities_last = identities.all_changes(before.identities, (_, old_row, new_row) => {
