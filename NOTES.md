@@ -21,6 +21,8 @@ None.
    group.
 9. Straight after staff move a membership between my identities, every account has the same role in
    every group as it had just before.
+10. A reclaim ends the leaver's access, however full the store is. My decisions may have to wait for
+    room, but none is lost.
 
 ## Other rules
 
@@ -111,6 +113,9 @@ Reclaiming
   none of its removals. Staff then see those only in its history. If a copy replaced its own value,
   the next holder finds none there.
 - Its open decisions pass to the identity that it was first merged with, or are declined if it's alone.
+- Decisions that had to wait for room offer the values that there were at the reclaim. Their
+  `opened_at` is when they did open. Until then, the identity may still be proposed to an account that
+  an earlier reclaim parted from it.
 
 Limits
 - An account has at most 10 identities. Each has at most 10 addresses, 500 memberships, 100

@@ -85,6 +85,26 @@ Otherwise a refusal changes nothing, and is a 409 with the first of these codes 
 5. `employers_identity`: the first identity is an employer's, and `to` doesn't already have as high
    a role. The account would keep that role after a reclaim.
 
+## When the store is full
+
+All the data is kept in memory, whose limit is `STET_MEMORY`, or else the machine's. Customers' writes
+and sign-ins get 507 once 75% of that is in use. Staff's get it from 77%, or sooner if they're large.
+That includes splits, but not reclaims, revoking a grant or removing an owner.
+
+A reclaim takes effect however full customers and staff have made the store, for any account within
+the limits. If there's too little room to do all of it, it still ends the identity's sessions, undoes
+its merges and gets 200, but its reply lists no `decisions`. Those open once there's room: at a
+restart with more memory, or otherwise within a minute. The identity's own open decisions are handed
+over then too. Until that's done, it can't sign in, and the identities that were in its account can't
+change a setting, answer a decision, merge or split. Those requests get 507. Another reclaim still works.
+
+These limits remain:
+
+- A reclaim has to be saved, so it fails on a disk that takes no writes.
+- Reclaims have the memory up to 80% to themselves, and can get 507 past that. With `200M`, it took
+  about 6,000 small ones to use that up. Restarting with a lower limit can use it up too.
+- A full store has little memory for reads, so the view of a very large account can get 503.
+
 ## What's proved, and what's only tested
 
 The numbers are those of the rules in [NOTES.md](NOTES.md). What's said of every route ("No route…")
@@ -103,16 +123,17 @@ several rules share come after the list.
    before (src/round_trip.stet). That nobody is then asked anything is only tested.
 3. **An employer's access leaves with its identity.**
    - An account's role in each group is the highest that was granted through its own identities.
-   - A reclaim leaves the identity with no link, session, address or open decision, and changes no
-     stored membership or setting. Other identities, their sessions and decisions, and the merges
-     between them stand. No route marks an identity as reclaimed except for staff, leaves it a link
-     or a session in doing so, or erases that mark.
+   - A reclaim leaves the identity with no link, session or address and, if it had room, no open
+     decision. It changes no stored membership or setting. Other identities, their sessions and
+     decisions, and the merges between them stand. No route marks an identity as reclaimed except for
+     staff, leaves it a link or a session in doing so, or erases that mark.
    - No route takes a membership off an employer's identity in a change that grants one. Accepting a
      staff decision moves just the membership in question, and only off a personal identity. A move
      off an employer's identity changes no other grant.
-   - Straight after a reclaim, the identity's next holder sees no other identity, no decision, and
-     only the memberships and settings that are stored under it (src/next_holder.stet). Those include
-     values that the customer set while signed in with it, and grants that staff moved to it.
+   - Straight after a reclaim that had room, the identity's next holder sees no other identity, no
+     decision, and only the memberships and settings that are stored under it (src/next_holder.stet).
+     Those include values that the customer set while signed in with it, and grants that staff moved
+     to it.
    - No customer sees an identity's history from before its last reclaim, or a value that an accepted
      decision copied to it before then.
    - Only tested: that no other reply, such as a proposal or a refusal, tells the next holder more
@@ -169,6 +190,13 @@ several rules share come after the list.
      changes nothing.
    - Only tested: which refusal is given, what a move writes in the history, and what it means for
      decisions and later splits.
+10. **A full store doesn't stop a reclaim.** One that has no room for its decisions still cuts its
+    identity off as rule 3 says. What's done later changes no membership, setting, merge, session or
+    identity, and erases no history.
+    - Checked on each change, but not proved: until then, nobody signs in as that identity, its
+      account's settings stay as they are, and only another reclaim changes its merges.
+    - Only tested: that it fits in a full store, and that it ends with the decisions, proposals and
+      history of one that had room. What rule 4 says of a reclaim is proved only for one that had room.
 
 The proofs stop at these points:
 
@@ -192,4 +220,5 @@ from the limits on a merge's identities and open decisions, and on a move. The t
 - scenes that are played with two different secrets, to compare all that a next holder and a
   stranger are sent
 - races, crashes, disk faults and generated requests
-- the largest account, and a group of 10,000 grants, on the built server
+- the largest account, a group of 10,000 grants, and reclaims in a full store, on the built server.
+  slow/most_removals.py has one more of those, which takes too long for `stet test --scripts`

@@ -6,10 +6,53 @@ import server/saved_state { Tx }
 import ./accounts
 import ./decisions
 import ./events { Decided, Event }
+import ./history
 import ./proposals
 import ./settings
-import ./state { Backlog, Decision, Identity, State }
-import ./values { Stamp }
+import ./state { Backlog, Decision, Identity, Link, State }
+import ./values { IdentityId, Name, Stamp }
+
+// The identities that a new backlog for `id` has to cover. Those that an earlier one cut off count
+// too, since that will need to know which of their values `id`'s merges kept.
+pub fn account_of(state: State, id: IdentityId) -> List<IdentityId> {
+  earlier = state.backlogs.all_with_key(it => it.account, id).limit(1).values()
+  earlier.first()?.account else accounts.of_identity(state, id).identities
+}
+
+// The backlog for a reclaim of `id` that has undone those merges, but hasn't yet marked it.
+pub fn of_reclaim(
+  state: State,
+  tx: Tx,
+  id: IdentityId,
+  account: List<IdentityId>,
+  undone: [(Stamp, Link)],
+) -> Backlog {
+  Backlog {
+    identity: id,
+    at: tx.now,
+    by: history.actor(tx),
+    reclaimed_before: state.identity(id).reclaimed,
+    account,
+    undone: undone.map(((merge, link)) => (merge, Link { ..link, kept: Frozen.of(Map()) })),
+    keepers: pack_keepers(state, account, undone),
+  }
+}
+
+// There may be no room to save the merges' `kept`, and only the last to keep a value matters. So
+// this has a byte for each of the account's stored settings, in order. It's that merge's position,
+// counting from 1, or 0 if none of them kept it.
+fn pack_keepers(state: State, account: [IdentityId], undone: [(Stamp, Link)]) -> List<u8> {
+  var keepers = List<u8>()
+  for identity in account {
+    for row in state.settings.all().under(identity) {
+      (_, name) = row.key()
+      last = undone.find_last_where(((_, link)) => link.kept.get(name) == identity)
+      keepers.push(if last is some(at) { u8(at + 1) } else { 0 })
+    }
+  }
+
+  keepers
+}
 
 // The most rows that a step forgets or hands over. One that opens decisions has about as many.
 const step_size = 1000
@@ -59,10 +102,9 @@ fn ask_next(edit state: State, edit tx: Tx, key: Stamp, backlog: Backlog) {
     state.backlogs.all_with_key(it => it.identity, id).after(key).to_list()
   })
 
-  for (_, other) in reverse later.sorted_by(((id, _)) => id) { rewind(edit after, other) }
+  for (_, other) in reverse later.sorted_by(((id, _)) => id) { after = rewound(after, other) }
 
-  var before = copy after
-  rewind(edit before, backlog)
+  before = rewound(copy after, backlog)
   merged = settings.of_account(before, accounts.of_identity(before, backlog.identity))
 
   (merge, link) = backlog.undone[backlog.asked]
@@ -75,8 +117,18 @@ fn ask_next(edit state: State, edit tx: Tx, key: Stamp, backlog: Backlog) {
 }
 
 // Puts back what the reclaim changed of all that an account's settings are worked out from.
-fn rewind(edit state: State, backlog: Backlog) {
-  for (merge, link) in backlog.undone { state.links.insert(merge, link) }
-  identity = Identity { ..state.identity(backlog.identity), reclaimed: backlog.reclaimed_before }
-  state.identities.put(backlog.identity, identity)
+fn rewound(take state: State, backlog: Backlog) -> State {
+  var kept = List.filled(backlog.undone.size, Map<Name, IdentityId>())
+  stored = backlog.account.flat_map(id => state.settings.all().under(id).keys())
+  for at, (identity, name) in stored {
+    if backlog.keepers[at] > 0 { kept[backlog.keepers[at] - 1][name] = identity }
+  }
+
+  for at, (merge, link) in backlog.undone {
+    state.links.insert(merge, Link { ..link, kept: Frozen.of(kept[at]) })
+  }
+
+  unmarked = Identity { ..state.identity(backlog.identity), reclaimed: backlog.reclaimed_before }
+  state.identities.put(backlog.identity, unmarked)
+  state
 }

@@ -9,6 +9,7 @@ import server/saved_state
 import ./access
 import ./new_owner
 import ./next_holder
+import ./room
 import ./round_trip
 import ./same_roles
 import ./routes/accounts
@@ -22,7 +23,7 @@ import ./routes/proposals
 import ./routes/settings as setting_routes
 import ./routes/sign_ins
 import ./routes/splits
-import ./state { database }
+import ./state { database, staff_role }
 
 fn add_routes(edit router: http.Router<Text>) {
   sign_ins.add_routes(edit router)
@@ -44,11 +45,15 @@ fn main() {
   host = settings.host("HOST") else "127.0.0.1"
   port = settings.port("PORT") else 8080
   tokens = access.Tokens.from_env()
-  http_config = http.Config { max_body: 131_072 }  // A merge may have a choice for 500 settings.
+  http_config = http.Config {
+    max_body: 131_072,  // A merge may have a choice for 500 settings.
+    staff_role,         // This lets staff use the store's reserve (src/room.stet).
+  }
 
   // Check the settings first, since opening the data may upgrade it, and that can't be undone.
   http_config.validate(host)
   with saved_state.Store = database.open() {
+    room.catch_up() catch e { Log.line("some reclaims' decisions are still waiting: {e}") }
     cores.each(config.core_count(port), _ => {
       http.serve(
         host,

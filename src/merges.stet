@@ -110,7 +110,7 @@ pub fn merge(
     other = accounts.of_identity(old state, made.second.identity)
     clashes.settle(old state, mine, other, choices) returns settled
       and identical(result.settlement, settled)
-      and identical(made.kept, settled.kept)
+      and identical(made.kept.value, settled.kept)
   }
 
   // The link joins the two identities that signed in.
@@ -135,7 +135,13 @@ pub fn merge(
 
   pair = Pair.of(state, tx.user_id, other_session, tx.now)
   settlement = clashes.settle(state, pair.mine, pair.other, choices)
-  link = Link { first: pair.my_end, second: pair.other_end, made_at: tx.now, kept: settlement.kept }
+  link = Link {
+    first: pair.my_end,
+    second: pair.other_end,
+    made_at: tx.now,
+    kept: Frozen.of(settlement.kept),
+  }
+
   id = tx.new_id()
   state.links.insert(id, link)
   use_up(edit state, link.first)

@@ -3,13 +3,14 @@
 import error
 import server/saved_state { Tx }
 import ./accounts
+import ./backlogs
 import ./decisions
 import ./events { Reclaimed }
 import ./history
 import ./proposals
 import ./settings { Resolved }
 import ./splits { Outcome }
-import ./state { Backlog, check_role, Identity, Link, links_stay_recorded, staff_role, State }
+import ./state { check_role, Identity, Link, links_stay_recorded, staff_role, State }
 import ./values { AccountId, IdentityId, Label, Name, Stamp }
 
 // Leaves the identity alone in its account, with the memberships and settings that came through it.
@@ -76,22 +77,14 @@ pub fn cut_off(edit state: State, edit tx: Tx, id: IdentityId, employer: Label) 
 
   identity = claimed(state, tx, id, employer)
   key = tx.new_id()
-  account = accounts.of_identity(state, id).identities
+  account = backlogs.account_of(state, id)
   undone = undo_merges(edit state, edit tx, id)
   spec unlinked = state
   end_sessions(edit state, id)
 
   neighbors = undone.map(((_, link)) => link.across_from(id))
   proposals.after_reclaim(edit state, neighbors)
-  state.backlogs.insert(key, Backlog {
-    identity: id,
-    at: tx.now,
-    by: history.actor(tx),
-    reclaimed_before: identity.reclaimed,
-    account,
-    undone,
-  })
-
+  state.backlogs.insert(key, backlogs.of_reclaim(state, tx, id, account, undone))
   mark_reclaimed(edit state, edit tx, id, identity, employer)
   proof links_stay_recorded(old state, unlinked, state)
   [identity.own_account] + neighbors.map(end => accounts.of_identity(state, end).id(state))

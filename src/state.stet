@@ -68,8 +68,15 @@ SessionIndexes is store.Indexes<Text, Session> {
 }
 
 // A merge that hasn't been undone. It joins the two identities that the customer signed in with.
-// `kept` says whose value each setting took.
-pub data Link { first: End, second: End, made_at: Moment, kept: Map<Name, IdentityId> = Map() }
+// `kept` says whose value each setting took. It's frozen since it can be megabytes, which a reclaim
+// in a full store has no room to copy.
+pub data Link {
+  first: End,
+  second: End,
+  made_at: Moment,
+  kept: Frozen<Map<Name, IdentityId>> = Frozen.of(Map()),
+}
+
 pub data End { identity: IdentityId, session: Text }
 
 pub fn Link.ends(self) -> List<IdentityId> { [@first.identity, @second.identity] }
@@ -154,8 +161,9 @@ pub data Backlog {
   at: Moment,
   by: Text,
   reclaimed_before: Stamp?,
-  account: List<IdentityId>,    // The identities that were in its account.
-  undone: List<(Stamp, Link)>,  // Its merges, oldest first.
+  account: List<IdentityId>,    // The identities that it was with, before any backlog.
+  undone: List<(Stamp, Link)>,  // Its merges, oldest first, and without their `kept`.
+  keepers: List<u8>,            // That, as `backlogs.pack_keepers` writes it.
   asked: Size = 0,              // How many of those have had their decisions opened.
 }
 
@@ -205,6 +213,25 @@ pub fn State.identity(self, id: IdentityId) -> Identity {
 // Fails with 401 if the session ended while its request was on the way.
 pub fn State.session(self, id: Str) -> Session {
   @sessions.get(id) else fail error.new(401, "Sign in again.", code: "session_ended")
+}
+
+pub fn no_room() -> error.Error {
+  error.new(507, "There's no room to save that yet.", code: "memory")
+}
+
+// Whether a backlog has yet to work out decisions from the settings and merges of its account.
+pub fn State.has_backlog(self, identity: IdentityId) -> Bool {
+  @backlogs.count_by(it => it.account, identity) > 0
+}
+
+// Fails with 507 while its account's settings and merges have to stay as they are.
+pub fn State.check_no_backlog(self, identity: IdentityId) {
+  if @has_backlog(identity) { fail no_room() }
+}
+
+// Whether it was reclaimed, and still has its earlier holder's decisions and proposals.
+pub fn State.is_changing_hands(self, identity: IdentityId) -> Bool {
+  @backlogs.count_by(it => it.identity, identity) > 0
 }
 
 // Whether every membership and setting is as it was, and under the same identity.
@@ -440,10 +467,29 @@ pub State is saved_state.Stored {
     kept_record = tx.keeps_rule("every change is in its identity's history", is_recorded)
     proved require kept_record
 
+    backlogs_are_safe = before.backlogs.size() == 0 or keeps_backlogs_true(before, after)
+    tx.guard_rule("an account waits for its backlog", backlogs_are_safe)
+
     history_is_fixed = history.all_old_rows(before.history, _ => false)
     kept_history = tx.keeps_rule("history is never rewritten", history_is_fixed)
     proved require kept_history
   }
+}
+
+// Whether an account that has a backlog keeps its settings, and its merges unless another backlog
+// has those, and nobody is signed in as an identity that's changing hands.
+fn keeps_backlogs_true(before: State, after: State) -> Bool {
+  after.settings.all_changes(before.settings, ((id, _), _, _) => not before.has_backlog(id))
+    and after.links.all_changes(before.links, (_, old_row, new_row) => {
+      ends = (new_row else old_row)?.ends() else return true
+      not ends.any(id => before.has_backlog(id))
+        or (new_row is none and ends.any(id => after.is_changing_hands(id)))
+    })
+    and after.sessions.all_new_values(
+      before.sessions,
+      session => session.identity,
+      id => not after.is_changing_hands(id),
+    )
 }
 
 // Whether the identity has no link and no session.

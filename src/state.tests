@@ -242,3 +242,38 @@ test "only its owner's identities are in a group, whichever comes first" {
   expect broken(owned, "staff:sam", staff_role, state => grant_to_ann(edit state, ann)) == expected
   expect broken(joined, "staff:sam", staff_role, state => own_wiki(edit state, "acme")) == expected
 }
+
+fn leave_backlog(edit state: State, key: Stamp, identity: IdentityId) {
+  state.backlogs.insert(key, Backlog {
+    identity,
+    at: Moment.epoch(),
+    by: "test",
+    reclaimed_before: none,
+    account: [identity, ann],
+    undone: [],
+    keepers: [],
+  })
+}
+
+test "an account waits for its backlog, unless it's for another reclaim" {
+  rule = "an account waits for its backlog"
+  var before = two_people()
+  leave_backlog(edit before, "1", IdentityId("cy"))
+  expect broken(before, "ann", customer_role, state => set_for_ann(edit state, ann)) == rule
+  expect broken(before, "ann", customer_role, state => link_ann_and_bo(edit state)) == rule
+
+  for (name, expected) in [("cy", rule), ("ann", "")] {
+    new = Session { identity: IdentityId(name), token_hash: "new", started: Moment.epoch() }
+    expect broken(before, "web", front_end_role, state => state.sessions.put("new", new))
+      == expected
+  }
+
+  link_ann_and_bo(edit before)
+  expect broken(before, "staff:sam", staff_role, state => unlink_ann_and_bo(edit state)) == rule
+  reclaimed = broken(before, "staff:sam", staff_role, state => {
+    unlink_ann_and_bo(edit state)
+    leave_backlog(edit state, "2", bo)
+  })
+
+  expect reclaimed == ""
+}

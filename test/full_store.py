@@ -4,12 +4,14 @@ import itertools
 import json
 import shutil
 import time
+from functools import partial
 
 from service import FRONT_END, STAFF, all_pages, call, for_each, send, start
 
 EMPLOYER = "e" * 255
 
 numbers = itertools.count()
+server = None
 
 
 def sign_in(subject, employer=None, addresses=()):
@@ -38,10 +40,12 @@ def put(person, name, value):
     call(person["token"], "PUT /me/settings/{}", name, body={"value": value})
 
 
-def fill(person):
-    """Gives it the most settings, with the longest names, and values whose JSON is the longest."""
-    for i in range(100):
-        put(person, f"{person['identity']}-{i}".rjust(100, "n"), "\x01" * 1000)
+def fill(person, value="\x01" * 1000):
+    """Gives it the most settings, and returns their names. JSON takes six bytes for each \\x01."""
+    names = [f"{person['identity']}-{i}".rjust(100, "n") for i in range(100)]
+    for name in names:
+        put(person, name, value)
+    return names
 
 
 def reclaim(person):
@@ -143,7 +147,7 @@ def most_sessions_and_dismissals():
     work, home = at_work(["shared@mail.test"]), at_home()
     merge(work, home)
     for_each(lambda _: again(work), range(98))
-    work = again(work)
+    work["token"] = again(work)["token"]
 
     def dismiss(_):
         call(work["token"], "DELETE /me/proposals/{}", at_home(["shared@mail.test"])["identity"])
@@ -159,11 +163,6 @@ def two_jobs():
         merge(mine, other)
     for_each(fill, [first, second, old, home])
     return [first, second], [old, home]
-
-
-def access_of(person):
-    account = call(person["token"], "GET /me")
-    return [identity["id"] for identity in account["identities"]], account["memberships"]
 
 
 def seen_by(person):
@@ -182,11 +181,10 @@ def seen_by(person):
     return account, lists, listed("GET /accounts/{}/history?", account["id"], token=STAFF)
 
 
-def test_same_as_with_room():
+def expect_same_as_with_room(makers):
     """However full the store is, access ends at once. Given room, the rest is as if there had been some."""
     restart("200M", "full")
-    accounts = [most_decisions(), most_sessions_and_dismissals(), two_jobs()]
-    accounts += [make(choice) for make in [largest_merges, most_open_decisions] for choice in [False, True]]
+    accounts = [make() for make in makers]
     leavers, others = (list(itertools.chain(*people)) for people in zip(*accounts))
     for leaver in leavers:
         call(STAFF, "PUT /identities/{}/memberships/payroll", leaver["identity"], body={"role": "admin"})
@@ -197,9 +195,9 @@ def test_same_as_with_room():
         parts = [reclaim(leaver)["accounts"] for leaver in leavers]
         for leaver in leavers:
             call(leaver["token"], "GET /me", status=401)
-        access = [access_of(person) for person in others]
-        assert all(memberships == {} for _, memberships in access)
-        return parts, access
+        in_payroll = {member["account"] for member in all_pages("GET /groups/payroll/members?")}
+        assert in_payroll == {leaver["account"] for leaver in leavers}
+        return parts
 
     restart("2G", "roomy")
     expected_at_once = reclaim_all()
@@ -216,6 +214,11 @@ def test_same_as_with_room():
     restart("2G", "full")
     for person, expected in zip(others + [again(leaver) for leaver in leavers], expected_later):
         assert seen_by(person) == expected, person["report"]
+
+
+def test_largest_accounts():
+    makers = [partial(make, choice) for make in [largest_merges, most_open_decisions] for choice in [False, True]]
+    expect_same_as_with_room(makers + [most_decisions, most_sessions_and_dismissals, two_jobs])
 
 
 def test_largest_on_a_small_server():
@@ -243,10 +246,10 @@ def restart(memory, data):
     server = start(STET_MEMORY=memory, DATA=data)
 
 
-server = None
-try:
-    test_five_hundred_settings()
-    test_same_as_with_room()
-    test_largest_on_a_small_server()
-finally:
-    stop()
+if __name__ == "__main__":
+    try:
+        test_five_hundred_settings()
+        test_largest_accounts()
+        test_largest_on_a_small_server()
+    finally:
+        stop()

@@ -6,6 +6,7 @@ import ../access { Customer, Staff }
 import ../accounts
 import ../decisions { Open }
 import ../events { Answer }
+import ../room
 import ../state { database }
 import ./views { DecisionView, Listing, Paging }
 
@@ -40,12 +41,14 @@ data Given is Json { answer: Answer }
 fn answer_own(customer: Customer, request: Request, id: Text, given: Given) -> Response {
   database.write(request, customer.caller, (state, tx) => {
     identity = state.session(tx.user_id).identity
+    state.check_no_backlog(identity)
     decisions.answer_as_customer(edit state, edit tx, identity, id, given.answer)
     http.empty(204)
   })
 }
 
 fn answer(staff: Staff, request: Request, id: Text, given: Given) -> Response {
+  room.leave_for_reclaims()
   database.write(request, staff.caller, (state, tx) => {
     decisions.answer_as_staff(edit state, edit tx, id, given.answer)
     http.empty(204)

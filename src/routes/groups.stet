@@ -6,6 +6,7 @@ import server/verbs { Verbs }
 import ../access { Staff }
 import ../accounts
 import ../groups { Plan }
+import ../room
 import ../state { database, Membership, State }
 import ../values { AccountId, IdentityId, Label, Name, Role }
 import ./views { Listing, OfEmployer, Paging }
@@ -39,6 +40,7 @@ fn preview(_: Staff, request: Request, group: Name, wanted: Ownership) -> Plan {
 data NewOwner is Json { employer: Label, settle: Bool = false }
 
 fn set_owner(staff: Staff, request: Request, group: Name, new: NewOwner) -> Response {
+  room.leave_for_reclaims()
   database.write(request, staff.caller, (state, tx) => {
     tx.allow_when_full()
     http.json_of(200, groups.set_owner(edit state, edit tx, group, new.employer, new.settle))

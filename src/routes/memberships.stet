@@ -5,6 +5,7 @@ import server/http { Request, Response }
 import server/verbs { Verbs }
 import ../access { Staff }
 import ../memberships
+import ../room
 import ../state { database }
 import ../values { IdentityId, Name, Role }
 
@@ -23,6 +24,7 @@ fn grant(
   group: Name,
   new: NewRole,
 ) -> Response {
+  room.leave_for_reclaims()
   database.write(request, staff.caller, (state, tx) => {
     memberships.grant(edit state, edit tx, identity, group, new.role)
     http.empty(204)
@@ -46,6 +48,7 @@ fn move(
   group: Name,
   destination: Destination,
 ) -> Response {
+  room.leave_for_reclaims()
   database.write(request, staff.caller, (state, tx) => {
     memberships.move(edit state, edit tx, identity, group, destination.to)
     http.empty(204)

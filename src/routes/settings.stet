@@ -30,6 +30,7 @@ fn change(customer: Customer, request: Request, name: Name, value: Value?) -> Re
   rate.enforce(changes, Str(database.state().session(customer.caller.id).identity))
   database.write(request, customer.caller, (state, tx) => {
     identity = state.session(tx.user_id).identity
+    state.check_no_backlog(identity)
     settings.change(edit state, edit tx, identity, name, value)
     http.empty(204)
   })

@@ -6,7 +6,7 @@ import server/verbs { Verbs }
 import ../access { Customer, FrontEnd }
 import ../accounts
 import ../sign_ins { Report }
-import ../state { database }
+import ../state { database, no_room }
 import ../values { AccountId, IdentityId }
 
 pub fn add_routes(edit router: http.Router<Text>) {
@@ -20,6 +20,7 @@ fn sign_in(front_end: FrontEnd, request: Request, report: Report) -> Response {
   token = auth.new_token()
   response = database.write(request, front_end.caller, (state, tx) => {
     identity = sign_ins.recognize(edit state, edit tx, report)
+    if state.is_changing_hands(identity) { fail no_room() }
     _ = sign_ins.start_session(edit state, edit tx, identity, token.hash)
     Created(SignedIn { identity, account: accounts.of_identity(state, identity).id(state) })
       .respond()
