@@ -278,3 +278,26 @@ test "a decision about a grant that has been moved can only be declined, even if
     expect members("club") == [if is_moved_back { home.identity } else { second.identity }]
   })
 }
+
+test "a decision shows its role, and can't be accepted while the grant has another" {
+  with_server(() => {
+    (first, second, bo) = (at_home("old"), at_home("new"), at_home("bo"))
+    _ = first.merge(second)
+    give_role(first, "chess", "owner")
+    mistake = at_home("new").merge(bo)
+    give_role(second, "chess", "viewer")
+    expect staff().post("/merges/{mistake}/split", "").int_at("decisions.size") == 1
+    asked = staff().get("/decisions")
+    path = "/decisions/{asked.text_at("items.0.id")}"
+
+    expect try_move(first, "chess", second).status() == 204
+    expect conflict(staff().post(path, accept)) == "out_of_date"
+    expect members("chess") == [second.identity] and members("chess", "role") == ["owner"]
+    expect staff().get("/decisions").body == asked.body
+    expect asked.text_at("items.0.question.role") == "viewer"
+
+    give_role(second, "chess", "viewer")
+    expect staff().post(path, accept).status() == 204
+    expect members("chess") == [bo.identity] and members("chess", "role") == ["viewer"]
+  })
+}
