@@ -158,7 +158,13 @@ pub fn ask_about_memberships(
       first_granted = membership.first_granted
       is_missing = not other.identities.any(id => state.memberships.has((id, group)))
       if first_granted > merge and is_missing {
-        question = MembershipQuestion { group, first_granted, held_by: identity, move_to }
+        question = MembershipQuestion {
+          group,
+          role: some(some(membership.role)),
+          first_granted,
+          held_by: identity,
+          move_to,
+        }
 
         opened.push(open(edit state, edit tx, identity, merge, :membership(question)))
       }
@@ -281,12 +287,13 @@ pub fn answer_as_staff(edit state: State, edit tx: Tx, id: Stamp, answer: Answer
   close(edit state, edit tx, Open { id, decision }, answer)
 }
 
-// Whether the membership went from a personal identity to one that lacked it, with the same role,
-// and no other changed.
+// Whether the membership went from a personal identity to one that lacked it, with the role
+// that the question shows, and no other changed.
 spec fn was_moved(asked: MembershipQuestion, before: State, after: State) -> Bool {
   (source, target) = ((asked.held_by, asked.group), (asked.move_to, asked.group))
   before.is_personal(asked.held_by)
     and before.memberships.row(source) is some(held)
+    and asked.role == some(some(held.role))
     and before.memberships.row(target) is none
     and after.memberships.row(source) is none
     and after.memberships.row(target)?.role == held.role

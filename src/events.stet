@@ -74,10 +74,15 @@ pub SettingQuestion is Json { writes_null = true }
 pub type Why = changed_while_merged | clash_reopened
 
 // A membership was granted while two accounts were merged. Was it meant for the other one?
-// `first_granted` tells it from one that has been revoked and granted again.
+// `first_granted` tells it from one that has been revoked and granted again. `role` is all that
+// accepting can give. Older data leaves it out, and an open decision then gets its grant's role, or
+// null if that has gone.
 pub data MembershipQuestion {
   group: Name,
+  role: Role?? = none,
   first_granted: Stamp,
   held_by: IdentityId,
   move_to: IdentityId,
 }
+
+pub MembershipQuestion is Json { writes_null = true }

@@ -53,6 +53,7 @@ data Move {
   id: Stamp,
   undone: Edge,
   key: Key,
+  role: Role,
   source: Who,
   target: Who,
   time: Int,
@@ -114,9 +115,10 @@ fn Model.offers_to(self, who: Who) -> List<Offer> {
   @offers.filter(offer => peers.has(offer.to))
 }
 
-// What staff are to be asked once `edge` is undone, as the key, its holder and who would get it.
-fn Model.moves_after(self, edge: Edge) -> Set<(Key, Who, Who)> {
-  var moves = Set<(Key, Who, Who)>()
+// What staff are to be asked once `edge` is undone, as the key, its role, its holder and who would
+// get it.
+fn Model.moves_after(self, edge: Edge) -> Set<(Key, Role, Who, Who)> {
+  var moves = Set<(Key, Role, Who, Who)>()
   for (own_end, other_end) in [(edge.a, edge.b), (edge.b, edge.a)] {
     (own, other) = (@account(own_end), @account(other_end))
     target = if not is_employers(other_end) {
@@ -128,7 +130,7 @@ fn Model.moves_after(self, edge: Edge) -> Set<(Key, Who, Who)> {
     for (holder, key), grant in @grants {
       is_in_question = own.has(holder) and not is_employers(holder) and grant.since > edge.time
       if is_in_question and not other.any(who => @grants.has((who, key))) {
-        moves.add((key, holder, target))
+        moves.add((key, grant.role, holder, target))
       }
     }
   }
@@ -139,6 +141,7 @@ fn Model.moves_after(self, edge: Edge) -> Set<(Key, Who, Who)> {
 fn Model.can_make(self, move: Move) -> Bool {
   @grants.get((move.source, move.key)) is some(grant)
     and grant.since < move.time
+    and grant.role == move.role
     and @account(move.target).any(who => who == move.undone.a or who == move.undone.b)
     and not @grants.has((move.target, move.key))
     and not (@last_reclaimed.get(move.target) is some(time) and time > move.time)
@@ -490,6 +493,7 @@ fn World.split(edit self, at: Int) {
       id: open.id,
       undone: edge,
       key: key_of(asked.group),
+      role: (asked.role else none) else panic("it shows no role"),
       source: @number_of(asked.held_by),
       target: @number_of(asked.move_to),
       time: @time,
@@ -497,7 +501,8 @@ fn World.split(edit self, at: Int) {
     }
   })
 
-  expect Set.of(moves.map(move => (move.key, move.source, move.target))) == @model.moves_after(edge)
+  expect Set.of(moves.map(move => (move.key, move.role, move.source, move.target)))
+    == @model.moves_after(edge)
   @model.moves += moves
 }
 
@@ -532,9 +537,8 @@ fn World.answer_as_staff(edit self, at: Int, wanted: Answer) {
     }
   } else if wanted is :accept {
     @answer(move, :accept)
-    role = @model.grants.get((move.source, move.key))?.role
     @add_grant(move.source, move.key, none)
-    @add_grant(move.target, move.key, role)
+    @add_grant(move.target, move.key, move.role)
     return
   }
 
@@ -855,4 +859,23 @@ test "and one in which grants are moved between merges, splits and answers" (see
       else => :remove_owner(key)
     }
   }))
+}
+
+test "and one in which roles change between a split and staff's answers" (seed: u16) {
+  var rng = random.new(seed)
+  var steps = List.filled_by(6, _ => Step.merge(rng.below(5), rng.below(5), none))
+  for _ in 0..3 {
+    steps += List.filled_by(6, _ => {
+      (a, b, key) = (rng.below(5), rng.below(5), Key.all[rng.below(2)])
+      if rng.below(2) == 0 {
+        Step.grant(a, key, Role.all[rng.below(4)])
+      } else {
+        :move_grant(a, key, b)
+      }
+    })
+
+    steps.push(:split(u8(rng.below(5))))
+  }
+
+  run(steps + List.filled(6, Step.answer_as_staff(0, :accept)))
 }
