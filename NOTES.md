@@ -23,6 +23,7 @@ None.
    every group as it had just before.
 10. A reclaim ends the leaver's access, however full the store is. My decisions may have to wait for
     room, but none is lost.
+11. Accepting a staff decision gives only the role that it shows.
 
 ## Other rules
 
@@ -98,6 +99,10 @@ Splitting
   that made the merge or, if that's an employer's, to the one whose id the account has.
 - They can't move it once it has been revoked, or the identity that would get it has joined the
   group, been reclaimed, or is no longer in an account with either identity that made the merge.
+  Nor can they while the grant has another role than the decision's `role`.
+- A decision from before they showed a role takes its grant's when the server next starts, or null if
+  that grant was revoked or moved, even if it has been granted again. Answers that are already in the
+  history show none.
 - A split doesn't ask about a grant that settling or a move gave to a work identity during a mistaken
   merge. It stays with that identity, which may be someone else's, and staff have to revoke it. The
   personal identity's history shows where it went.

@@ -197,6 +197,9 @@ several rules share come after the list.
       account's settings stay as they are, and only another reclaim changes its merges.
     - Only tested: that it fits in a full store, and that it ends with the decisions, proposals and
       history of one that had room. What rule 4 says of a reclaim is proved only for one that had room.
+11. **Accepting a staff decision gives only the role that it shows.** If it succeeds, the grant had
+    that role, the receiver has it, and no other grant changes. Only tested: that a new decision shows
+    its grant's role, the role that an older one is given, and that accepting succeeds when it should.
 
 The proofs stop at these points:
 

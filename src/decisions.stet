@@ -305,18 +305,34 @@ spec fn was_moved(asked: MembershipQuestion, before: State, after: State) -> Boo
 }
 
 // Returns none if a move would take it from an employer's identity, bring back a revoked
-// membership, overwrite a newer one, or give it to an identity that has changed hands or been split
-// off from those that made the merge.
+// membership, overwrite a newer one, give another role than was asked about, or give it to an
+// identity that has changed hands or been split off from those that made the merge.
 fn role_to_move(state: State, asked: Stamp, merge: Stamp, question: MembershipQuestion) -> Role? {
   if state.identity(question.held_by).employer is not none { return none }
   if state.identity(question.move_to).was_reclaimed_after(asked) { return none }
   receiver = accounts.of_identity(state, question.move_to)
   if not receiver.identities.any(id => history.made_merge(state, id, merge)) { return none }
 
-  membership = try state.memberships.get((question.held_by, question.group))
-  if membership.first_granted != question.first_granted { return none }
   if state.memberships.has((question.move_to, question.group)) { return none }
-  membership.role
+  role = try role_now(state, question)
+  if question.role == some(some(role)) { role } else { none }
+}
+
+// The role of the grant that the question is about, unless that has gone.
+fn role_now(state: State, question: MembershipQuestion) -> Role? {
+  membership = try state.memberships.get((question.held_by, question.group))
+  if membership.first_granted == question.first_granted { membership.role } else { none }
+}
+
+// Upgrades some of the decisions that were opened before they showed a role.
+pub fn add_missing_roles(edit state: State) {
+  claim identical(state, State { ..old state, decisions: state.decisions })
+
+  for (id, decision) in state.decisions.all_by(it => it.lacks_role).limit(500).to_list() {
+    :membership(asked) = decision.question else panic("only those have a role")
+    with_role = MembershipQuestion { ..asked, role: some(role_now(state, asked)) }
+    state.decisions.put(id, Decision { ..decision, question: :membership(with_role) })
+  }
 }
 
 // Staff are only asked about personal memberships, and a group that gets an owner has none left.

@@ -5,15 +5,17 @@ import settings
 import system
 import server/config
 import server/http
+import server/rules
 import server/saved_state
 import ./access
+import ./decisions
 import ./new_owner
 import ./next_holder
 import ./room
 import ./round_trip
 import ./same_roles
 import ./routes/accounts
-import ./routes/decisions
+import ./routes/decisions as decision_routes
 import ./routes/groups
 import ./routes/history
 import ./routes/identities
@@ -35,9 +37,18 @@ fn add_routes(edit router: http.Router<Text>) {
   proposals.add_routes(edit router)
   merges.add_routes(edit router)
   splits.add_routes(edit router)
-  decisions.add_routes(edit router)
+  decision_routes.add_routes(edit router)
   history.add_routes(edit router)
   router.health("/healthz", () => true)
+}
+
+fn upgrade_decisions() {
+  while database.state().decisions.all_by(it => it.lacks_role).count() > 0 {
+    database.change(rules.no_caller(), (state, tx) => {
+      tx.allow_when_full()
+      decisions.add_missing_roles(edit state)
+    })
+  }
 }
 
 fn main() {
@@ -53,6 +64,8 @@ fn main() {
   // Check the settings first, since opening the data may upgrade it, and that can't be undone.
   http_config.validate(host)
   with saved_state.Store = database.open() {
+    // The server starts even if there's no room for these, so that reclaims still work.
+    upgrade_decisions() catch e { Log.line("some older decisions can't be accepted yet: {e}") }
     room.catch_up() catch e { Log.line("some reclaims' decisions are still waiting: {e}") }
     cores.each(config.core_count(port), _ => {
       http.serve(

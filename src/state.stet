@@ -137,6 +137,7 @@ pub data DecisionIndexes {
   for_customer: store.Index<IdentityId>,
   for_staff: store.Index<Stamp>,
   group: store.Index<Text>,
+  lacks_role: store.Index<Stamp>,
 }
 
 DecisionIndexes is store.Indexes<Stamp, Decision> {
@@ -146,6 +147,7 @@ DecisionIndexes is store.Indexes<Stamp, Decision> {
       :membership(asked) => {
         @for_staff.add(id)
         @group.add(asked.group)
+        if asked.role is none { @lacks_role.add(id) }
       }
     }
   }
