@@ -1,7 +1,8 @@
-import server/scenarios
+import json
+import server/scenarios { kill, start }
 import ../scenes {
-  at_home, at_work, conflict, give_role, listed, members, merge_body, reclaim, staff, try_move,
-  with_server,
+  Person, at_home, at_work, conflict, give_role, history_of, listed, members, merge_body,
+  name_owner, next_holder_of, reclaim, settle, staff, try_move, with_server,
 }
 
 with scenarios
@@ -299,5 +300,109 @@ test "a decision shows its role, and can't be accepted while the grant has anoth
     give_role(second, "chess", "viewer")
     expect staff().post(path, accept).status() == 204
     expect members("chess") == [bo.identity] and members("chess", "role") == ["viewer"]
+  })
+}
+
+// Expects staff's one decision to be the notice that `giver`'s admin grant went to `receiver`.
+// Returns its id.
+fn expect_notice(giver: Person, receiver: Person) -> Text {
+  queue = staff().get("/decisions")
+  expected = json.object()
+    .put("type", "moved_membership")
+    .put("group", "chess")
+    .put("role", "admin")
+    .put("moved_from", giver.identity)
+    .put("moved_to", receiver.identity)
+
+  expect queue.int_at("items.size") == 1 and queue.json_at("items.0.question") == expected.finish()
+  queue.text_at("items.0.id")
+}
+
+test "a split tells staff of a grant that was moved between its sides, and no answer changes it" {
+  (had, given) = (each("viewer", "owner"), each("accept", "decline"))
+  with_server(() => {
+    (ann, bo) = (at_home("ann"), at_home("bo"))
+    give_role(ann, "chess", "admin")
+    give_role(bo, "chess", had)
+    merge = ann.merge(bo)
+    expect try_move(ann, "chess", bo).status() == 204
+    expect staff().post("/merges/{merge}/split", "").int_at("decisions.size") == 1
+
+    kill()
+    start([])
+    id = expect_notice(ann, bo)
+    expect staff().post("/decisions/{id}", json.object().put("answer", given).finish()).status()
+      == 204
+    expect listed("/decisions?limit=1", "id").is_empty() and members("chess") == [bo.identity]
+    expect members("chess", "role") == [if had == "owner" { "owner" } else { "admin" }]
+  })
+}
+
+test "unless it already asks whether to move the receiver's grant" {
+  with_server(() => {
+    (ann, bo) = (at_home("ann"), at_home("bo"))
+    give_role(ann, "chess", "admin")
+    merge = ann.merge(bo)
+    expect try_move(ann, "chess", bo).status() == 204
+
+    asked = staff().post("/merges/{merge}/split", "")
+    expect asked.int_at("decisions.size") == 1
+    expect asked.text_at("decisions.0.question.type") == "membership"
+    expect asked.text_at("decisions.0.question.move_to") == ann.identity
+    expect asked.text_at("decisions.0.question.role") == "admin"
+  })
+}
+
+// Returns Ann's two identities, and their merge.
+fn settled_to_work() -> (Person, Person, Text) {
+  (ann, work) = (at_home("ann"), at_work("ann"))
+  give_role(ann, "chess", "admin")
+  merge = ann.merge(work)
+  expect settle("chess").status() == 200
+  (ann, work, merge)
+}
+
+test "a notice is only for staff, and outlasts a reclaim and a new owner" {
+  with_server(() => {
+    (ann, work, merge) = settled_to_work()
+    expect ann.split(merge).int_at("decisions.size") == 0
+    id = expect_notice(ann, work)
+    for person in [ann, work] {
+      expect person.decision_count() == 0 and person.answer(id, "accept").status() == 404
+    }
+
+    expect reclaim(work).status() == 200
+    expect staff().delete("/groups/chess/owner").status() == 204
+    expect name_owner("chess").status() == 200
+    expect expect_notice(ann, work) == id
+
+    expect staff().post("/decisions/{id}", accept).status() == 204
+    for person in [ann, next_holder_of("ann")] {
+      expect history_of(person).text_at("items.0.what.decision") == id
+      expect not person.client.get("/me/history").contains(id)
+    }
+  })
+}
+
+test "a reclaim opens no notice" {
+  with_server(() => {
+    (_, work, _) = settled_to_work()
+    expect reclaim(work).status() == 200 and listed("/decisions?limit=1", "id").is_empty()
+  })
+}
+
+test "a notice is only for a grant that crossed that split, since that merge" {
+  with_server(() => {
+    (first, second) = (at_home("old"), at_home("new"))
+    give_role(first, "chess", "admin")
+    give_role(second, "chess", "viewer")
+    (between, with_bo) = (first.merge(second), at_home("new").merge(at_home("bo")))
+    expect try_move(first, "chess", second).status() == 204
+
+    expect staff().post("/merges/{with_bo}/split", "").int_at("decisions.size") == 0
+    expect staff().post("/merges/{between}/split", "").status() == 200
+    id = expect_notice(first, second)
+    expect first.split(at_home("old").merge(at_home("new"))).status() == 200
+    expect expect_notice(first, second) == id
   })
 }
