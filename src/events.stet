@@ -64,7 +64,11 @@ pub data Reclaimed { employer: Text }
 pub data Decided { decision: Stamp, question: Question, answer: Answer }
 pub type Answer = accept | decline
 
-pub type Question = setting(SettingQuestion) | membership(MembershipQuestion)
+pub type Question =
+  | setting(SettingQuestion)
+  | membership(MembershipQuestion)
+  | moved_membership(MovedMembership)
+
 pub Question is Json { tag = :member("type") }
 
 // Should the account take the value that it had just before the split? None removes the setting.
@@ -86,3 +90,7 @@ pub data MembershipQuestion {
 }
 
 pub MembershipQuestion is Json { writes_null = true }
+
+// A move or settling took a grant from one side of a split to the other. It's only a notice for
+// staff, so neither answer changes anything.
+pub data MovedMembership { group: Name, role: Role, moved_from: IdentityId, moved_to: IdentityId }

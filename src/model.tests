@@ -9,8 +9,9 @@ import ./accounts
 import ./backlogs
 import ./decisions
 import ./events {
-  Answer, Candidate, Decided, Event, MembershipChange, MembershipClash, Merged, Question, Reclaimed,
-  SettingChange, SettingClash, SettingQuestion, Side, SplitReason, Undone, What,
+  Answer, Candidate, Decided, Event, MembershipChange, MembershipClash, Merged, MovedMembership,
+  Question, Reclaimed, SettingChange, SettingClash, SettingQuestion, Side, SplitReason, Undone,
+  What,
 }
 import ./groups { Moved, Plan, Revoked }
 import ./history { Reader }
@@ -41,6 +42,7 @@ type Step =
   | accept_all(Who)
   | decline_oldest(Who)
   | answer_as_staff(u8, Answer)
+  | answer_notice(u8, Answer)
   | set_owner(Key, Employer, Bool)
   | remove_owner(Key)
 
@@ -60,6 +62,12 @@ data Move {
   question: Question,
 }
 
+// A grant that a move or settling took from one identity to another.
+data Transfer { key: Key, role: Role, giver: Who, receiver: Who, time: Int }
+
+// An open notice for staff about one of those.
+data Notice { id: Stamp, transfer: Transfer }
+
 // A question for whichever account `to` is in.
 data Offer { id: Stamp, to: Who, asked: SettingQuestion }
 
@@ -72,6 +80,8 @@ type Model {
   owners: Map<Key, Employer> = Map(),
   writes: Map<(Who, Key), Write> = Map(),  // The last that each identity made.
   moves: List<Move> = [],
+  transfers: List<Transfer> = [],
+  notices: List<Notice> = [],
   offers: List<Offer> = [],
   notes: List<Note> = [],
   last_reclaimed: Map<Who, Int> = Map(),
@@ -103,11 +113,12 @@ fn Model.role(self, who: Who, key: Key) -> Role? {
   @account(who).filter_map(peer => @grants.get((peer, key))?.role).max_by(role => Int(role))
 }
 
-// Customers don't see what happened to an identity before its last reclaim.
+// Customers don't see what happened to an identity before its last reclaim, or staff's notices.
 fn Model.shows(self, note: Note, who: Who, reader: Reader) -> Bool {
   reclaimed = @last_reclaimed.get(who) else 0
   is_since = note.time > reclaimed or (note.time == reclaimed and note.what is :reclaimed(_))
-  note.about.has(who) and (reader is :staff or is_since)
+  is_notice = note.what is :decided(decided) and decided.question is :moved_membership(_)
+  note.about.has(who) and (reader is :staff or (is_since and not is_notice))
 }
 
 fn Model.offers_to(self, who: Who) -> List<Offer> {
@@ -136,6 +147,16 @@ fn Model.moves_after(self, edge: Edge) -> Set<(Key, Role, Who, Who)> {
   }
 
   moves
+}
+
+// What staff are to be told once `edge` is undone, oldest first.
+fn Model.crossings(self, edge: Edge) -> List<Transfer> {
+  (a, b, asked) = (@account(edge.a), @account(edge.b), @moves_after(edge))
+  @transfers.filter(it => {
+    crossed = (a.has(it.giver) and b.has(it.receiver)) or (b.has(it.giver) and a.has(it.receiver))
+    is_asked = asked.any(((key, _, holder, _)) => key == it.key and holder == it.receiver)
+    it.time > edge.time and crossed and not is_asked
+  })
 }
 
 fn Model.can_make(self, move: Move) -> Bool {
@@ -327,7 +348,11 @@ fn World.add_grant(
 
   var change = MembershipChange { group: key.name, was: earlier?.role, now: role }
   if owner is some(employer) { change.owner = some(some(employer.name)) }
-  if moved_to is some(to) { change.moved_to = some(some(@ids[to])) }
+  if moved_to is some(receiver) and earlier is some(given) {
+    change.moved_to = some(some(@ids[receiver]))
+    @model.transfers.push(Transfer { key, role: given.role, giver: who, receiver, time: @time })
+  }
+
   if change.was != change.now { @note([who], sam, :membership_changed(change)) }
 }
 
@@ -504,6 +529,32 @@ fn World.split(edit self, at: Int) {
   expect Set.of(moves.map(move => (move.key, move.role, move.source, move.target)))
     == @model.moves_after(edge)
   @model.moves += moves
+
+  var untold = @model.crossings(edge)
+  for open in outcome.opened {
+    :moved_membership(_) = open.decision.question else continue
+    found = untold.find_where(it => @notice_of(it) == open.decision.question)
+    transfer = untold.remove(found else panic("no such grant crossed"))
+    @model.notices.push(Notice { id: open.id, transfer })
+  }
+
+  expect untold.is_empty()
+}
+
+fn World.notice_of(self, transfer: Transfer) -> Question {
+  :moved_membership(MovedMembership {
+    group: transfer.key.name,
+    role: transfer.role,
+    moved_from: @ids[transfer.giver],
+    moved_to: @ids[transfer.receiver],
+  })
+}
+
+fn World.answer_notice(edit self, at: Int, answer: Answer) {
+  Notice { id, transfer } = @model.notices.remove(at)
+  @as_staff((state, tx) => decisions.answer_as_staff(edit state, edit tx, id, answer))
+  decided = Decided { decision: id, question: @notice_of(transfer), answer }
+  @note([transfer.giver, transfer.receiver], sam, :decided(decided))
 }
 
 // An account is only offered a value that it had just before, and no longer has. The offer goes to
@@ -665,7 +716,7 @@ fn all_pages<T: Copy + Owned>(read_page: fn(Stamp?) -> Page<T>) -> List<T> {
 // Each account has just the identities that merges have joined, and just what came through them.
 fn World.expect_model(self) {
   expect @state.decisions.all_by(it => it.for_staff).keys()
-    == @model.moves.map(move => copy move.id)
+    == (@model.moves.map(move => copy move.id) + @model.notices.map(it => copy it.id)).sorted()
   for key in Key.all {
     expect @state.owners.get(key.name)?.employer == @model.owners.get(key)?.name
     members = @state.memberships.all_with_key(it => it.group, key.name).to_list()
@@ -737,6 +788,9 @@ fn run(steps: [Step]) -> ignorable World {
       }
       :answer_as_staff(n, answer) => if not world.model.moves.is_empty() {
         world.answer_as_staff(n % world.model.moves.size, answer)
+      }
+      :answer_notice(n, answer) => if not world.model.notices.is_empty() {
+        world.answer_notice(n % world.model.notices.size, answer)
       }
       :set_owner(key, employer, settle) => world.set_owner(key, employer, settle)
       :remove_owner(key) => if world.model.owners.swap_remove(key) is not none {
@@ -878,6 +932,27 @@ test "and one in which roles change between a split and staff's answers" (seed: 
   }
 
   run(steps + List.filled(6, Step.answer_as_staff(0, :accept)))
+}
+
+test "and one in which grants are moved and settled in a large account that then comes apart" (
+  seed: u16,
+) {
+  var rng = random.new(seed)
+  run(
+    List.filled_by(8, _ => Step.merge(rng.below(5), rng.below(5), none)) + List.filled_by(40, i => {
+      (a, b, key) = (rng.below(5), rng.below(5), Key.all[rng.below(2)])
+      match rng.below(if i < 20 { 12 } else { 22 }) {
+        0..=3 => Step.grant(a % 4, key, Role.all[rng.below(4)])
+        4..=9 => :move_grant(a, key, b)
+        10 => :set_owner(key, :acme, true)
+        11 => :remove_owner(key)
+        12..=15 => :split(u8(a))
+        16..=18 => :merge(a, b, none)
+        19 => :reclaim(a)
+        else => :answer_notice(u8(a), Answer.all[b % 2])
+      }
+    })
+  )
 }
 
 type Fate = unchanged | raised | revoked | granted_again

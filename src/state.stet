@@ -149,6 +149,7 @@ DecisionIndexes is store.Indexes<Stamp, Decision> {
         @group.add(asked.group)
         if asked.role is none { @lacks_role.add(id) }
       }
+      :moved_membership(_) => @for_staff.add(id)
     }
   }
 }
