@@ -2,7 +2,12 @@
 
 ## Open questions about the spec
 
-None.
+- **Should a split also tell staff of a grant that an accepted decision took across it?** That takes
+  two accounts that were split, merged again and then split again. The ticket names moves and
+  settling, so only those open a notice.
+- **Should it tell them of a grant that crossed by way of an identity that has since left?** The sides
+  are the two accounts that the split leaves, so it doesn't. If that identity left in a split, staff
+  were told then, but if it left in a reclaim, they never are.
 
 ## Rules that must always hold
 
@@ -23,7 +28,8 @@ None.
    every group as it had just before.
 10. A reclaim ends the leaver's access, however full the store is. My decisions may have to wait for
     room, but none is lost.
-11. Accepting a staff decision gives only the role that it shows.
+11. A split tells staff of each grant that crossed between its sides, and accepting a decision gives
+    only the role that it shows.
 
 ## Other rules
 
@@ -68,7 +74,7 @@ Owning a group
 - Each identity whose role changes gets one entry in its history, which names the owner. A moved
   grant's says where it went, but the receiver's doesn't say where it came from.
 - If the receiver's role changes, its grant is the caller's, as of then. Otherwise it's left as it was.
-- Getting an owner declines the group's open staff decisions, in the caller's name.
+- Getting an owner declines the group's open staff decisions, except notices, in the caller's name.
 - Naming the present owner again changes nothing, and removing an owner changes no grant.
 - A preview holds nothing in place. Settling goes by the grants and accounts that there are then.
 
@@ -103,10 +109,11 @@ Splitting
 - A decision from before they showed a role takes its grant's when the server next starts, or null if
   that grant was revoked or moved, even if it has been granted again. Answers that are already in the
   history show none.
-- A split doesn't ask about a grant that settling or a move gave to a work identity during a mistaken
-  merge. It stays with that identity, which may be someone else's, and staff have to revoke it. The
-  personal identity's history shows where it went.
-- Nor does it ask about a grant from before the merge whose role a move raised.
+- A split opens a `moved_membership` notice for staff for each time since its merge that a move or
+  settling took a grant from one side to the other, whatever has become of the grant. It opens none
+  if it already asks whether to move the receiver's grant in that group, and a reclaim opens none.
+- Either answer closes a notice and changes no grant, and nothing else closes one. Its `identity` is
+  the receiver. The answer is in both identities' histories, where only staff see it.
 
 Reclaiming
 - Staff reclaim on an employer's behalf. The identity's sessions end and its addresses are cleared.

@@ -66,7 +66,7 @@ over 10,000 moves.
 | | `POST /identities/:id/memberships/:group/move` | Moves that grant `{to}` another identity in the same account, which ends with the higher of its own role and the moved one |
 | | `POST /merges/:id/split` | Undoes a merge, and returns both accounts and every decision |
 | | `POST /identities/:id/reclaim` | Takes an identity back for its `{employer}`, and returns the same |
-| | `GET /decisions`, `POST /decisions/:id` | Lists and answers open decisions about memberships |
+| | `GET /decisions`, `POST /decisions/:id` | Lists and answers open decisions about memberships. A `membership` question asks whether to move a `role`, and a `moved_membership` is only a notice |
 | | `PUT /groups/:group/owner` | Makes `{employer}` the owner. With `settle: true`, it moves or revokes the group's personal grants. Returns `{moved, revoked}` |
 | | `POST /groups/:group/owner/preview` | Takes `{employer}`, and only says what settling would do |
 | | `GET`, `DELETE /groups/:group/owner` | Shows the owner, or removes it |
@@ -176,7 +176,7 @@ several rules share come after the list.
      moved to its account's oldest identity of that employer, or revoked if there's none. Without
      `settle`, no grant is moved or revoked.
    - A receiver ends with the highest of its own role and those moved to it. The group's open
-     decisions are closed, and naming the present owner again changes nothing.
+     decisions are closed, except notices, and naming the present owner again changes nothing.
    - The preview of an unowned group isn't refused if no other employer is in it, and none of this
      one's identities is at its limit of memberships.
    - Only tested: which refusal is given, the order of the reply, what settling writes in the history,
@@ -197,9 +197,15 @@ several rules share come after the list.
       account's settings stay as they are, and only another reclaim changes its merges.
     - Only tested: that it fits in a full store, and that it ends with the decisions, proposals and
       history of one that had room. What rule 4 says of a reclaim is proved only for one that had room.
-11. **Accepting a staff decision gives only the role that it shows.** If it succeeds, the grant had
-    that role, the receiver has it, and no other grant changes. Only tested: that a new decision shows
-    its grant's role, the role that an older one is given, and that accepting succeeds when it should.
+11. **Staff hear of each grant that crossed a split, and hand over only the role that they're shown.**
+    - For each grant that the history says a move or settling took from one side to the other since the
+      merge, the split's decisions have a notice of it, or a question about the receiver's grant.
+    - Either answer closes a notice and changes no grant. No customer's list has a notice, or the
+      answer to one.
+    - If accepting a question succeeds, the grant had the role that it shows, the receiver has that
+      role, and no other grant changes.
+    - Only tested: that there's one notice for each time and no others, that a new question shows its
+      grant's role, the role that an older one is given, and that accepting succeeds when it should.
 
 The proofs stop at these points:
 

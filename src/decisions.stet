@@ -4,7 +4,9 @@ import error
 import server/saved_state { Tx }
 import server/store { Page }
 import ./accounts { Account }
-import ./events { Answer, Decided, MembershipQuestion, Question, SettingQuestion, Why }
+import ./events {
+  Answer, Decided, MembershipQuestion, MovedMembership, Question, SettingQuestion, Why,
+}
 import ./history
 import ./memberships
 import ./pages
@@ -72,7 +74,7 @@ spec fn only_asks_staff(holder: Account, before: State, after: State) -> Bool {
     identical(after.decisions.row(id), before.decisions.row(id))
       or (before.decisions.row(id) is none
         and after.decisions.row(id) is some(new)
-        and new.question is :membership(_)
+        and new.question is not :setting(_)
         and holder.identities.has(new.identity))
   }
 }
@@ -174,6 +176,68 @@ pub fn ask_about_memberships(
   opened
 }
 
+// Tells staff of each grant that has gone from `givers` to `receivers` since `merge`, unless
+// `asked` has a question about the receiver's grant.
+pub fn tell_of_moves(
+  edit state: State,
+  edit tx: Tx,
+  merge: Stamp,
+  givers: Account,
+  receivers: Account,
+  asked: [Open],
+) -> List<Open> {
+  claim identical(state, State { ..old state, decisions: state.decisions })
+  claim only_asks_staff(receivers, old state, state)
+  claim tells_of_each(old state, merge, givers, receivers, asked, result)
+  claim every it in result { identical(state.decisions.row(it.id), some(it.decision)) }
+
+  in_question = Set.of(asked.filter_map(it => {
+    :membership(question) = it.decision.question else return none
+    (question.held_by, question.group)
+  }))
+
+  var opened = List<Open>()
+  moves = history.moves_between(state, givers, receivers, merge)
+  for done, moved in moves {
+    invariant every i in 0..done { is_asked(asked, moves[i]) or is_told(opened, moves[i]) }
+
+    if in_question.has((moved.moved_to, moved.group)) { continue }
+    opened.push(open(edit state, edit tx, moved.moved_to, merge, :moved_membership(moved)))
+  }
+
+  opened
+}
+
+// Whether each grant that the history says has crossed since `merge` is asked about or told of.
+pub spec fn tells_of_each(
+  state: State,
+  merge: Stamp,
+  givers: Account,
+  receivers: Account,
+  asked: [Open],
+  told: [Open],
+) -> Bool {
+  every key: (IdentityId, Stamp) {
+    if history.crossing(state, key, givers, receivers, merge) is some(moved) {
+      is_asked(asked, moved) or is_told(told, moved)
+    }
+  }
+}
+
+spec fn is_asked(opened: [Open], moved: MovedMembership) -> Bool {
+  any it in opened {
+    it.decision.question is :membership(asked)
+      and asked.held_by == moved.moved_to
+      and asked.group == moved.group
+  }
+}
+
+spec fn is_told(opened: [Open], moved: MovedMembership) -> Bool {
+  any it in opened {
+    it.decision.question is :moved_membership(told) and told == moved
+  }
+}
+
 fn open(
   edit state: State,
   edit tx: Tx,
@@ -263,19 +327,22 @@ pub fn answer_as_staff(edit state: State, edit tx: Tx, id: Stamp, answer: Answer
     }
   }
 
-  // Accepting moves the one that was asked about, and declining is always possible.
+  // Accepting moves the one that was asked about, and declining is always possible. Either answer
+  // closes a notice, and changes no grant.
   claim if (old state).decisions.row(id)?.question is some(:membership(asked)) {
     match answer {
       :accept => if succeeds { was_moved(asked, old state, state) }
       :decline => succeeds and state.has_same_holdings(old state)
     }
+  } else if (old state).decisions.row(id)?.question is some(:moved_membership(_)) {
+    succeeds and state.has_same_holdings(old state) and state.decisions.row(id) is none
   } else {
     fails and identical(state, old state)
   }
 
   decision = error.found(state.decisions.get(id))
-  :membership(question) = decision.question else fail error.not_found()
-  if answer is :accept {
+  if decision.question is :setting(_) { fail error.not_found() }
+  if answer is :accept and decision.question is :membership(question) {
     role = role_to_move(state, id, decision.merge, question) else fail error.conflict(
       "Things have changed, so this can only be declined.",
       code: "out_of_date",
@@ -335,7 +402,8 @@ pub fn add_missing_roles(edit state: State) {
   }
 }
 
-// Staff are only asked about personal memberships, and a group that gets an owner has none left.
+// Staff are only asked to move personal memberships, and a group that gets an owner has none left.
+// Their notices stay.
 pub fn decline_all_about(edit state: State, edit tx: Tx, group: Name) {
   claim identical(state, State { ..old state, decisions: state.decisions, history: state.history })
   claim state.keeps_history_of(old state)
@@ -421,5 +489,6 @@ fn close(edit state: State, edit tx: Tx, it: Open, answer: Answer) {
     affected.push(moved.move_to)
   }
 
+  if it.decision.question is :moved_membership(told) { affected.push_unique(told.moved_from) }
   history.record_for_all(edit state, edit tx, affected, :decided(decided))
 }

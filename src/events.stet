@@ -30,6 +30,22 @@ pub data MembershipChange {
 
 pub MembershipChange is Json { writes_null = true }
 
+// The grant that an entry of `identity`'s says a move or settling took from it, if it does.
+pub fn What.as_move(self, identity: IdentityId) -> MovedMembership? {
+  :membership_changed(change) = self else return none
+  MovedMembership {
+    group: change.group,
+    role: try change.was,
+    moved_from: identity,
+    moved_to: try try change.moved_to,
+  }
+}
+
+// Whether it's the answer to a notice, which customers aren't sent.
+pub fn What.is_for_staff(self) -> Bool {
+  self is :decided(decided) and decided.question is :moved_membership(_)
+}
+
 // `was` and `now` are the whole account's values.
 pub data SettingChange { name: Name, was: Value?, now: Value? }
 pub SettingChange is Json { writes_null = true }

@@ -2,7 +2,7 @@
 import server/saved_state { Tx }
 import server/store { Page }
 import ./accounts { Account }
-import ./events { Event, What }
+import ./events { Event, MovedMembership, What }
 import ./pages
 import ./state { customer_role, State }
 import ./values { IdentityId, PageSize, Stamp }
@@ -65,10 +65,71 @@ fn next_after(state: State, identity: IdentityId, stamp: Stamp) -> Event? {
   state.history.all().under(identity).after((identity, stamp)).limit(1).values().first()
 }
 
+// The grants that a move or settling has taken from one account to the other since `stamp`.
+pub fn moves_between(
+  state: State,
+  givers: Account,
+  receivers: Account,
+  stamp: Stamp,
+) -> List<MovedMembership> {
+  claim every key: (IdentityId, Stamp) {
+    if crossing(state, key, givers, receivers, stamp) is some(moved) { result.has(moved) }
+  }
+
+  claim every moved in result { receivers.identities.has(moved.moved_to) }
+
+  var found = List<MovedMembership>()
+  for done, identity in givers.identities {
+    invariant every moved in found { receivers.identities.has(moved.moved_to) }
+    invariant every key: (IdentityId, Stamp) {
+      if crossing(state, key, givers, receivers, stamp) is some(moved)
+          and (any i in 0..done { givers.identities[i] == key.0 }) {
+        found.has(moved)
+      }
+    }
+
+    rows = state.history.all_with_key(it => it.moved_from, identity).to_list()
+    prove every key: (IdentityId, Stamp) {
+      if key.0 == identity and crossing(state, key, givers, receivers, stamp) is not none {
+        any j in 0..rows.size { rows[j].0 == key }
+      }
+    }
+
+    spec earlier = found
+    for at, ((_, id), event) in rows {
+      invariant every moved in found { receivers.identities.has(moved.moved_to) }
+      invariant every moved in earlier { found.has(moved) }
+      invariant every j in 0..at {
+        if crossing(state, rows[j].0, givers, receivers, stamp) is some(moved) { found.has(moved) }
+      }
+
+      if id <= stamp { continue }
+      if event.what.as_move(identity) is some(moved) and receivers.identities.has(moved.moved_to) {
+        found.push(moved)
+      }
+    }
+  }
+
+  found
+}
+
+// The grant that the entry at `key` says went from one account to the other since `stamp`.
+pub spec fn crossing(
+  state: State,
+  key: (IdentityId, Stamp),
+  givers: Account,
+  receivers: Account,
+  stamp: Stamp,
+) -> MovedMembership? {
+  moved = try (try state.history.row(key)).what.as_move(key.0)
+  crossed = givers.identities.has(key.0) and receivers.identities.has(moved.moved_to)
+  if crossed and key.1 > stamp { moved } else { none }
+}
+
 pub data Entry { id: Stamp, identity: IdentityId, event: Event }
 
 // What happened to an identity before it was reclaimed is about its earlier holder, so only staff
-// see that.
+// see that. Nor do customers see the answers to staff's notices.
 pub type Reader = customer | staff
 
 // Returns the newest entries that are older than `cursor`.
@@ -91,10 +152,15 @@ pub fn page(
       .after(hidden_until.map(id => (identity, id)))
       .before(cursor.map(id => (identity, id)))
 
-    for ((_, id), event) in rows.reversed().limit(limit + 1).to_list() {
+    var taken = 0
+    for row in rows.reversed() {
       invariant every entry in entries { may_read(state, account, reader, entry) }
 
-      entries.push(Entry { id, identity, event })
+      event = row.value()
+      if reader is :customer and event.what.is_for_staff() { continue }
+      entries.push(Entry { id: row.key().1, identity, event })
+      taken += 1
+      if taken > limit { break }
     }
   }
 
@@ -103,10 +169,11 @@ pub fn page(
   pages.first_of(entries, limit, entry => entry.id)
 }
 
-// Whether the entry is stored under one of the account's identities, and isn't an earlier holder's.
+// Whether the entry is stored under one of the account's identities, and is one that `reader` sees.
 spec fn may_read(state: State, account: Account, reader: Reader, entry: Entry) -> Bool {
   account.identities.has(entry.identity)
     and identical(state.history.row((entry.identity, entry.id)), some(entry.event))
+    and (reader is :staff or not entry.event.what.is_for_staff())
     and (reader is :staff
       or not (state.identities.row(entry.identity)?.reclaimed is some(at) and entry.id <= at))
 }

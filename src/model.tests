@@ -149,7 +149,7 @@ fn Model.moves_after(self, edge: Edge) -> Set<(Key, Role, Who, Who)> {
   moves
 }
 
-// What staff are to be told once `edge` is undone, oldest first.
+// What staff are to be told once `edge` is undone.
 fn Model.crossings(self, edge: Edge) -> List<Transfer> {
   (a, b, asked) = (@account(edge.a), @account(edge.b), @moves_after(edge))
   @transfers.filter(it => {

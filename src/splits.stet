@@ -40,6 +40,14 @@ pub fn split(edit state: State, edit tx: Tx, merge: Stamp) -> Outcome {
     }
   }
 
+  // Staff hear of each grant that has crossed between the sides, in either direction.
+  claim if succeeds and (old state).links.row(merge) is some(undone) {
+    a = accounts.of_identity(state, undone.first.identity)
+    b = accounts.of_identity(state, undone.second.identity)
+    decisions.tells_of_each(state, merge, a, b, result.opened, result.opened)
+      and decisions.tells_of_each(state, merge, b, a, result.opened, result.opened)
+  }
+
   link = error.found(state.links.get(merge))
   merged = settings.of_account(state, accounts.of_identity(state, link.first.identity))
   unlink(edit state, edit tx, merge, link, :mistake)
@@ -53,6 +61,8 @@ pub fn split(edit state: State, edit tx: Tx, merge: Stamp) -> Outcome {
   opened += decisions.ask_about_memberships(edit state, edit tx, merge, first, second_end)
   opened += decisions.ask_about_settings(edit state, edit tx, merge, merged, second_end)
   opened += decisions.ask_about_memberships(edit state, edit tx, merge, second, first_end)
+  opened += decisions.tell_of_moves(edit state, edit tx, merge, first, second, opened)
+  opened += decisions.tell_of_moves(edit state, edit tx, merge, second, first, opened)
   Outcome { parts: [first, second], opened }
 }
 

@@ -154,6 +154,14 @@ DecisionIndexes is store.Indexes<Stamp, Decision> {
   }
 }
 
+pub data HistoryIndexes { moved_from: store.Index<IdentityId> }
+
+HistoryIndexes is store.Indexes<(IdentityId, Stamp), Event> {
+  fn add_keys(edit self, key: (IdentityId, Stamp), event: Event) {
+    if event.what.as_move(key.0) is not none { @moved_from.add(key.0) }
+  }
+}
+
 // Whether to propose the second of two identities to the first, whatever their addresses are.
 pub type Standing = kept_apart | separated_by_reclaim
 
@@ -200,7 +208,7 @@ pub data State {
   settings: store.Table<(IdentityId, Name), Setting> = store.Table(),
   decisions: store.Table<Stamp, Decision, store.InMemory, DecisionIndexes> = store.Table(),
   pairs: store.Table<(IdentityId, IdentityId), Standing> = store.Table(),
-  history: store.Table<(IdentityId, Stamp), Event> = store.Table(),
+  history: store.Table<(IdentityId, Stamp), Event, store.InMemory, HistoryIndexes> = store.Table(),
   backlogs: store.Table<Stamp, Backlog, store.InMemory, BacklogIndexes> = store.Table(),
 }
 

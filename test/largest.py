@@ -59,6 +59,18 @@ def test_most_clashes():
     assert (me(10), me(15)) == originals
 
 
+def test_most_notices():
+    """Every grant of one of those accounts is moved to the other, which already has a higher role."""
+    merged = merge(10, 15)
+    ids = [sign_in(10 + i)["identity"] for i in range(IDENTITIES)]
+    moves = [(ids[who], name(who, i), ids[who + 5]) for who in range(5) for i in range(MEMBERSHIPS)]
+    route = "POST /identities/{}/memberships/{}/move"
+    for_each(lambda move: call(STAFF, route, move[0], move[1], body={"to": move[2]}), moves)
+
+    told = [item["question"] for item in call(STAFF, "POST /merges/{}/split", merged["id"])["decisions"]]
+    assert sorted((it["moved_from"], it["group"], it["moved_to"]) for it in told) == sorted(moves)
+
+
 def test_most_decisions():
     """Nine identities join an employer's, and then everything is set and granted while merged."""
     merges = [merge(0, who)["id"] for who in range(1, IDENTITIES)]
@@ -140,6 +152,7 @@ def test_rate_limit():
 server = start()
 try:
     test_most_clashes()
+    test_most_notices()
     test_most_decisions()
     test_large_group()
     test_rate_limit()

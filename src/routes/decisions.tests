@@ -248,7 +248,7 @@ test "a split asks about a moved grant as if the move had first granted it" {
   })
 }
 
-test "but not if it went to a work identity, or raised a role from before the merge" {
+test "but only tells staff if it went to a work identity, or raised a role from before the merge" {
   is_at_work = each(false, true)
   with_server(() => {
     (home, to) = (at_home("ann"), if is_at_work { at_work("bo") } else { at_home("bo") })
@@ -257,7 +257,8 @@ test "but not if it went to a work identity, or raised a role from before the me
     merge = home.merge(to)
     expect try_move(home, "chess", to).status() == 204
 
-    expect staff().post("/merges/{merge}/split", "").int_at("decisions.size") == 0
+    expect staff().post("/merges/{merge}/split", "").int_at("decisions.size") == 1
+    _ = expect_notice(home, to)
     expect members("chess") == [to.identity] and members("chess", "role") == ["admin"]
   })
 }
