@@ -85,3 +85,32 @@ test "a removal that a merge kept goes on hiding both sides' values when a third
     expect at_home("ann").client.get("/me").json_at("settings") == "\{}"
   })
 }
+
+// Leaves `spare` with a removal of `phone` that has nothing to do with anyone else.
+fn remove_elsewhere() {
+  at_home("x").set("phone", "x's")
+  merge = at_home("spare").merge(at_home("x"))
+  expect at_home("spare").client.delete("/me/settings/phone").status() == 204
+  _ = at_home("spare").split(merge)
+}
+
+test "a stranger's removal ends with the split, whatever has been linked since" {
+  (spare_was_first, spare_is_caller) = (each(true, false), each(false, true))
+  with_server(() => {
+    if spare_was_first { remove_elsewhere() }
+    (home, bo) = (at_home("home"), at_home("bo"))
+    home.set("phone", "555")
+    mistake = home.merge(bo)
+    expect bo.client.delete("/me/settings/phone").status() == 204
+    if not spare_was_first { remove_elsewhere() }
+
+    (caller, other) = if spare_is_caller { ("spare", "home") } else { ("home", "spare") }
+    _ = at_home(caller).merge(at_home(other))
+    expect home.client.get("/me").json_at("settings") == "\{}"
+
+    expect staff().post("/merges/{mistake}/split", "").int_at("decisions.size") == 1
+    asked = home.client.get("/me/decisions")
+    expect home.value_of("phone") == "555" and asked.json_at("items.0.question.offered") == "null"
+    expect asked.text_at("items.0.question.offered_from") == bo.identity
+  })
+}
