@@ -47,7 +47,7 @@ type Step =
   | remove_owner(Key)
 
 data Edge { id: Stamp, a: Who, b: Who, time: Int }
-data Write { value: Text?, time: Int, is_copy: Bool = false, was_removed: Bool = false }
+data Write { value: Text?, time: Int, is_copy: Bool = false }
 data Grant { role: Role, since: Int }
 
 // A question for staff: should this membership move, now that `undone` is?
@@ -107,6 +107,24 @@ fn Model.account(self, who: Who) -> List<Who> {
   }
 
   found.sorted()
+}
+
+// The identities whose removals hide the value that's stored under `holder`. Each was made after
+// that value, in an account that had it, and that hasn't come apart between the two since.
+fn Model.removers(self, holder: Who, key: Key) -> List<Who> {
+  written = @writes.get((holder, key))?.time else return []
+  everyone.filter(who => {
+    removal = @writes.get((who, key)) else return false
+    then = Model { edges: @edges.filter(edge => edge.time < removal.time) }
+    removal.value is none and removal.time > written and then.account(who).has(holder)
+  })
+}
+
+// The values that the account has, and that no removal hides.
+fn Model.live_values(self, who: Who, key: Key) -> List<Text> {
+  @account(who)
+    .filter(peer => @removers(peer, key).is_empty())
+    .filter_map(peer => @writes.get((peer, key))?.value)
 }
 
 fn Model.role(self, who: Who, key: Key) -> Role? {
@@ -310,10 +328,6 @@ fn World.add_write(edit self, who: Who, key: Key, was: Text?, write: Write) {
   }
 
   @model.writes[(who, key)] = write
-  if write.value is not none { return }
-  for peer in @model.account(who) {
-    if edit @model.writes.get((peer, key)) is some(held) { held.was_removed = true }
-  }
 }
 
 fn World.grant(edit self, who: Who, key: Key, role: Role?) {
@@ -489,6 +503,18 @@ fn World.expect_round_trip(self, a: Who, b: Who, choice: Side?) {
 fn World.expect_nothing_lost(self, before: World, edge: Edge, who: Who, outcome: Outcome) {
   part = @model.account(who).map(peer => copy @ids[peer])
   for key in Key.all {
+    // If a setting comes back, they're asked about a removal that hid it, whatever came after that.
+    if before.value(who, key) is none and @candidate(who, key) is some(back) {
+      removers = before.model.removers(@number_of(back.identity), key)
+      expect outcome.opened.any(open => {
+        part.has(open.decision.identity)
+          and open.decision.question is :setting(asked)
+          and asked.name == key.name
+          and asked.offered is none
+          and removers.has(@number_of(asked.offered_from))
+      })
+    }
+
     writes = before.model.account(who).filter_map(peer => before.model.writes.get((peer, key)))
     latest = writes.max_by(write => write.time) else continue
     was = before.value(who, key)
@@ -739,8 +765,9 @@ fn World.expect_model(self) {
       value = @value(who, key)
       expect writes.any(write => write.value == value) or (writes.is_empty() and value is none)
 
-      // A setting is only missing if each of its values was in an account that removed it.
-      expect value is not none or writes.all(write => write.was_removed)
+      // A setting is missing just if each of its values was in an account that removed it.
+      live = @model.live_values(who, key)
+      expect if value is some(shown) { live.has(shown) } else { live.is_empty() }
 
       // A change that was made for all of these identities stands, whoever has left since.
       if writes.max_by(write => write.time) is some(latest)
@@ -877,6 +904,22 @@ test "and one in which accounts that have removed a setting are merged and split
         1..=5 => :merge(a, b, none)
         else => :split(u8(a))
       }
+    })
+  )
+}
+
+test "and one in which two accounts each remove it, and then merge and come apart" (seed: u16) {
+  var rng = random.new(seed), people = copy everyone
+  rng.shuffle(edit people)
+  var steps = everyone.map(who => Step.set(who, :a, Word.all[rng.below(3)]))
+  for (owner, remover) in [(people[0], people[1]), (people[2], people[3])] {
+    steps += [:merge(owner, remover, none), :set(remover, :a, none)]
+  }
+
+  steps += List.filled_by(3, _ => Step.merge(rng.below(5), rng.below(5), none))
+  run(
+    steps + List.filled_by(4, _ => {
+      if rng.below(4) == 0 { Step.reclaim(rng.below(5)) } else { Step.split(u8(rng.below(5))) }
     })
   )
 }

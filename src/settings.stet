@@ -239,13 +239,12 @@ spec fn is_out_of_use(state: State, account: Account, name: Name, held: Held) ->
   held.setting.value is none or any removal: Held { hides(state, account, name, removal, held) }
 }
 
-// Whether `removal` is one of the account's, and its account had `held` when it was made or last
-// kept.
+// Whether `removal` is one of the account's, and its account had `held` when it was made.
 spec fn hides(state: State, account: Account, name: Name, removal: Held, held: Held) -> Bool {
   is_held(state, account, name, removal)
     and removal.setting.value is none
-    and since(held) < since(removal)
-    and account.were_joined(removal.identity, held.identity, since(removal))
+    and since(held) < removal.setting.stamp
+    and account.were_joined(removal.identity, held.identity, removal.setting.stamp)
 }
 
 spec fn since(held: Held) -> Stamp { held.kept_by else held.setting.stamp }
