@@ -30,6 +30,8 @@
     room, but none is lost.
 11. A split tells staff of each grant that crossed between its sides, and accepting a decision gives
     only the role that it shows.
+12. A removal never hides a value that its account didn't have when it was made, whatever merges
+    follow.
 
 ## Other rules
 
@@ -85,7 +87,6 @@ Merging
   were merged away still lead to it, and come back in a split.
 - A setting that clashes with no choice given keeps the caller's value. A choice about one that
   doesn't clash is refused. A removed setting doesn't clash, and gives way to the other's value.
-- A removal hides only the values that its account had when it was made, or last kept by a merge.
 - Where both are in a group, both grants stay and the higher role counts.
 
 Splitting
@@ -93,8 +94,10 @@ Splitting
 - Each side keeps its own identities' history, including the clashes of the merge that was undone.
 - A setting that was changed while merged stays with the identity that the customer was signed in
   with, even an employer's. The other side goes back to its own value, and is asked about it.
-- Nobody is asked about a change that a later merge or change has set aside, even if that later
-  merge is undone too. It leaves with its identity.
+- If a side gets back a setting that the account had removed, it's asked about the latest removal that
+  hid its value.
+- Otherwise, nobody is asked about a change that a later merge or change has set aside, even if that
+  later merge is undone too. It leaves with its identity.
 - A side is also asked about a setting if the value that a later merge kept has left, and its
   identities' remaining values differ.
 - A side's decisions are held by its identity that made the merge, and stay with that one if the

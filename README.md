@@ -142,17 +142,15 @@ several rules share come after the list.
    - An account's settings are exactly those stored under its identities, less what a reclaim
      withholds. The value in use is the one most recently written, or kept by a merge, that no
      removal hides. A setting is missing only if all its values are hidden.
-   - A removal dates from when it was made, or last kept by a merge. It hides exactly the values that
-     were last written or kept before then, and only those of identities already joined to it by
-     merges that still stand.
    - If the value in use was written since the merge that a split or a reclaim undoes, each side that
-     loses it is offered it, except a reclaimed identity. A change that's no longer in use isn't
-     offered.
+     loses it is offered it, except a reclaimed identity. A side that gets back a setting which was
+     missing is offered its removal. A change that's no longer in use isn't offered.
    - New questions about settings go only to the identities that made that merge. A merge or a split
      leaves each open decision as it was.
    - Only tested: that setting a value, removing one or accepting an offer takes effect; the questions
-     about memberships and reopened clashes; whom a membership may move to; who inherits a reclaimed
-     identity's decisions; and that an answer closes no other decision.
+     about memberships and reopened clashes; which of several removals an offer names; whom a
+     membership may move to; who inherits a reclaimed identity's decisions; and that an answer closes
+     no other decision.
 5. **Everything has a source.**
    - Each grant and value in an account's view is a stored one, and names the identity that it's
      stored under. The view leaves out no grant, and no value of a setting that the account has.
@@ -206,6 +204,9 @@ several rules share come after the list.
       role, and no other grant changes.
     - Only tested: that there's one notice for each time and no others, that a new question shows its
       grant's role, the role that an older one is given, and that accepting succeeds when it should.
+12. **A removal hides only what its account had.** It hides exactly the values that were last written,
+    or kept by a merge, before it was made, and whose identities were joined to it then by merges that
+    still stand.
 
 The proofs stop at these points:
 

@@ -105,11 +105,12 @@ fn ask_next(edit state: State, edit tx: Tx, key: Stamp, backlog: Backlog) {
   for (_, other) in reverse later.sorted_by(((id, _)) => id) { after = rewound(after, other) }
 
   before = rewound(copy after, backlog)
-  merged = settings.of_account(before, accounts.of_identity(before, backlog.identity))
+  whole = accounts.of_identity(before, backlog.identity)
+  merged = settings.of_account(before, whole)
 
   (merge, link) = backlog.undone[backlog.asked]
   end = link.across_from(backlog.identity)
-  for open in decisions.ask_about_settings(edit after, edit tx, merge, merged, end) {
+  for open in decisions.ask_about_settings(edit after, edit tx, merge, whole, merged, end) {
     state.decisions.insert(open.id, open.decision)
   }
 

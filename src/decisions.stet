@@ -17,11 +17,12 @@ import ./values { IdentityId, Name, PageSize, Role, Stamp }
 pub data Open { id: Stamp, decision: Decision }
 
 // Asks `end`, which made `merge`, about each setting that its side loses now that it's undone,
-// unless that only puts back what it had. `merged` is the settings that the whole account had.
+// unless that only puts back what it had. `merged` is the settings that the `whole` account had.
 pub fn ask_about_settings(
   edit state: State,
   edit tx: Tx,
   merge: Stamp,
+  whole: Account,
   merged: Map<Name, Resolved>,
   end: IdentityId,
 ) -> List<Open> {
@@ -48,7 +49,7 @@ pub fn ask_about_settings(
       name,
       why,
       offered: was.value(),
-      offered_from: was.in_use.identity,
+      offered_from: was.source(whole, own.get(name)),
     }
 
     opened.push(open(edit state, edit tx, end, merge, :setting(question)))
@@ -93,7 +94,7 @@ pub spec fn asks_only_who_merged(before: State, after: State) -> Bool {
 }
 
 // Whether `end`, whose account now has `own`, is offered each value that was written since the
-// merge and that it no longer has.
+// merge and that it no longer has, and the removal of each setting that it has back.
 pub spec fn offers_what_is_lost(
   state: State,
   end: IdentityId,
@@ -107,7 +108,8 @@ pub spec fn offers_what_is_lost(
 }
 
 spec fn is_lost(merge: Stamp, was: Resolved, own: Resolved?) -> Bool {
-  was.in_use.setting.stamp > merge and own?.in_use.setting.value != was.in_use.setting.value
+  (was.in_use.setting.stamp > merge or was.in_use.setting.value is none)
+    and own?.in_use.setting.value != was.in_use.setting.value
 }
 
 spec fn offers(state: State, end: IdentityId, name: Name, was: Resolved) -> Bool {
@@ -117,13 +119,15 @@ spec fn offers(state: State, end: IdentityId, name: Name, was: Resolved) -> Bool
       and decision.question is :setting(asked)
       and asked.name == name
       and asked.offered == was.in_use.setting.value
-      and asked.offered_from == was.in_use.identity
+      and settings.is_source(was, asked.offered_from)
   }
 }
 
 fn reason_to_ask(merge: Stamp, was: Resolved, own: Resolved?, part: Account) -> Why? {
   if own?.value() == was.value() { return none }
-  if was.in_use.setting.stamp > merge { return :changed_while_merged }
+
+  // A removal can only have reached across the merge if it was made since.
+  if was.in_use.setting.stamp > merge or was.value() is none { return :changed_while_merged }
 
   // A later merge still stands, but the value that it kept has left, and those that remain differ.
   left = try own

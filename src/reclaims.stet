@@ -2,7 +2,7 @@
 // stranger to the customer.
 import error
 import server/saved_state { Tx }
-import ./accounts
+import ./accounts { Account }
 import ./backlogs
 import ./decisions
 import ./events { Reclaimed }
@@ -48,7 +48,8 @@ pub fn reclaim(edit state: State, edit tx: Tx, id: IdentityId, employer: Label) 
   claim decisions.asks_only_who_merged(old state, state)
 
   identity = claimed(state, tx, id, employer)
-  merged = settings.of_account(state, accounts.of_identity(state, id))
+  whole = accounts.of_identity(state, id)
+  merged = settings.of_account(state, whole)
   links = undo_merges(edit state, edit tx, id)
   spec unlinked = state
   end_sessions(edit state, id)
@@ -58,7 +59,7 @@ pub fn reclaim(edit state: State, edit tx: Tx, id: IdentityId, employer: Label) 
   proposals.forget(edit state, id)
   proposals.after_reclaim(edit state, neighbors)
 
-  outcome = ask_the_others(edit state, edit tx, id, links, merged)
+  outcome = ask_the_others(edit state, edit tx, id, links, whole, merged)
   mark_reclaimed(edit state, edit tx, id, identity, employer)
   proof links_stay_recorded(old state, unlinked, state)
   outcome
@@ -156,12 +157,14 @@ fn end_sessions(edit state: State, id: IdentityId) {
   }
 }
 
-// `links` are the merges that were undone, and `merged` is the settings that the whole account had.
+// `links` are the merges that were undone, and `merged` is the settings that the `whole` account
+// had.
 fn ask_the_others(
   edit state: State,
   edit tx: Tx,
   id: IdentityId,
   links: [(Stamp, Link)],
+  whole: Account,
   merged: Map<Name, Resolved>,
 ) -> Outcome {
   claim identical(state, State { ..old state, decisions: state.decisions })
@@ -175,7 +178,14 @@ fn ask_the_others(
   var outcome = Outcome { parts: [accounts.of_identity(state, id)] }
   for (merge, link) in links {
     neighbor = link.across_from(id)
-    outcome.opened += decisions.ask_about_settings(edit state, edit tx, merge, merged, neighbor)
+    outcome.opened += decisions.ask_about_settings(
+      edit state,
+      edit tx,
+      merge,
+      whole,
+      merged,
+      neighbor,
+    )
     outcome.parts.push(accounts.of_identity(state, neighbor))
   }
 

@@ -22,6 +22,31 @@ pub data Resolved { in_use: Held, set_aside: List<Held> = [] }
 
 pub fn Resolved.value(self) -> Value? { @in_use.setting.value }
 
+// Whose value or removal it is that overrides `own`, which is what part of the account has once
+// it's split off. The account may also have removals that never reached that part.
+pub fn Resolved.source(self, account: Account, own: Resolved?) -> IdentityId {
+  claim is_source(self, result)
+
+  if @value() is none and own is some(back) {
+    removals = (@set_aside + [@in_use]).filter(held => {
+      held.setting.value is none
+        and account.joined_to(held.identity, held.setting.stamp).has(back.in_use.identity)
+    })
+
+    if removals.max_by(held => held.setting.stamp) is some(latest) { return latest.identity }
+  }
+
+  @in_use.identity
+}
+
+// Whether `identity` has the value that's in use, or else one of the removals.
+pub spec fn is_source(resolved: Resolved, identity: IdentityId) -> Bool {
+  identity == resolved.in_use.identity
+    or (resolved.in_use.setting.value is none and any held in resolved.set_aside {
+      held.identity == identity and held.setting.value is none
+    })
+}
+
 // A copy's value and a removal's name came through other identities. So when an identity changes
 // hands, they stop counting, as its history does. That goes for every copy, since one that names
 // this very identity may be a copy of a copy. Whatever reads a stored setting has to ask this.
@@ -92,7 +117,7 @@ fn displaces(state: State, account: Account, name: Name, held: Held, other: Held
 }
 
 // Whether it's a removal, or a value that one hides. A removal only hides the values that its
-// account had when it was made or last kept, and not those that a later merge brought.
+// account had when it was made, whatever merges have followed.
 fn is_removed(state: State, account: Account, name: Name, held: Held) -> Bool {
   claim result == is_out_of_use(state, account, name, held)
 
@@ -115,9 +140,10 @@ fn has_removed(
 
   setting = state.settings.get((identity, name)) else return false
   if setting.value is not none or is_withheld(state, identity, setting) { return false }
-  own = Held { identity, setting, kept_by: keeper(account, identity, name, setting) }
-  removed = own.in_use_since()
-  removed > held.in_use_since() and account.joined_to(identity, removed).has(held.identity)
+  spec own = Held { identity, setting, kept_by: keeper(account, identity, name, setting) }
+  prove if account.identities.has(identity) { is_held(state, account, name, own) }
+  setting.stamp > held.in_use_since()
+    and account.joined_to(identity, setting.stamp).has(held.identity)
 }
 
 fn keeper(account: Account, identity: IdentityId, name: Name, setting: Setting) -> Stamp? {

@@ -49,7 +49,8 @@ pub fn split(edit state: State, edit tx: Tx, merge: Stamp) -> Outcome {
   }
 
   link = error.found(state.links.get(merge))
-  merged = settings.of_account(state, accounts.of_identity(state, link.first.identity))
+  whole = accounts.of_identity(state, link.first.identity)
+  merged = settings.of_account(state, whole)
   unlink(edit state, edit tx, merge, link, :mistake)
 
   (first_end, second_end) = (link.first.identity, link.second.identity)
@@ -57,9 +58,9 @@ pub fn split(edit state: State, edit tx: Tx, merge: Stamp) -> Outcome {
   second = accounts.of_identity(state, second_end)
   proposals.keep_apart(edit state, first, second)
 
-  var opened = decisions.ask_about_settings(edit state, edit tx, merge, merged, first_end)
+  var opened = decisions.ask_about_settings(edit state, edit tx, merge, whole, merged, first_end)
   opened += decisions.ask_about_memberships(edit state, edit tx, merge, first, second_end)
-  opened += decisions.ask_about_settings(edit state, edit tx, merge, merged, second_end)
+  opened += decisions.ask_about_settings(edit state, edit tx, merge, whole, merged, second_end)
   opened += decisions.ask_about_memberships(edit state, edit tx, merge, second, first_end)
   opened += decisions.tell_of_moves(edit state, edit tx, merge, first, second, opened)
   opened += decisions.tell_of_moves(edit state, edit tx, merge, second, first, opened)

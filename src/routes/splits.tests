@@ -71,7 +71,7 @@ test "a removal from before a merge doesn't hide the other side's value when a t
   })
 }
 
-test "a removal that a merge kept goes on hiding both sides' values when a third leaves" {
+test "nor does one that the merge kept, when both sides had removed it" {
   with_server(() => {
     merges = ["ann", "bo"].map(name => {
       at_home(name).set("theme", name)
@@ -82,7 +82,9 @@ test "a removal that a merge kept goes on hiding both sides' values when a third
 
     _ = at_home("ann").merge(at_home("bo"))
     _ = at_home("ann").split(merges[0])
-    expect at_home("ann").client.get("/me").json_at("settings") == "\{}"
+    asked = at_home("ann").client.get("/me/decisions")
+    expect at_home("ann").value_of("theme") == "ann" and asked.int_at("items.size") == 1
+    expect asked.text_at("items.0.question.offered_from") == at_work("ann").identity
   })
 }
 
