@@ -74,3 +74,34 @@ test "a next holder is proposed an identity with their address, as anyone would 
     expect not proposed.contains("secret")
   })
 }
+
+test "two accounts that a reclaim separates are both proposed, whatever had kept them apart" {
+  was_dismissed = each(false, true)
+  with_server(() => {
+    addresses: List<Text> = if was_dismissed { ["ann@mail.test"] } else { ["ann@social.test"] }
+    (home, social) = (at_home("ann"), sign_in("social", "ann", none, addresses))
+    dismissal = "/me/proposals/{social.identity}"
+    _ = home.merge(at_home("old"))
+    if was_dismissed {
+      expect home.client.delete(dismissal).status() == 204
+    } else {
+      _ = home.split(at_home("ann").merge(social))
+    }
+
+    for other in [at_home("ann"), sign_in("social", "ann", none, addresses)] {
+      _ = at_work("ann").merge(other)
+    }
+
+    _ = reclaim(at_work("ann"))
+    for (person, other) in [(home, social), (social, home)] {
+      proposed = person.client.get("/me/proposals")
+      expect proposed.int_at("items.size") == 1
+        and proposed.text_at("items.0.identity") == other.identity
+      expect proposed.text_at("items.0.reason") == "separated_by_reclaim"
+    }
+
+    socials = social.client.get("/me/proposals").body
+    expect home.client.delete(dismissal).status() == 204
+    expect home.proposal_count() == 0 and social.client.get("/me/proposals").body == socials
+  })
+}
