@@ -17,7 +17,7 @@ import ./groups { Moved, Plan, Revoked }
 import ./history { Reader }
 import ./memberships
 import ./merges
-import ./proposals
+import ./proposals { Reason }
 import ./reclaims
 import ./routes/views { AccountView }
 import ./settings
@@ -39,6 +39,7 @@ type Step =
   | merge(Who, Who, Side?)
   | split(u8)
   | reclaim(Who)
+  | dismiss(Who, Who)
   | accept_all(Who)
   | decline_oldest(Who)
   | answer_as_staff(u8, Answer)
@@ -656,6 +657,28 @@ fn World.reclaim(edit self, who: Who, employer: Label) {
     if edge.a == who { @expect_nothing_lost(before, edge, edge.b, outcome) }
     if edge.b == who { @expect_nothing_lost(before, edge, edge.a, outcome) }
   }
+
+  // Each account that it leaves is proposed each of the others, whatever has happened before.
+  neighbors = everyone.filter(
+    other => before.model.edges.any(edge => [(who, other), (other, who)].has((edge.a, edge.b)))
+  )
+  for a in neighbors {
+    for b in neighbors { expect a == b or @proposed(a, b) == :separated_by_reclaim }
+  }
+}
+
+// Why `other` is proposed to the account that `who` is in, if it is.
+fn World.proposed(self, who: Who, other: Who) -> Reason? {
+  listed = proposals.page(@state, accounts.of_identity(@state, @ids[who]), none, 9).items
+  listed.first_where(it => it.identity == @ids[other])?.reason
+}
+
+// A dismissal ends that proposal, and leaves the reverse one as it was.
+fn World.dismiss(edit self, who: Who, other: Who) {
+  if @proposed(who, other) is none { return }
+  reverse_one = @proposed(other, who)
+  proposals.dismiss(edit @state, accounts.of_identity(@state, @ids[who]), @ids[other])
+  expect @proposed(who, other) is none and @proposed(other, who) == reverse_one
 }
 
 // Reclaims that have no room, one after another, end as they would have if they'd had some.
@@ -807,6 +830,7 @@ fn run(steps: [Step]) -> ignorable World {
       }
       :split(n) => if not world.model.edges.is_empty() { world.split(n % world.model.edges.size) }
       :reclaim(who) => if employer_of(who) is some(employer) { world.reclaim(who, employer.name) }
+      :dismiss(who, other) => world.dismiss(who, other)
       :accept_all(who) => for offer in world.model.offers_to(who) {
         world.answer_offer(who, offer, :accept)
       }
@@ -996,6 +1020,21 @@ test "and one in which grants are moved and settled in a large account that then
       }
     })
   )
+}
+
+test "and one in which accounts dismiss each other between merges, splits and reclaims" (
+  seed: u16,
+) {
+  var rng = random.new(seed)
+  run(List.filled_by(50, _ => {
+    (a, b) = (rng.below(5), rng.below(5))
+    match rng.below(10) {
+      0..=2 => Step.dismiss(a, b)
+      3..=7 => :merge(a, b, none)
+      8 => :split(u8(a))
+      else => :reclaim(2 * (a % 3))
+    }
+  }))
 }
 
 type Fate = unchanged | raised | revoked | granted_again
