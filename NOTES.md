@@ -43,8 +43,8 @@ Signing in
 Proposals
 - Identities that share an address, ignoring ASCII case, are proposed to each other. A proposal
   shows only the other's id and issuer, and that address. A merge doesn't need one.
-- An identity isn't proposed again once it's dismissed, or split off as a mistake. A reclaimed
-  identity starts afresh, and may be proposed any of them.
+- An identity isn't proposed again once it's dismissed, or split off as a mistake, unless a reclaim
+  later parts the two accounts. A reclaimed identity starts afresh, and may be proposed any of them.
 - A next holder is proposed the earlier holder's other identities if they still have the work address.
 
 Memberships
@@ -121,7 +121,8 @@ Splitting
 Reclaiming
 - Staff reclaim on an employer's behalf. The identity's sessions end and its addresses are cleared.
 - Every merge that it proved is undone. So two personal accounts that were joined only through it
-  come apart too, and are proposed to each other again.
+  come apart too. Each is proposed the other, even after an earlier dismissal or mistaken merge between
+  them, and either can dismiss it again.
 - It can still sign in, to an account of its own, which is asked nothing. Only staff can see its
   history from before the reclaim.
 - It keeps the values that were set through it, but none that an accepted decision copied to it, and

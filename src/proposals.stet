@@ -102,13 +102,20 @@ pub fn forget(edit state: State, reclaimed: IdentityId, limit: Size = system.no_
   }
 }
 
-// `neighbors` were joined only through a reclaimed identity, and may well be one person's.
+// `neighbors` were joined only through a reclaimed identity, and may well be one person's. That
+// overrules what any identity in their accounts had said against each other.
 pub fn after_reclaim(edit state: State, neighbors: [IdentityId]) {
   claim identical(state, State { ..old state, pairs: state.pairs })
 
   for a in neighbors {
+    account = accounts.of_identity(state, a)
     for b in neighbors {
-      if a != b { state.pairs.put((a, b), :separated_by_reclaim) }
+      if a == b { continue }
+      for own in account.identities {
+        if state.pairs.get((own, b)) == :kept_apart { state.pairs.remove((own, b)) }
+      }
+
+      state.pairs.put((a, b), :separated_by_reclaim)
     }
   }
 }
