@@ -65,7 +65,7 @@ over 10,000 moves.
 | | `PUT`, `DELETE /identities/:id/memberships/:group` | Grants a `{role}` of `viewer`, `member`, `admin` or `owner`, or revokes it |
 | | `POST /identities/:id/memberships/:group/move` | Moves that grant `{to}` another identity in the same account, which ends with the higher of its own role and the moved one |
 | | `POST /merges/:id/split` | Undoes a merge, and returns both accounts and every decision |
-| | `POST /identities/:id/reclaim` | Takes an identity back for its `{employer}`, and returns the same |
+| | `POST /identities/:id/reclaim` | Takes an identity back for its `{employer}`, and returns the same. It works even [when the store is full](#when-the-store-is-full) |
 | | `GET /decisions`, `POST /decisions/:id` | Lists and answers open decisions about memberships. A `membership` question asks whether to move a `role`, and a `moved_membership` is only a notice |
 | | `PUT /groups/:group/owner` | Makes `{employer}` the owner. With `settle: true`, it moves or revokes the group's personal grants. Returns `{moved, revoked}` |
 | | `POST /groups/:group/owner/preview` | Takes `{employer}`, and only says what settling would do |
@@ -103,6 +103,8 @@ These limits remain:
 - A reclaim has to be saved, so it fails on a disk that takes no writes.
 - Reclaims have the memory up to 80% to themselves, and can get 507 past that. With `200M`, it took
   about 6,000 small ones to use that up. Restarting with a lower limit can use it up too.
+- A very large one can also be stopped if other requests take its memory just as it's being saved.
+  Sending it again is safe.
 - A full store has little memory for reads, so the view of a very large account can get 503.
 
 ## What's proved, and what's only tested
@@ -202,7 +204,8 @@ several rules share come after the list.
       answer to one.
     - If accepting a question succeeds, the grant had the role that it shows, the receiver has that
       role, and no other grant changes.
-    - Only tested: that there's one notice for each time and no others, that a new question shows its
+    - Only tested: reading a move from an entry of the history, that there's one notice for each time
+      and no others, that nothing but an answer closes one, that a new question shows its
       grant's role, the role that an older one is given, and that accepting succeeds when it should.
 12. **A removal hides only what its account had.** It hides exactly the values that were last written,
     or kept by a merge, before it was made, and whose identities were joined to it then by merges that
