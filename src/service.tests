@@ -231,9 +231,6 @@ fn set_up_for_search(name: Str) -> Customer {
     expect try_move(source, "chess", to).status() == 204
   }
 
-  twin = sign_in("social", "{name}-twin", none, ["{name}-first@mail.test"])
-  expect first.client.delete("/me/proposals/{twin.identity}").status() == 204
-
   unused = at_home(name)
   _ = unused.client.post("/me/merges/preview", merge_body(at_home("{name}-new"), "\{}"))
   Customer { ..customer, people: [unused.client] + customer.people }
