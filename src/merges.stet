@@ -176,8 +176,13 @@ fn record_clashes(edit state: State, edit tx: Tx, ends: [IdentityId], settlement
   }
 
   spec halfway = state
-  for clash in settlement.memberships {
+  for done, clash in settlement.memberships {
     invariant state.keeps_history_of(halfway)
+    invariant every end in ends {
+      every i in 0..done {
+        history.was_recorded(old state, state, end, :membership_clash(settlement.memberships[i]))
+      }
+    }
 
     history.record_for_all(edit state, edit tx, ends, :membership_clash(clash))
   }
