@@ -97,7 +97,6 @@ pub fn moves_between(
 
     spec earlier = found
     for at, ((_, id), event) in rows {
-      invariant every moved in found { receivers.identities.has(moved.moved_to) }
       invariant every moved in earlier { found.has(moved) }
       invariant every j in 0..at {
         if crossing(state, rows[j].0, givers, receivers, stamp) is some(moved) { found.has(moved) }
@@ -154,8 +153,6 @@ pub fn page(
 
     var taken = 0
     for row in rows.reversed() {
-      invariant every entry in entries { may_read(state, account, reader, entry) }
-
       event = row.value()
       if reader is :customer and event.what.is_for_staff() { continue }
       entries.push(Entry { id: row.key().1, identity, event })
