@@ -3,7 +3,8 @@ import runtime
 import tasks
 import server/scenarios { becomes_true, kill, start }
 import ./scenes {
-  Person, at_home, at_work, front_end, give_role, reclaim, staff, try_grant, with_server,
+  Person, at_home, at_work, front_end, give_role, reclaim, staff, staff_split, try_grant,
+  with_server,
 }
 
 with scenarios
@@ -44,7 +45,7 @@ test "a reclaim in a full store ends access at once, and opens its decisions whe
   })
 }
 
-test "until then, nothing changes what they're worked out from, and nobody else has to wait" {
+test "while a reclaim's decisions wait for room, its account can't change, and others can" {
   with_server(() => {
     (spare, bo) = (at_home("spare"), at_home("bo"))
     earlier = at_home("ann").merge(spare)
@@ -65,7 +66,7 @@ test "until then, nothing changes what they're worked out from, and nobody else 
       home.try_merge(bo),
       bo.try_merge(home),
       home.split(merge),
-      staff().post("/merges/{merge}/split", ""),
+      staff_split(merge),
     ]
 
     for reply in refused { expect reply.status() == 507 }

@@ -10,8 +10,8 @@ import ./values { IdentityId, Stamp }
 
 pub const max_identities = 10
 
-// A split is never refused, so this is what keeps decisions from piling up until a reclaim has too
-// many to hand over in one change.
+// No quota refuses a split, though a full store can. So this is what keeps decisions from piling up
+// until a reclaim has too many to hand over in one change.
 const max_open_decisions = 1000
 
 // Two accounts that may be merged. `mine` is that of the session that's asking.

@@ -76,6 +76,10 @@ pub fn Person.set(self, name: Str, value: Str) {
   expect @client.put("/me/settings/{name}", body).status() == 204
 }
 
+pub fn Person.remove(self, name: Str) {
+  expect @client.delete("/me/settings/{name}").status() == 204
+}
+
 pub fn Person.value_of(self, name: Str) -> Text {
   @client.get("/me").text_at("settings.{name}.value")
 }
@@ -104,6 +108,12 @@ pub fn Person.answer(self, id: Str, given: Str) -> Reply {
 
 pub fn Person.accept_oldest(self) {
   expect @answer(@client.get("/me/decisions").text_at("items.0.id"), "accept").status() == 204
+}
+
+pub fn staff_split(merge: Str) -> Reply { staff().post("/merges/{merge}/split", "") }
+
+pub fn staff_answer(id: Str, given: Str) -> Reply {
+  staff().post("/decisions/{id}", json.object().put("answer", given).finish())
 }
 
 pub fn reclaim(person: Person) -> Reply {

@@ -4,8 +4,9 @@ import server/access_test { Customer }
 import server/request_search
 import server/scenarios { Reply }
 import ./scenes {
-  Person, at_home, at_work, front_end, conflict, give_role, history_of, listed, members, merge_body,
-  name_owner, other_staff, reclaim, settle, sign_in, staff, try_grant, try_move, with_server,
+  Person, at_home, at_work, conflict, front_end, give_role, history_of, listed, members, merge_body,
+  name_owner, other_staff, reclaim, settle, sign_in, staff, staff_answer, staff_split, try_grant,
+  try_move, with_server,
 }
 
 with scenarios
@@ -80,14 +81,14 @@ test "a personal grant or a move that races a new owner is either settled or ref
     (ann, bo, cy) = (at_home("ann"), at_home("bo"), at_home("cy"))
     merge = ann.merge(bo)
     give_role(ann, "wiki", "admin")
-    decision = staff().post("/merges/{merge}/split", "").text_at("decisions.0.id")
+    decision = staff_split(merge).text_at("decisions.0.id")
     (settled, (granted, moved)) = simulate(
       only: [],
       () => tasks.all(
         () => settle("wiki"),
         () => tasks.all(
           () => try_grant(cy, "wiki", "admin"),
-          () => staff().post("/decisions/{decision}", `{"answer":"accept"}`),
+          () => staff_answer(decision, "accept"),
         ),
       ),
     )
@@ -173,9 +174,7 @@ test "however a customer goes about it, a day's merges record a clash at most 30
       if merged.status() == 429 { break }
       recorded += merged.int_at("clashes.settings.size")
       merges.push(merged.text_at("id"))
-      for id in merges {
-        expect staff().post("/merges/{id}/split", "").status() == 200
-      }
+      for id in merges { expect staff_split(id).status() == 200 }
     }
 
     expect 10 <= recorded <= 30

@@ -2,7 +2,8 @@ import json
 import server/scenarios { kill, start }
 import ../scenes {
   Person, at_home, at_work, conflict, give_role, history_of, listed, members, merge_body,
-  name_owner, next_holder_of, reclaim, settle, staff, try_move, with_server,
+  name_owner, next_holder_of, reclaim, revoke, settle, staff, staff_answer, staff_split, try_move,
+  with_server,
 }
 
 with scenarios
@@ -14,7 +15,7 @@ test "a later change stays with its identity, and the other side is asked about 
     merge = home.merge(work)
     work.set("a", "new")
     work.set("b", "new")
-    expect work.client.delete("/me/settings/c").status() == 204
+    work.remove("c")
 
     asked = home.split(merge)
     expect work.value_of("a") == "new" and work.decision_count() == 0
@@ -79,7 +80,7 @@ test "a clash isn't reopened if the values that remain agree" {
   })
 }
 
-test "nor if the customer has already chosen between them" {
+test "a clash isn't reopened if the customer has already chosen between the values that remain" {
   with_server(() => {
     for name in ["a", "b", "c", "d"] { at_home(name).set("theme", name) }
     first = at_home("a").merge(at_home("b"))
@@ -94,7 +95,7 @@ test "nor if the customer has already chosen between them" {
   })
 }
 
-test "nor is it reopened again by undoing a merge that came after it" {
+test "a clash isn't reopened a second time by undoing a merge that came after it" {
   with_server(() => {
     for name in ["a", "b", "c", "d"] { at_home(name).set("theme", name) }
     first = at_home("a").merge(at_home("b"))
@@ -118,7 +119,7 @@ test "whoever splits is told of their own side's decisions, and staff of both si
       expect asked.int_at("decisions.size") == 1
       expect asked.text_at("decisions.0.identity") == ann.identity
     } else {
-      expect staff().post("/merges/{merge}/split", "").int_at("decisions.size") == 2
+      expect staff_split(merge).int_at("decisions.size") == 2
     }
 
     expect ann.decision_count() == 1 and bo.decision_count() == 1
@@ -140,8 +141,6 @@ test "a decision doesn't leave with a stranger who was merged in when it was ope
   })
 }
 
-const accept = `{"answer":"accept"}`
-
 test "staff decide about a personal membership that was granted while merged" {
   with_server(() => {
     (home, work) = (at_home("ann"), at_work("ann"))
@@ -158,7 +157,7 @@ test "staff decide about a personal membership that was granted while merged" {
     for person in [home, work] { expect person.answer(id, "accept").status() == 404 }
     expect not work.client.get("/me").contains("club")
 
-    expect staff().post("/decisions/{id}", accept).status() == 204
+    expect staff_answer(id, "accept").status() == 204
     expect work.client.get("/me").text_at("memberships.club.role") == "member"
     expect not home.client.get("/me").contains("club")
     expect work.client.get("/me/history").text_at("items.0.what.question.held_by") == home.identity
@@ -192,20 +191,19 @@ test "a membership isn't moved if things have changed since the split" {
     (home, work) = (at_home("ann"), at_work("ann"))
     merge = home.merge(work)
     give_role(home, "club", "member")
-    id = staff().post("/merges/{merge}/split", "").text_at("decisions.0.id")
+    id = staff_split(merge).text_at("decisions.0.id")
 
-    path = "/identities/{home.identity}/memberships/club"
     match since {
-      :revoked => _ = staff().delete(path)
+      :revoked => revoke(home, "club")
       :revoked_and_granted_again => {
-        _ = staff().delete(path)
+        revoke(home, "club")
         give_role(home, "club", "owner")
       }
       :granted_to_the_other => give_role(work, "club", "owner")
     }
 
-    expect staff().post("/decisions/{id}", accept).text_at("error") == "out_of_date"
-    expect staff().post("/decisions/{id}", `{"answer":"decline"}`).status() == 204
+    expect staff_answer(id, "accept").text_at("error") == "out_of_date"
+    expect staff_answer(id, "decline").status() == 204
   })
 }
 
@@ -217,10 +215,10 @@ test "a membership isn't moved to a stranger who was merged in when it was asked
     first = at_home("cy").merge(if is_at_work { at_work("ann") } else { at_home("ann") })
     give_role(at_home("cy"), "club", "owner")
     second = at_home("ann").merge(bo)
-    id = staff().post("/merges/{first}/split", "").text_at("decisions.0.id")
+    id = staff_split(first).text_at("decisions.0.id")
     _ = at_home("ann").split(second)
 
-    reply = staff().post("/decisions/{id}", accept)
+    reply = staff_answer(id, "accept")
     expect bo.client.get("/me").json_at("memberships") == "\{}"
     if is_at_work {
       expect reply.text_at("error") == "out_of_date"
@@ -238,17 +236,17 @@ test "a split asks about a moved grant as if the move had first granted it" {
     _ = at_home("old").merge(at_work("ann"))
     expect try_move(first, "chess", second).status() == 204
 
-    asked = staff().post("/merges/{merge}/split", "")
+    asked = staff_split(merge)
     expect members("chess") == [second.identity] and asked.int_at("decisions.size") == 1
     expect asked.text_at("decisions.0.question.held_by") == second.identity
     expect asked.text_at("decisions.0.question.move_to") == first.identity
 
-    expect staff().post("/decisions/{asked.text_at("decisions.0.id")}", accept).status() == 204
+    expect staff_answer(asked.text_at("decisions.0.id"), "accept").status() == 204
     expect members("chess") == [first.identity]
   })
 }
 
-test "but only tells staff if it went to a work identity, or raised a role from before the merge" {
+test "a move to a work identity, or onto a role from before the merge, only gets a notice" {
   is_at_work = each(false, true)
   with_server(() => {
     (home, to) = (at_home("ann"), if is_at_work { at_work("bo") } else { at_home("bo") })
@@ -257,7 +255,7 @@ test "but only tells staff if it went to a work identity, or raised a role from 
     merge = home.merge(to)
     expect try_move(home, "chess", to).status() == 204
 
-    expect staff().post("/merges/{merge}/split", "").int_at("decisions.size") == 1
+    expect staff_split(merge).int_at("decisions.size") == 1
     _ = expect_notice(home, to)
     expect members("chess") == [to.identity] and members("chess", "role") == ["admin"]
   })
@@ -270,13 +268,13 @@ test "a decision about a grant that has been moved can only be declined, even if
     _ = home.merge(second)
     mistake = at_home("ann").merge(at_home("bo"))
     give_role(home, "club", "member")
-    id = staff().post("/merges/{mistake}/split", "").text_at("decisions.0.id")
+    id = staff_split(mistake).text_at("decisions.0.id")
     expect try_move(home, "club", second).status() == 204
     if is_moved_back { expect try_move(second, "club", home).status() == 204 }
 
     expect listed("/decisions?limit=1", "id") == [id]
-    expect conflict(staff().post("/decisions/{id}", accept)) == "out_of_date"
-    expect staff().post("/decisions/{id}", `{"answer":"decline"}`).status() == 204
+    expect conflict(staff_answer(id, "accept")) == "out_of_date"
+    expect staff_answer(id, "decline").status() == 204
     expect members("club") == [if is_moved_back { home.identity } else { second.identity }]
   })
 }
@@ -288,18 +286,18 @@ test "a decision shows its role, and can't be accepted while the grant has anoth
     give_role(first, "chess", "owner")
     mistake = at_home("new").merge(bo)
     give_role(second, "chess", "viewer")
-    expect staff().post("/merges/{mistake}/split", "").int_at("decisions.size") == 1
+    expect staff_split(mistake).int_at("decisions.size") == 1
     asked = staff().get("/decisions")
-    path = "/decisions/{asked.text_at("items.0.id")}"
+    id = asked.text_at("items.0.id")
 
     expect try_move(first, "chess", second).status() == 204
-    expect conflict(staff().post(path, accept)) == "out_of_date"
+    expect conflict(staff_answer(id, "accept")) == "out_of_date"
     expect members("chess") == [second.identity] and members("chess", "role") == ["owner"]
     expect staff().get("/decisions").body == asked.body
     expect asked.text_at("items.0.question.role") == "viewer"
 
     give_role(second, "chess", "viewer")
-    expect staff().post(path, accept).status() == 204
+    expect staff_answer(id, "accept").status() == 204
     expect members("chess") == [bo.identity] and members("chess", "role") == ["viewer"]
   })
 }
@@ -327,26 +325,25 @@ test "a split tells staff of a grant that was moved between its sides, and no an
     give_role(bo, "chess", had)
     merge = ann.merge(bo)
     expect try_move(ann, "chess", bo).status() == 204
-    expect staff().post("/merges/{merge}/split", "").int_at("decisions.size") == 1
+    expect staff_split(merge).int_at("decisions.size") == 1
 
     kill()
     start([])
     id = expect_notice(ann, bo)
-    expect staff().post("/decisions/{id}", json.object().put("answer", given).finish()).status()
-      == 204
+    expect staff_answer(id, given).status() == 204
     expect listed("/decisions?limit=1", "id").is_empty() and members("chess") == [bo.identity]
     expect members("chess", "role") == [if had == "owner" { "owner" } else { "admin" }]
   })
 }
 
-test "unless it already asks whether to move the receiver's grant" {
+test "a split opens no notice if it already asks whether to move the receiver's grant" {
   with_server(() => {
     (ann, bo) = (at_home("ann"), at_home("bo"))
     give_role(ann, "chess", "admin")
     merge = ann.merge(bo)
     expect try_move(ann, "chess", bo).status() == 204
 
-    asked = staff().post("/merges/{merge}/split", "")
+    asked = staff_split(merge)
     expect asked.int_at("decisions.size") == 1
     expect asked.text_at("decisions.0.question.type") == "membership"
     expect asked.text_at("decisions.0.question.move_to") == ann.identity
@@ -377,7 +374,7 @@ test "a notice is only for staff, and outlasts a reclaim and a new owner" {
     expect name_owner("chess").status() == 200
     expect expect_notice(ann, work) == id
 
-    expect staff().post("/decisions/{id}", accept).status() == 204
+    expect staff_answer(id, "accept").status() == 204
     for person in [ann, next_holder_of("ann")] {
       expect history_of(person).text_at("items.0.what.decision") == id
       expect not person.client.get("/me/history").contains(id)
@@ -400,8 +397,8 @@ test "a notice is only for a grant that crossed that split, since that merge" {
     (between, with_bo) = (first.merge(second), at_home("new").merge(at_home("bo")))
     expect try_move(first, "chess", second).status() == 204
 
-    expect staff().post("/merges/{with_bo}/split", "").int_at("decisions.size") == 0
-    expect staff().post("/merges/{between}/split", "").status() == 200
+    expect staff_split(with_bo).int_at("decisions.size") == 0
+    expect staff_split(between).status() == 200
     id = expect_notice(first, second)
     expect first.split(at_home("old").merge(at_home("new"))).status() == 200
     expect expect_notice(first, second) == id

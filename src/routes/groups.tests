@@ -1,7 +1,7 @@
 import server/scenarios { Reply, kill, start, wait }
 import ../scenes {
   Person, at_home, at_work, conflict, front_end, give_role, history_of, listed, members, name_owner,
-  next_holder_of, reclaim, revoke, settle, sign_in, staff, try_grant, with_server,
+  next_holder_of, reclaim, revoke, settle, sign_in, staff, staff_split, try_grant, with_server,
 }
 
 with scenarios
@@ -266,7 +266,7 @@ test "settling declines the group's open decisions, and no others" {
     (home, work) = (at_home("ann"), at_work("ann"))
     merge = home.merge(work)
     for group in ["acme:wiki", "chess"] { give_role(home, group, "member") }
-    expect staff().post("/merges/{merge}/split", "").int_at("decisions.size") == 2
+    expect staff_split(merge).int_at("decisions.size") == 2
 
     expect settle("acme:wiki").text_at("revoked.0.identity") == home.identity
     expect members("acme:wiki").is_empty() and members("chess") == [home.identity]

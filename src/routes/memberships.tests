@@ -22,7 +22,7 @@ test "a membership shows where it came from, until it's revoked" {
   })
 }
 
-test "only staff give_role, and only through an identity" {
+test "only staff grant a role, and only through an identity" {
   with_server(() => {
     ann = at_work("ann")
     owner = `{"role":"owner"}`

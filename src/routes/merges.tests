@@ -143,7 +143,7 @@ test "a change through either identity is the whole account's" {
     work.set("theme", "light")
     expect home.value_of("theme") == "light"
 
-    expect work.client.delete("/me/settings/theme").status() == 204
+    work.remove("theme")
     expect home.client.get("/me").json_at("settings") == "\{}"
 
     // The removed value stays hidden through another merge, but doesn't hide one that's brought in.

@@ -2,7 +2,9 @@ import json
 import tasks
 import server/scenarios
 import ../settings
-import ../scenes { at_home, at_work, give_role, reclaim, sign_in, staff, with_server }
+import ../scenes {
+  at_home, at_work, give_role, reclaim, sign_in, staff, staff_answer, staff_split, with_server,
+}
 
 with scenarios
 
@@ -53,7 +55,7 @@ test "the identity's next holder sees nothing of the customer's other identities
   })
 }
 
-test "nor do they see a value that a decision copied to it" {
+test "the next holder doesn't see a value that a decision copied to the identity" {
   with_server(() => {
     (home, work) = (at_home("ann"), at_work("ann"))
     work.set("desk", "12")
@@ -70,7 +72,7 @@ test "nor do they see a value that a decision copied to it" {
     expect holder.value_of("desk") == "12" and home.value_of("diary") == "private thoughts"
 
     // A removal would be in the history if there were anything to remove.
-    expect holder.client.delete("/me/settings/diary").status() == 204
+    holder.remove("diary")
     expect holder.client.get("/me/history").int_at("items.size") == 1
 
     // A clash would show the value too. The holder's own copies count, as anyone's do.
@@ -119,18 +121,18 @@ test "withheld copies don't count toward the next holder's limit" {
   })
 }
 
-test "a removal that was made through it doesn't hide the next holder's own value" {
+test "a removal through a reclaimed identity doesn't hide the next holder's own value" {
   with_server(() => {
     (home, work) = (at_home("ann"), at_work("ann"))
     home.set("diary", "private thoughts")
     _ = home.merge(work)
-    expect work.client.delete("/me/settings/diary").status() == 204
+    work.remove("diary")
     _ = reclaim(work)
 
     // Bo's value is hidden by a removal through his spare identity, until that's split off.
     at_home("bo").set("diary", "bo's")
     spare = at_home("bo").merge(at_home("spare"))
-    expect at_home("spare").client.delete("/me/settings/diary").status() == 204
+    at_home("spare").remove("diary")
     _ = at_home("bo").merge(at_work("ann"))
     _ = at_home("bo").split(spare)
     expect at_home("bo").value_of("diary") == "bo's"
@@ -178,9 +180,9 @@ test "a membership isn't moved to an identity that has been reclaimed" {
     (home, work) = (at_home("ann"), at_work("ann"))
     merge = home.merge(work)
     give_role(home, "club", "member")
-    id = staff().post("/merges/{merge}/split", "").text_at("decisions.0.id")
+    id = staff_split(merge).text_at("decisions.0.id")
     _ = reclaim(work)
-    expect staff().post("/decisions/{id}", `{"answer":"accept"}`).text_at("error") == "out_of_date"
+    expect staff_answer(id, "accept").text_at("error") == "out_of_date"
   })
 }
 

@@ -12,10 +12,7 @@ test "a setting shows where it came from, and its changes are in the history" {
     expect ann.client.get("/me").text_at("settings.theme.identity") == ann.identity
     expect at_home("bo").client.get("/me").json_at("settings") == "\{}"
 
-    for _ in 0..2 {
-      expect ann.client.delete("/me/settings/theme").status() == 204
-    }
-
+    for _ in 0..2 { ann.remove("theme") }
     expect ann.client.get("/me").json_at("settings") == "\{}"
     history = ann.client.get("/me/history")
     expect history.int_at("items.size") == 3
@@ -32,7 +29,7 @@ test "an identity at its limit can change or remove a setting, but can't add one
     expect refused.text_at("error") == "too_many_settings"
 
     ann.set("s0", "b")
-    expect ann.client.delete("/me/settings/s1").status() == 204
+    ann.remove("s1")
     ann.set("extra", "a")
   })
 }

@@ -1,5 +1,5 @@
 import server/scenarios { kill, start }
-import ../scenes { at_home, at_work, give_role, merge_body, staff, with_server }
+import ../scenes { at_home, at_work, give_role, merge_body, staff_split, with_server }
 
 with scenarios
 
@@ -35,7 +35,7 @@ test "undoing an earlier merge leaves each identity with the one that it was pro
     _ = at_home("bo").merge(at_work("bo"))
     _ = at_home("ann").merge(at_work("ann"))
 
-    parts = staff().post("/merges/{mistake}/split", "")
+    parts = staff_split(mistake)
     expect parts.text_at("accounts.0") == at_work("ann").account
     expect parts.text_at("accounts.1") == at_work("bo").account
     expect at_home("ann").identity_count() == 2 and at_home("bo").identity_count() == 2
@@ -58,7 +58,7 @@ test "a removal from before a merge doesn't hide the other side's value when a t
     at_work("ann").set("theme", "dark")
     at_home("old").set("theme", "red")
     _ = at_home("spare").merge(at_home("old"))
-    expect at_home("spare").client.delete("/me/settings/theme").status() == 204
+    at_home("spare").remove("theme")
 
     _ = at_work("ann").merge(at_home("ann"))
     last = at_home("ann").merge(at_home("spare"))
@@ -71,12 +71,12 @@ test "a removal from before a merge doesn't hide the other side's value when a t
   })
 }
 
-test "nor does one that the merge kept, when both sides had removed it" {
+test "a removal that a merge kept doesn't hide the other side's value once its own remover leaves" {
   with_server(() => {
     merges = ["ann", "bo"].map(name => {
       at_home(name).set("theme", name)
       merge = at_home(name).merge(at_work(name))
-      expect at_work(name).client.delete("/me/settings/theme").status() == 204
+      at_work(name).remove("theme")
       merge
     })
 
@@ -92,7 +92,7 @@ test "nor does one that the merge kept, when both sides had removed it" {
 fn remove_elsewhere() {
   at_home("x").set("phone", "x's")
   merge = at_home("spare").merge(at_home("x"))
-  expect at_home("spare").client.delete("/me/settings/phone").status() == 204
+  at_home("spare").remove("phone")
   _ = at_home("spare").split(merge)
 }
 
@@ -103,14 +103,14 @@ test "a stranger's removal ends with the split, whatever has been linked since" 
     (home, bo) = (at_home("home"), at_home("bo"))
     home.set("phone", "555")
     mistake = home.merge(bo)
-    expect bo.client.delete("/me/settings/phone").status() == 204
+    bo.remove("phone")
     if not spare_was_first { remove_elsewhere() }
 
     (caller, other) = if spare_is_caller { ("spare", "home") } else { ("home", "spare") }
     _ = at_home(caller).merge(at_home(other))
     expect home.client.get("/me").json_at("settings") == "\{}"
 
-    expect staff().post("/merges/{mistake}/split", "").int_at("decisions.size") == 1
+    expect staff_split(mistake).int_at("decisions.size") == 1
     asked = home.client.get("/me/decisions")
     expect home.value_of("phone") == "555" and asked.json_at("items.0.question.offered") == "null"
     expect asked.text_at("items.0.question.offered_from") == bo.identity
