@@ -3,8 +3,8 @@ import runtime
 import tasks
 import server/scenarios { becomes_true, kill, start }
 import ./scenes {
-  Person, at_home, at_work, front_end, give_role, reclaim, staff, staff_split, try_grant,
-  with_server,
+  Person, at_home, at_work, front_end, give_role, name_owner, reclaim, revoke, staff, staff_answer,
+  staff_split, try_grant, try_move, with_server,
 }
 
 with scenarios
@@ -72,6 +72,10 @@ test "while a reclaim's decisions wait for room, its account can't change, and o
     for reply in refused { expect reply.status() == 507 }
     bo.set("theme", "light")
 
+    // A request that would be refused anyway isn't told to wait.
+    expect home.split(earlier).status() == 404 and staff_split(earlier).status() == 404
+    expect home.try_merge(Person { ..bo, token: "guess" }).status() == 403
+
     expect becomes_true(1m, () => home.decision_count() == 2)
     expect becomes_true(1s, () => home.split(merge).status() == 200)
   })
@@ -107,5 +111,29 @@ test "when two reclaims race in a full store, nothing is left with either next h
     start([])
     expect home.decision_count() == 1 and at_home("old").decision_count() == 1
     expect at_work("ann").decision_count() == 0 and at_work("second-job").decision_count() == 0
+  })
+}
+
+test "in a full store, staff can take access away, but can't add data" {
+  with_server(() => {
+    (ann, bo) = (at_home("ann"), at_home("bo"))
+    mistake = ann.merge(bo)
+    give_role(ann, "chess", "admin")
+    id = staff_split(mistake).text_at("decisions.0.id")
+    merge = at_home("ann").merge(at_home("bo"))
+    expect name_owner("payroll").status() == 200
+    runtime.simulate_memory_shortage(true)
+
+    refused = [
+      try_grant(bo, "chess", "viewer"),
+      try_move(ann, "chess", bo),
+      staff_answer(id, "decline"),
+      staff_split(merge),
+      name_owner("wiki"),
+    ]
+
+    for reply in refused { expect reply.status() == 507 }
+    revoke(ann, "chess")
+    expect staff().delete("/groups/payroll/owner").status() == 204
   })
 }

@@ -43,6 +43,20 @@ test "a later change stays with its identity, and the other side is asked about 
   })
 }
 
+test "a decision stays open when its setting is changed again, and can still be accepted" {
+  with_server(() => {
+    (home, work) = (at_home("ann"), at_work("ann"))
+    merge = home.merge(work)
+    work.set("theme", "dark")
+    _ = home.split(merge)
+    home.set("theme", "light")
+
+    expect home.decision_count() == 1
+    home.accept_oldest()
+    expect home.value_of("theme") == "dark"
+  })
+}
+
 test "nobody is asked about what a split only puts back" {
   with_server(() => {
     (home, work) = (at_home("ann"), at_work("ann"))
@@ -402,5 +416,59 @@ test "a notice is only for a grant that crossed that split, since that merge" {
     id = expect_notice(first, second)
     expect first.split(at_home("old").merge(at_home("new"))).status() == 200
     expect expect_notice(first, second) == id
+  })
+}
+
+test "a split opens a notice for each time that a grant crossed it" {
+  with_server(() => {
+    (ann, bo) = (at_home("ann"), at_home("bo"))
+    give_role(ann, "chess", "admin")
+    give_role(bo, "chess", "viewer")
+    merge = ann.merge(bo)
+    expect try_move(ann, "chess", bo).status() == 204
+    give_role(ann, "chess", "member")
+    expect try_move(ann, "chess", bo).status() == 204
+
+    expect staff_split(merge).int_at("decisions.size") == 2
+    for (field, expected) in [
+      ("type", "moved_membership"),
+      ("moved_from", ann.identity),
+      ("moved_to", bo.identity),
+    ] {
+      expect listed("/decisions?limit=1", "question.{field}") == [expected, expected]
+    }
+
+    expect listed("/decisions?limit=1", "question.role") == ["admin", "member"]
+    expect members("chess") == [bo.identity] and members("chess", "role") == ["admin"]
+  })
+}
+
+test "a grant that an accepted decision took across a split gets no notice" {
+  with_server(() => {
+    (ann, work) = (at_home("ann"), at_work("ann"))
+    first = ann.merge(work)
+    give_role(ann, "chess", "admin")
+    id = staff_split(first).text_at("decisions.0.id")
+    second = at_home("ann").merge(at_work("ann"))
+    expect staff_answer(id, "accept").status() == 204
+
+    expect staff_split(second).int_at("decisions.size") == 0
+    expect members("chess") == [work.identity] and members("chess", "role") == ["admin"]
+  })
+}
+
+test "a grant that crossed by way of an identity that has been reclaimed gets no notice" {
+  with_server(() => {
+    (ann, bo, work) = (at_home("ann"), at_home("bo"), at_work("ann"))
+    give_role(ann, "chess", "member")
+    give_role(bo, "chess", "admin")
+    mistake = ann.merge(bo)
+    _ = at_home("ann").merge(work)
+    expect try_move(ann, "chess", work).status() == 204
+    expect try_move(work, "chess", bo).status() == 204
+
+    expect reclaim(work).int_at("decisions.size") == 0
+    expect staff_split(mistake).int_at("decisions.size") == 0
+    expect members("chess") == [bo.identity] and members("chess", "role") == ["admin"]
   })
 }

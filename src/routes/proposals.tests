@@ -105,3 +105,17 @@ test "two accounts that a reclaim separates are both proposed, whatever had kept
     expect home.proposal_count() == 0 and social.client.get("/me/proposals").body == socials
   })
 }
+
+test "accounts that were joined through two work identities aren't proposed once both have gone" {
+  with_server(() => {
+    (home, old_home, second) = (at_home("home"), at_home("old"), at_work("work2"))
+    _ = home.merge(at_work("work1"))
+    _ = at_work("work1").merge(second)
+    _ = at_work("work2").merge(old_home)
+
+    expect reclaim(at_work("work1")).status() == 200 and home.proposal_count() == 1
+    expect home.client.get("/me/proposals").text_at("items.0.identity") == second.identity
+    expect reclaim(second).status() == 200
+    expect home.proposal_count() == 0 and old_home.proposal_count() == 0
+  })
+}

@@ -1,5 +1,5 @@
 import server/scenarios
-import ../scenes { at_home, with_server }
+import ../scenes { at_home, at_work, conflict, with_server }
 
 with scenarios
 
@@ -41,5 +41,29 @@ test "a name has at most 100 bytes, and a value 1,000" {
     expect ann.client.put("/me/settings/{name}n", `{"value":"a"}`).status() == 404
     expect ann.client.put("/me/settings/{name}", "\{\"value\":\"{value}a\"}").status() == 400
     expect ann.value_of(name) == value
+  })
+}
+
+test "values that another identity has removed count toward their own identity's limit" {
+  with_server(() => {
+    (home, work) = (at_home("ann"), at_work("ann"))
+    for i in 0..100 { home.set("s{i}", "a") }
+    _ = home.merge(work)
+    for i in 0..100 { work.remove("s{i}") }
+    expect home.client.get("/me").json_at("settings") == "\{}"
+
+    expect conflict(home.client.put("/me/settings/new", `{"value":"a"}`)) == "too_many_settings"
+    work.set("new", "a")
+    home.remove("s0")
+    home.set("newer", "a")
+  })
+}
+
+test "a name can't be one or two dots, or have a capital" {
+  with_server(() => {
+    ann = at_home("ann")
+    for (name, status) in [(".", 400), ("..", 400), ("...", 204), ("Theme", 404)] {
+      expect ann.client.put("/me/settings/{name}", `{"value":"a"}`).status() == status
+    }
   })
 }

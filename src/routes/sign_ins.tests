@@ -81,3 +81,11 @@ test "a report has at most ten addresses" {
     }
   })
 }
+
+test "one unusual address refuses the whole sign-in" {
+  with_server(() => {
+    report = ann_at_work.replace(`"a@acme.test"`, `"ann@x.example","ann@corp"`)
+    expect front_end().post("/sign-ins", report).status() == 400
+    expect staff().get("/accounts?issuer=sso&subject=ann").status() == 404
+  })
+}

@@ -116,3 +116,19 @@ test "a stranger's removal ends with the split, whatever has been linked since" 
     expect asked.text_at("items.0.question.offered_from") == bo.identity
   })
 }
+
+test "the offer of a removal names the latest one that hid the value" {
+  (earlier, latest) = each(("bo", "cy"), ("cy", "bo"))
+  with_server(() => {
+    ann = at_home("ann")
+    ann.set("phone", "555")
+    mistake = ann.merge(at_home("bo"))
+    _ = at_home("bo").merge(at_home("cy"))
+    for name in [earlier, latest] { at_home(name).remove("phone") }
+
+    expect staff_split(mistake).status() == 200 and ann.value_of("phone") == "555"
+    asked = ann.client.get("/me/decisions")
+    expect asked.int_at("items.size") == 1 and asked.json_at("items.0.question.offered") == "null"
+    expect asked.text_at("items.0.question.offered_from") == at_home(latest).identity
+  })
+}
