@@ -12,21 +12,9 @@ import ./settings
 import ./state { Backlog, Decision, Identity, Link, State }
 import ./values { IdentityId, Name, Stamp }
 
-// The identities that a new backlog for `id` has to cover. Those that an earlier one cut off count
-// too, since that will need to know which of their values `id`'s merges kept.
-pub fn account_of(state: State, id: IdentityId) -> List<IdentityId> {
-  earlier = state.backlogs.all_with_key(it => it.account, id).limit(1).values()
-  earlier.first()?.account else accounts.of_identity(state, id).identities
-}
-
-// The backlog for a reclaim of `id` that has undone those merges, but hasn't yet marked it.
-pub fn of_reclaim(
-  state: State,
-  tx: Tx,
-  id: IdentityId,
-  account: List<IdentityId>,
-  undone: [(Stamp, Link)],
-) -> Backlog {
+// The backlog for a reclaim of `id` that has undone those merges. `state` is from before it began.
+pub fn of_reclaim(state: State, tx: Tx, id: IdentityId, undone: [(Stamp, Link)]) -> Backlog {
+  account = identities_to_cover(state, id)
   Backlog {
     identity: id,
     at: tx.now,
@@ -36,6 +24,13 @@ pub fn of_reclaim(
     undone: undone.map(((merge, link)) => (merge, Link { ..link, kept: Frozen.of(Map()) })),
     keepers: pack_keepers(state, account, undone),
   }
+}
+
+// Those that an earlier backlog cut off from `id`'s account count too, since that one will need to
+// know which of their values `id`'s merges kept.
+fn identities_to_cover(state: State, id: IdentityId) -> List<IdentityId> {
+  earlier = state.backlogs.all_with_key(it => it.account, id).limit(1).values()
+  earlier.first()?.account else accounts.of_identity(state, id).identities
 }
 
 // There may be no room to save the merges' `kept`, and only the last to keep a value matters. So

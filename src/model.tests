@@ -637,7 +637,7 @@ fn World.reclaim(edit self, who: Who, employer: Label) {
   (before, id) = (copy self, copy @ids[who])
   @model.edges.retain(edge => edge.a != who and edge.b != who)
   @model.writes.retain(((writer, _), write) => writer != who or not write.is_copy)
-  outcome = @as_staff((state, tx) => reclaims.reclaim(edit state, edit tx, id, employer))
+  outcome = @as_staff((state, tx) => reclaims.reclaim(edit state, edit tx, id, employer, :at_once))
   @model.last_reclaimed[who] = @time
   if before.model.edges.first_where(edge => edge.a == who or edge.b == who) is some(oldest) {
     for edit offer in @model.offers {
@@ -686,9 +686,13 @@ fn World.expect_same_from_backlogs(self, leavers: [Who]) {
   var roomy = copy self, full = copy self
   for who in leavers {
     (id, employer) = (copy @ids[who], employer_of(who)?.name else continue)
-    outcome = roomy.as_staff((state, tx) => reclaims.reclaim(edit state, edit tx, id, employer))
-    parts = full.as_staff((state, tx) => reclaims.cut_off(edit state, edit tx, id, employer))
-    expect parts == outcome.parts.map(part => part.id(roomy.state))
+    outcome =
+      roomy.as_staff((state, tx) => reclaims.reclaim(edit state, edit tx, id, employer, :at_once))
+    cut_off =
+      full.as_staff((state, tx) => reclaims.reclaim(edit state, edit tx, id, employer, :by_backlog))
+    expect cut_off.opened.is_empty()
+    expect cut_off.parts.map(part => part.id(full.state))
+      == outcome.parts.map(part => part.id(roomy.state))
   }
 
   while full.state.backlogs.size() > 0 {

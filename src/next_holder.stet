@@ -21,7 +21,10 @@ pub fn sees_nothing_of_the_others(
 ) -> ProofOnly<Bool> fails nothing {
   claim result
 
-  _ = reclaims.reclaim(edit state, edit tx, id, employer) catch _ { return proof_only(true) }
+  _ = reclaims.reclaim(edit state, edit tx, id, employer, :at_once) catch _ {
+    return proof_only(true)
+  }
+
   reclaimed = state.identity(id).reclaimed else return proof_only(false)
 
   account = accounts.of_identity(state, id)

@@ -4,18 +4,28 @@ import error
 import server/saved_state { Tx }
 import ./accounts { Account }
 import ./backlogs
-import ./decisions
+import ./decisions { Open }
 import ./events { Reclaimed }
 import ./history
 import ./proposals
 import ./settings { Resolved }
 import ./splits { Outcome }
 import ./state { check_role, Identity, Link, links_stay_recorded, staff_role, State }
-import ./values { AccountId, IdentityId, Label, Name, Stamp }
+import ./values { IdentityId, Label, Name, Stamp }
+
+// Ending the leaver's access is always small, but the decisions and dismissals can take megabytes.
+// If there's no room for those, they're left to a backlog (src/backlogs.stet).
+pub type Pace = at_once | by_backlog
 
 // Leaves the identity alone in its account, with the memberships and settings that came through it.
 // The outcome's first part is that account.
-pub fn reclaim(edit state: State, edit tx: Tx, id: IdentityId, employer: Label) -> Outcome {
+pub fn reclaim(
+  edit state: State,
+  edit tx: Tx,
+  id: IdentityId,
+  employer: Label,
+  pace: Pace,
+) -> Outcome {
   claim succeeds
     == ((old tx).role == staff_role and (old state).identities.row(id)?.employer == employer)
   claim if fails { identical(state, old state) }
@@ -23,16 +33,19 @@ pub fn reclaim(edit state: State, edit tx: Tx, id: IdentityId, employer: Label) 
   claim state.keeps_history_of(old state) and state.records_links_since(old state)
 
   // The identity is cut off, and has nothing left that leads to the customer.
-  claim if succeeds { has_changed_hands(state, id) }
-  claim if succeeds and (old state).has_no_self_link() { state.asks_nothing_of(id) }
+  claim if succeeds { is_taken_back(state, id) }
+  claim if succeeds and pace is :at_once and (old state).has_no_self_link() {
+    state.asks_nothing_of(id)
+  }
 
   // Other merges stand, as do other identities and their sessions and decisions. None is added.
   claim leaves_others_alone(old state, state, id)
   claim decisions.keeps_others(old state, state, id)
+  claim if pace is :by_backlog { identical(state.decisions, old state.decisions) }
 
   // Each account that's left is offered what it loses of the settings that were changed while
   // merged.
-  claim if succeeds {
+  claim if succeeds and pace is :at_once {
     had = settings.of_account(old state, accounts.of_identity(old state, id))
     left = State { ..state, identities: (old state).identities }
     every merge: Stamp {
@@ -48,47 +61,29 @@ pub fn reclaim(edit state: State, edit tx: Tx, id: IdentityId, employer: Label) 
   claim decisions.asks_only_who_merged(old state, state)
 
   identity = claimed(state, tx, id, employer)
-  whole = accounts.of_identity(state, id)
-  merged = settings.of_account(state, whole)
-  links = undo_merges(edit state, edit tx, id)
-  spec unlinked = state
-  end_sessions(edit state, id)
-
-  neighbors = links.map(((_, link)) => link.across_from(id))
-  decisions.hand_over(edit state, edit tx, id, heir: neighbors.first())
-  proposals.forget(edit state, id)
-  proposals.after_reclaim(edit state, neighbors)
-
-  outcome = ask_the_others(edit state, edit tx, id, links, whole, merged)
-  mark_reclaimed(edit state, edit tx, id, identity, employer)
-  proof links_stay_recorded(old state, unlinked, state)
-  outcome
-}
-
-// Does the part of `reclaim` that ends the leaver's access, which is always small, and leaves a
-// backlog for the rest. Returns the accounts that it leaves, in the same order.
-pub fn cut_off(edit state: State, edit tx: Tx, id: IdentityId, employer: Label) -> List<AccountId> {
-  claim succeeds
-    == ((old tx).role == staff_role and (old state).identities.row(id)?.employer == employer)
-  claim if fails { identical(state, old state) }
-  claim state.has_same_holdings(old state) and identical(state.decisions, old state.decisions)
-  claim state.keeps_history_of(old state) and state.records_links_since(old state)
-  claim if succeeds { has_changed_hands(state, id) }
-  claim leaves_others_alone(old state, state, id)
-
-  identity = claimed(state, tx, id, employer)
-  key = tx.new_id()
-  account = backlogs.account_of(state, id)
+  before = copy state
+  began = tx.new_id()
   undone = undo_merges(edit state, edit tx, id)
   spec unlinked = state
   end_sessions(edit state, id)
-
   neighbors = undone.map(((_, link)) => link.across_from(id))
   proposals.after_reclaim(edit state, neighbors)
-  state.backlogs.insert(key, backlogs.of_reclaim(state, tx, id, account, undone))
+
+  var opened = List<Open>()
+  match pace {
+    :at_once => {
+      proposals.forget(edit state, id)
+      decisions.hand_over(edit state, edit tx, id, heir: neighbors.first())
+      whole = accounts.of_identity(before, id)
+      merged = settings.of_account(before, whole)
+      opened = ask_the_others(edit state, edit tx, id, undone, whole, merged)
+    }
+    :by_backlog => state.backlogs.insert(began, backlogs.of_reclaim(before, tx, id, undone))
+  }
+
   mark_reclaimed(edit state, edit tx, id, identity, employer)
   proof links_stay_recorded(old state, unlinked, state)
-  [identity.own_account] + neighbors.map(end => accounts.of_identity(state, end).id(state))
+  Outcome { parts: ([id] + neighbors).map(end => accounts.of_identity(state, end)), opened }
 }
 
 // Fails unless staff are asking, and the identity is that employer's.
@@ -166,7 +161,7 @@ fn ask_the_others(
   links: [(Stamp, Link)],
   whole: Account,
   merged: Map<Name, Resolved>,
-) -> Outcome {
+) -> List<Open> {
   claim identical(state, State { ..old state, decisions: state.decisions })
   claim asks_across(id, links, old state, state)
   claim every (merge, link) in links {
@@ -175,21 +170,13 @@ fn ask_the_others(
     decisions.offers_what_is_lost(state, end, merge, merged, settings.of_account(old state, side))
   }
 
-  var outcome = Outcome { parts: [accounts.of_identity(state, id)] }
+  var opened = List<Open>()
   for (merge, link) in links {
     neighbor = link.across_from(id)
-    outcome.opened += decisions.ask_about_settings(
-      edit state,
-      edit tx,
-      merge,
-      whole,
-      merged,
-      neighbor,
-    )
-    outcome.parts.push(accounts.of_identity(state, neighbor))
+    opened += decisions.ask_about_settings(edit state, edit tx, merge, whole, merged, neighbor)
   }
 
-  outcome
+  opened
 }
 
 // Whether decisions were only added, each about one of `links` and for its end across from `id`.
@@ -205,7 +192,7 @@ spec fn asks_across(id: IdentityId, links: [(Stamp, Link)], before: State, after
 }
 
 // Whether it's marked as reclaimed, and has no link, session or address.
-spec fn has_changed_hands(state: State, id: IdentityId) -> Bool {
+spec fn is_taken_back(state: State, id: IdentityId) -> Bool {
   state.is_unlinked(id)
     and (every session: Text { state.sessions.row(session)?.identity != id })
     and state.identities.row(id) is some(taken)

@@ -240,8 +240,9 @@ pub fn State.check_no_backlog(self, identity: IdentityId) {
   if @has_backlog(identity) { fail no_room() }
 }
 
-// Whether it was reclaimed, and still has its earlier holder's decisions and proposals.
-pub fn State.is_changing_hands(self, identity: IdentityId) -> Bool {
+// Whether its reclaim left a backlog, so that it may still have its earlier holder's decisions and
+// proposals.
+pub fn State.has_unfinished_reclaim(self, identity: IdentityId) -> Bool {
   @backlogs.count_by(it => it.identity, identity) > 0
 }
 
@@ -488,18 +489,18 @@ pub State is saved_state.Stored {
 }
 
 // Whether an account that has a backlog keeps its settings, and its merges unless another backlog
-// has those, and nobody is signed in as an identity that's changing hands.
+// has those, and nobody is signed in as an identity whose reclaim is unfinished.
 fn keeps_backlogs_true(before: State, after: State) -> Bool {
   after.settings.all_changes(before.settings, ((id, _), _, _) => not before.has_backlog(id))
     and after.links.all_changes(before.links, (_, old_row, new_row) => {
       ends = (new_row else old_row)?.ends() else return true
       not ends.any(id => before.has_backlog(id))
-        or (new_row is none and ends.any(id => after.is_changing_hands(id)))
+        or (new_row is none and ends.any(id => after.has_unfinished_reclaim(id)))
     })
     and after.sessions.all_new_values(
       before.sessions,
       session => session.identity,
-      id => not after.is_changing_hands(id),
+      id => not after.has_unfinished_reclaim(id),
     )
 }
 

@@ -20,7 +20,7 @@ fn sign_in(front_end: FrontEnd, request: Request, report: Report) -> Response {
   token = auth.new_token()
   response = database.write(request, front_end.caller, (state, tx) => {
     identity = sign_ins.recognize(edit state, edit tx, report)
-    if state.is_changing_hands(identity) { fail no_room() }
+    if state.has_unfinished_reclaim(identity) { fail no_room() }
     _ = sign_ins.start_session(edit state, edit tx, identity, token.hash)
     Created(SignedIn { identity, account: accounts.of_identity(state, identity).id(state) })
       .respond()

@@ -86,8 +86,8 @@ fn reclaim(staff: Staff, request: Request, id: IdentityId, claimant: Claimant) -
 fn cut_off(staff: Staff, request: Request, id: IdentityId, employer: Label) -> Response {
   response = database.write(request, staff.caller, (state, tx) => {
     tx.allow_when_full()
-    parts = reclaims.cut_off(edit state, edit tx, id, employer)
-    http.json_of(200, Parts { accounts: parts, decisions: [] })
+    outcome = reclaims.reclaim(edit state, edit tx, id, employer, :by_backlog)
+    http.json_of(200, Parts.of(state, outcome))
   })
 
   room.catch_up(cpu: :total(1s)) catch _ {}  // It's tried again in the background.
@@ -97,7 +97,7 @@ fn cut_off(staff: Staff, request: Request, id: IdentityId, employer: Label) -> R
 fn reclaim_whole(edit state: State, edit tx: Tx, id: IdentityId, employer: Label) -> Response {
   tx.allow_when_full()
   state.check_no_backlog(id)
-  outcome = reclaims.reclaim(edit state, edit tx, id, employer)
+  outcome = reclaims.reclaim(edit state, edit tx, id, employer, :at_once)
   http.json_of(200, Parts.of(state, outcome))
 }
 
