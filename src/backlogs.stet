@@ -4,12 +4,13 @@
 // those may only be changed by another reclaim, whose backlog says how they were.
 import server/saved_state { Tx }
 import ./accounts
-import ./decisions
-import ./events { Decided, Event }
+import ./decisions { Open }
+import ./decisions/heirs
+import ./events { Event }
 import ./history
 import ./proposals
 import ./settings
-import ./state { Backlog, Decision, Identity, Link, State }
+import ./state { Backlog, Identity, Link, State }
 import ./values { IdentityId, Name, Stamp }
 
 // The backlog for a reclaim of `id` that has undone those merges. `state` is from before it began.
@@ -64,7 +65,7 @@ pub fn step(edit state: State, edit tx: Tx) {
   if state.pairs.count_under(backlog.identity) > 0 {
     proposals.forget(edit state, backlog.identity, step_size)
   } else if state.decisions.count_by(it => it.for_customer, backlog.identity) > 0 {
-    hand_over(edit state, key, backlog)
+    hand_over_some(edit state, key, backlog)
   } else if backlog.asked < backlog.undone.size {
     ask_next(edit state, edit tx, key, backlog)
   } else {
@@ -72,19 +73,12 @@ pub fn step(edit state: State, edit tx: Tx) {
   }
 }
 
-// Does some of what `decisions.hand_over` would have done during the reclaim.
-fn hand_over(edit state: State, key: Stamp, backlog: Backlog) {
-  heir = backlog.undone.first().map(((_, link)) => link.across_from(backlog.identity))
+fn hand_over_some(edit state: State, key: Stamp, backlog: Backlog) {
   rows = state.decisions.all_with_key(it => it.for_customer, backlog.identity)
   for (id, decision) in rows.limit(step_size).to_list() {
-    if heir is some(identity) {
-      state.decisions.put(id, Decision { ..decision, identity })
-      continue
-    }
+    declined = heirs.hand_over(edit state, Open { id, decision }, backlog.undone) else continue
 
     // The entry's id sorts before the reclaim's stamp, which hides it from the next holder.
-    state.decisions.remove(id)
-    declined = Decided { decision: id, question: decision.question, answer: :decline }
     event = Event { at: backlog.at, by: backlog.by, what: :decided(declined) }
     state.history.insert((backlog.identity, "{key}{id}"), event)
   }

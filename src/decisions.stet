@@ -436,55 +436,6 @@ pub spec fn closes_just_those_about(group: Name, before: State, after: State) ->
   }
 }
 
-// A customer's decisions show their other identities' values, so they can't stay with one that's
-// reclaimed. With no `heir` they're declined, and each value is still where it came from.
-pub fn hand_over(edit state: State, edit tx: Tx, reclaimed: IdentityId, heir: IdentityId?) {
-  claim identical(state, State { ..old state, decisions: state.decisions, history: state.history })
-  claim state.keeps_history_of(old state)
-
-  claim keeps_others(old state, state, reclaimed)
-  claim every id: Stamp {
-    if (old state).decisions.row(id) is none { state.decisions.row(id) is none }
-  }
-
-  claim if heir != reclaimed { state.asks_nothing_of(reclaimed) }
-  claim every id: Stamp {
-    if (old state).decisions.row(id) is some(was) and was.is_for(reclaimed) {
-      is_handed_over(state, id, was, heir)
-    }
-  }
-
-  rows = state.decisions.all_with_key(it => it.for_customer, reclaimed).to_list()
-  for done, (id, decision) in rows {
-    invariant every i in 0..done { is_handed_over(state, rows[i].0, rows[i].1, heir) }
-    invariant every key: Stamp {
-      identical(state.decisions.row(key), (old state).decisions.row(key))
-        or any i in 0..done { rows[i].0 == key }
-    }
-
-    match heir {
-      some(identity) => state.decisions.put(id, Decision { ..decision, identity })
-      none => close(edit state, edit tx, Open { id, decision }, :decline)
-    }
-  }
-}
-
-spec fn is_handed_over(state: State, id: Stamp, was: Decision, heir: IdentityId?) -> Bool {
-  match heir {
-    some(identity) => identical(state.decisions.row(id), some(Decision { ..was, identity }))
-    none => state.decisions.row(id) is none
-  }
-}
-
-// Whether each decision that was open still is, unless it was for the holder of `identity`.
-pub spec fn keeps_others(before: State, after: State, identity: IdentityId) -> Bool {
-  every id: Stamp {
-    if before.decisions.row(id) is some(was) and not was.is_for(identity) {
-      identical(after.decisions.row(id), some(was))
-    }
-  }
-}
-
 fn close(edit state: State, edit tx: Tx, it: Open, answer: Answer) {
   state.decisions.remove(it.id)
   decided = Decided { decision: it.id, question: it.decision.question, answer }

@@ -5,6 +5,7 @@ import server/saved_state { Tx }
 import ./accounts { Account }
 import ./backlogs
 import ./decisions { Open }
+import ./decisions/heirs
 import ./events { Reclaimed }
 import ./history
 import ./proposals
@@ -40,7 +41,7 @@ pub fn reclaim(
 
   // Other merges stand, as do other identities and their sessions and decisions. None is added.
   claim leaves_others_alone(old state, state, id)
-  claim decisions.keeps_others(old state, state, id)
+  claim heirs.keeps_others(old state, state, id)
   claim if pace is :by_backlog { identical(state.decisions, old state.decisions) }
 
   // Each account that's left is offered what it loses of the settings that were changed while
@@ -73,7 +74,7 @@ pub fn reclaim(
   match pace {
     :at_once => {
       proposals.forget(edit state, id)
-      decisions.hand_over(edit state, edit tx, id, heir: neighbors.first())
+      heirs.hand_over_all(edit state, edit tx, id, undone)
       whole = accounts.of_identity(before, id)
       merged = settings.of_account(before, whole)
       opened = ask_the_others(edit state, edit tx, id, undone, whole, merged)
