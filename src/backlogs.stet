@@ -8,10 +8,11 @@ import ./decisions { Open }
 import ./decisions/heirs
 import ./events { Event }
 import ./history
+import ./keepers
 import ./proposals
 import ./settings
 import ./state { Backlog, Identity, Link, State }
-import ./values { IdentityId, Name, Stamp }
+import ./values { IdentityId, Stamp }
 
 // The backlog for a reclaim of `id` that has undone those merges. `state` is from before it began.
 pub fn of_reclaim(state: State, tx: Tx, id: IdentityId, undone: [(Stamp, Link)]) -> Backlog {
@@ -23,7 +24,7 @@ pub fn of_reclaim(state: State, tx: Tx, id: IdentityId, undone: [(Stamp, Link)])
     reclaimed_before: state.identity(id).reclaimed,
     account,
     undone: undone.map(((merge, link)) => (merge, Link { ..link, kept: Frozen.of(Map()) })),
-    keepers: pack_keepers(state, account, undone),
+    keepers: keepers.pack(state, account, undone),
   }
 }
 
@@ -32,22 +33,6 @@ pub fn of_reclaim(state: State, tx: Tx, id: IdentityId, undone: [(Stamp, Link)])
 fn identities_to_cover(state: State, id: IdentityId) -> List<IdentityId> {
   earlier = state.backlogs.all_with_key(it => it.account, id).limit(1).values()
   earlier.first()?.account else accounts.of_identity(state, id).identities
-}
-
-// There may be no room to save the merges' `kept`, and only the last to keep a value matters. So
-// this has a byte for each of the account's stored settings, in order. It's that merge's position,
-// counting from 1, or 0 if none of them kept it.
-fn pack_keepers(state: State, account: [IdentityId], undone: [(Stamp, Link)]) -> List<u8> {
-  var keepers = List<u8>()
-  for identity in account {
-    for row in state.settings.all().under(identity) {
-      (_, name) = row.key()
-      last = undone.find_last_where(((_, link)) => link.kept.get(name) == identity)
-      keepers.push(if last is some(at) { u8(at + 1) } else { 0 })
-    }
-  }
-
-  keepers
 }
 
 // The most rows that a step forgets or hands over. One that opens decisions has about as many.
@@ -108,12 +93,7 @@ fn ask_next(edit state: State, edit tx: Tx, key: Stamp, backlog: Backlog) {
 
 // Puts back what the reclaim changed of all that an account's settings are worked out from.
 fn rewound(take state: State, backlog: Backlog) -> State {
-  var kept = List.filled(backlog.undone.size, Map<Name, IdentityId>())
-  stored = backlog.account.flat_map(id => state.settings.all().under(id).keys())
-  for at, (identity, name) in stored {
-    if backlog.keepers[at] > 0 { kept[backlog.keepers[at] - 1][name] = identity }
-  }
-
+  kept = keepers.unpack(state, backlog)
   for at, (merge, link) in backlog.undone {
     state.links.insert(merge, Link { ..link, kept: Frozen.of(kept[at]) })
   }

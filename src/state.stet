@@ -174,7 +174,7 @@ pub data Backlog {
   reclaimed_before: Stamp?,
   account: List<IdentityId>,    // The identities that it was with, before any backlog.
   undone: List<(Stamp, Link)>,  // Its merges, oldest first, and without their `kept`.
-  keepers: List<u8>,            // That, as `backlogs.pack_keepers` writes it.
+  keepers: List<u8>,            // That, as `keepers.pack` writes it.
   asked: Size = 0,              // How many of those have had their decisions opened.
 }
 
