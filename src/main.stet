@@ -22,6 +22,7 @@ import ./routes/identities
 import ./routes/memberships
 import ./routes/merges
 import ./routes/proposals
+import ./routes/reclaims
 import ./routes/settings as setting_routes
 import ./routes/sign_ins
 import ./routes/splits
@@ -37,6 +38,7 @@ fn add_routes(edit router: http.Router<Text>) {
   proposals.add_routes(edit router)
   merges.add_routes(edit router)
   splits.add_routes(edit router)
+  reclaims.add_routes(edit router)
   decision_routes.add_routes(edit router)
   history.add_routes(edit router)
   router.health("/healthz", () => true)

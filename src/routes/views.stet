@@ -7,6 +7,7 @@ import ../decisions { Open }
 import ../events { Question }
 import ../memberships { Access }
 import ../settings { Held, Resolved }
+import ../splits { Outcome }
 import ../state { Decision, State }
 import ../values { AccountId, IdentityId, Label, Name, PageSize }
 
@@ -151,6 +152,16 @@ pub data DecisionView is Json {
 pub fn DecisionView.of(open: Open) -> DecisionView {
   Decision { identity, merge, opened_at, question } = open.decision
   DecisionView { id: open.id, identity, merge, opened_at, question }
+}
+
+// What staff are told of a split or a reclaim.
+pub data Parts is Json { accounts: List<AccountId>, decisions: List<DecisionView> }
+
+pub fn Parts.of(state: State, outcome: Outcome) -> Parts {
+  Parts {
+    accounts: outcome.parts.map(part => part.id(state)),
+    decisions: outcome.opened.map(DecisionView.of),
+  }
 }
 
 // `from` is the `next` of the page before.
