@@ -48,8 +48,7 @@ fn answer_own(customer: Customer, request: Request, id: Text, given: Given) -> R
 }
 
 fn answer(staff: Staff, request: Request, id: Text, given: Given) -> Response {
-  room.leave_for_reclaims()
-  database.write(request, staff.caller, (state, tx) => {
+  room.write(request, staff, :adds, (state, tx) => {
     decisions.answer_as_staff(edit state, edit tx, id, given.answer)
     http.empty(204)
   })

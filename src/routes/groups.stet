@@ -40,15 +40,13 @@ fn preview(_: Staff, request: Request, group: Name, wanted: Ownership) -> Plan {
 data NewOwner is Json { employer: Label, settle: Bool = false }
 
 fn set_owner(staff: Staff, request: Request, group: Name, new: NewOwner) -> Response {
-  room.leave_for_reclaims()
-  database.write(request, staff.caller, (state, tx) => {
-    tx.allow_when_full()
+  room.write(request, staff, :adds_and_ends_access, (state, tx) => {
     http.json_of(200, groups.set_owner(edit state, edit tx, group, new.employer, new.settle))
   })
 }
 
 fn remove_owner(staff: Staff, request: Request, group: Name) -> Response {
-  database.write(request, staff.caller, (state, tx) => {
+  room.write(request, staff, :only_removes, (state, tx) => {
     groups.remove_owner(edit state, tx, group)
     http.empty(204)
   })

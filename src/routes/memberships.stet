@@ -6,7 +6,6 @@ import server/verbs { Verbs }
 import ../access { Staff }
 import ../memberships
 import ../room
-import ../state { database }
 import ../values { IdentityId, Name, Role }
 
 pub fn add_routes(edit router: http.Router<Text>) {
@@ -24,16 +23,14 @@ fn grant(
   group: Name,
   new: NewRole,
 ) -> Response {
-  room.leave_for_reclaims()
-  database.write(request, staff.caller, (state, tx) => {
+  room.write(request, staff, :adds, (state, tx) => {
     memberships.grant(edit state, edit tx, identity, group, new.role)
     http.empty(204)
   })
 }
 
 fn revoke(staff: Staff, request: Request, identity: IdentityId, group: Name) -> Response {
-  database.write(request, staff.caller, (state, tx) => {
-    tx.allow_when_full()
+  room.write(request, staff, :only_ends_access, (state, tx) => {
     memberships.revoke(edit state, edit tx, identity, group)
     http.empty(204)
   })
@@ -48,8 +45,7 @@ fn move(
   group: Name,
   destination: Destination,
 ) -> Response {
-  room.leave_for_reclaims()
-  database.write(request, staff.caller, (state, tx) => {
+  room.write(request, staff, :adds, (state, tx) => {
     memberships.move(edit state, edit tx, identity, group, destination.to)
     http.empty(204)
   })

@@ -8,7 +8,7 @@ import server/verbs { Verbs }
 import ../access { Staff }
 import ../reclaims { Pace }
 import ../room
-import ../state { database, State }
+import ../state { State }
 import ../values { IdentityId, Label }
 import ./views { Parts }
 
@@ -27,14 +27,10 @@ data Claimant is Json { employer: Label }
 // decisions, and they open as soon as they can.
 fn take_back(staff: Staff, request: Request, id: IdentityId, claimant: Claimant) -> Response {
   employer = claimant.employer
-  if not room.fits(
-    staff.caller,
-    (state, tx) => reclaim_at(edit state, edit tx, id, employer, :at_once),
-  ) {
-    return fall_back(staff, request, id, employer)
-  }
+  fits = room.fits(staff, (state, tx) => reclaim_at(edit state, edit tx, id, employer, :at_once))
+  if not fits { return fall_back(staff, request, id, employer) }
 
-  database.write(request, staff.caller, (state, tx) => {
+  room.write(request, staff, :only_ends_access, (state, tx) => {
     reclaim_at(edit state, edit tx, id, employer, :at_once)
   }) catch error.Error { status: 507, .. } {
     fall_back(staff, request, id, employer)
@@ -42,7 +38,7 @@ fn take_back(staff: Staff, request: Request, id: IdentityId, claimant: Claimant)
 }
 
 fn fall_back(staff: Staff, request: Request, id: IdentityId, employer: Label) -> Response {
-  response = database.write(request, staff.caller, (state, tx) => {
+  response = room.write(request, staff, :only_ends_access, (state, tx) => {
     reclaim_at(edit state, edit tx, id, employer, :by_backlog)
   })
 
@@ -57,7 +53,6 @@ fn reclaim_at(
   employer: Label,
   pace: Pace,
 ) -> Response {
-  tx.allow_when_full()
   if pace is :at_once { state.check_no_backlog(id) }
   outcome = reclaims.reclaim(edit state, edit tx, id, employer, pace)
   http.json_of(200, Parts.of(state, outcome))

@@ -38,10 +38,8 @@ fn split_own(customer: Customer, request: Request, id: Text) -> Response {
 }
 
 fn split(staff: Staff, request: Request, id: Text) -> Response {
-  room.leave_for_reclaims()
-  database.write(request, staff.caller, (state, tx) => {
+  room.write(request, staff, :adds_and_ends_access, (state, tx) => {
     check_role(tx, staff_role)
-    tx.allow_when_full()
     state.check_no_backlog(error.found(state.links.get(id)).first.identity)
     outcome = splits.split(edit state, edit tx, id)
     http.json_of(200, Parts.of(state, outcome))
