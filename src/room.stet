@@ -1,5 +1,6 @@
 // What's done as the store's memory runs out. The store refuses most changes first, and keeps a
 // reserve up to 80% of the limit. Staff may use the start of that, and the rest is for reclaims.
+import error
 import runtime
 import tasks
 import server/http { Request, Response }
@@ -7,7 +8,7 @@ import server/rules
 import server/saved_state
 import ./access { Staff }
 import ./backlogs
-import ./state { database, no_room, State }
+import ./state { database, State }
 
 // Percentages of the memory limit. The first is the store's own, and isn't set here.
 const reserve_starts = 75
@@ -41,6 +42,10 @@ pub fn write(
 // The bytes that are left until that share of the memory limit is in use, if there's a limit.
 fn left_until(percent: Int) -> Int? {
   (try runtime.read(:memory_limit)) / 100 * percent - try runtime.read(:memory_long_lived)
+}
+
+pub fn no_room() -> error.Error {
+  error.new(507, "There's no room to save that yet.", code: "memory")
 }
 
 fn check_under(percent: Int) {

@@ -226,18 +226,9 @@ pub fn State.session(self, id: Str) -> Session {
   @sessions.get(id) else fail error.new(401, "Sign in again.", code: "session_ended")
 }
 
-pub fn no_room() -> error.Error {
-  error.new(507, "There's no room to save that yet.", code: "memory")
-}
-
 // Whether a backlog has yet to work out decisions from the settings and merges of its account.
 pub fn State.has_backlog(self, identity: IdentityId) -> Bool {
   @backlogs.count_by(it => it.account, identity) > 0
-}
-
-// Fails with 507 while its account's settings and merges have to stay as they are.
-pub fn State.check_no_backlog(self, identity: IdentityId) {
-  if @has_backlog(identity) { fail no_room() }
 }
 
 // Whether its reclaim left a backlog, so that it may still have its earlier holder's decisions and

@@ -8,6 +8,7 @@ import ../decisions { Open }
 import ../events { Answer }
 import ../room
 import ../state { database }
+import ../unless_waiting
 import ./views { DecisionView, Listing, Paging }
 
 pub fn add_routes(edit router: http.Router<Text>) {
@@ -40,9 +41,7 @@ data Given is Json { answer: Answer }
 
 fn answer_own(customer: Customer, request: Request, id: Text, given: Given) -> Response {
   database.write(request, customer.caller, (state, tx) => {
-    identity = state.session(tx.user_id).identity
-    state.check_no_backlog(identity)
-    decisions.answer_as_customer(edit state, edit tx, identity, id, given.answer)
+    unless_waiting.answer_as_customer(edit state, edit tx, id, given.answer)
     http.empty(204)
   })
 }

@@ -11,6 +11,7 @@ import ../events { MembershipClash, SettingClash, Side }
 import ../merges
 import ../sign_ins
 import ../state { database, State }
+import ../unless_waiting
 import ../values { AccountId }
 
 pub fn add_routes(edit router: http.Router<Text>) {
@@ -41,8 +42,7 @@ fn merge(customer: Customer, request: Request, wanted: MergeRequest) -> Response
   count_attempt(customer, wanted.other_token)
   database.write(request, customer.caller, (state, tx) => {
     other = session_of(state, wanted.other_token, tx.now)
-    for session in [tx.user_id, other] { state.check_no_backlog(state.session(session).identity) }
-    made = merges.merge(edit state, edit tx, other, wanted.choices)
+    made = unless_waiting.merge(edit state, edit tx, other, wanted.choices)
     account = accounts.of_session(state, tx.user_id).id(state)
     Created(MergeView { id: made.id, account, clashes: Clashes.of(made.settlement) }).respond()
   })

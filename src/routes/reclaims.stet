@@ -9,6 +9,7 @@ import ../access { Staff }
 import ../reclaims { Pace }
 import ../room
 import ../state { State }
+import ../unless_waiting
 import ../values { IdentityId, Label }
 import ./views { Parts }
 
@@ -53,8 +54,7 @@ fn reclaim_at(
   employer: Label,
   pace: Pace,
 ) -> Response {
-  if pace is :at_once { state.check_no_backlog(id) }
-  outcome = reclaims.reclaim(edit state, edit tx, id, employer, pace)
+  outcome = unless_waiting.reclaim(edit state, edit tx, id, employer, pace)
   http.json_of(200, Parts.of(state, outcome))
 }
 

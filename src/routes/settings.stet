@@ -4,8 +4,8 @@ import server/http { Request, Response }
 import server/rate
 import server/verbs { Verbs }
 import ../access { Customer }
-import ../settings
 import ../state { database }
+import ../unless_waiting
 import ../values { Name, Value }
 
 pub fn add_routes(edit router: http.Router<Text>) {
@@ -29,9 +29,7 @@ fn remove(customer: Customer, request: Request, name: Name) -> Response {
 fn change(customer: Customer, request: Request, name: Name, value: Value?) -> Response {
   rate.enforce(changes, Str(database.state().session(customer.caller.id).identity))
   database.write(request, customer.caller, (state, tx) => {
-    identity = state.session(tx.user_id).identity
-    state.check_no_backlog(identity)
-    settings.change(edit state, edit tx, identity, name, value)
+    unless_waiting.change_setting(edit state, edit tx, name, value)
     http.empty(204)
   })
 }

@@ -1,4 +1,5 @@
 import server/scenarios
+import ../settings
 import ../scenes { at_home, at_work, conflict, with_server }
 
 with scenarios

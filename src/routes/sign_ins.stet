@@ -6,7 +6,8 @@ import server/verbs { Verbs }
 import ../access { Customer, FrontEnd }
 import ../accounts
 import ../sign_ins { Report }
-import ../state { database, no_room }
+import ../state { database }
+import ../unless_waiting
 import ../values { AccountId, IdentityId }
 
 pub fn add_routes(edit router: http.Router<Text>) {
@@ -20,8 +21,7 @@ fn sign_in(front_end: FrontEnd, request: Request, report: Report) -> Response {
   token = auth.new_token()
   response = database.write(request, front_end.caller, (state, tx) => {
     identity = sign_ins.recognize(edit state, edit tx, report)
-    if state.has_unfinished_reclaim(identity) { fail no_room() }
-    _ = sign_ins.start_session(edit state, edit tx, identity, token.hash)
+    _ = unless_waiting.start_session(edit state, edit tx, identity, token.hash)
     Created(SignedIn { identity, account: accounts.of_identity(state, identity).id(state) })
       .respond()
   })

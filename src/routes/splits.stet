@@ -6,8 +6,8 @@ import server/verbs { Verbs }
 import ../access { Customer, Staff }
 import ../accounts
 import ../room
-import ../splits
 import ../state { check_role, database, staff_role }
+import ../unless_waiting
 import ../values { AccountId }
 import ./views { DecisionView, Parts }
 
@@ -26,8 +26,7 @@ fn split_own(customer: Customer, request: Request, id: Text) -> Response {
   database.write(request, customer.caller, (state, tx) => {
     before = accounts.of_session(state, tx.user_id)
     if not before.links.any(((merge, _)) => merge == id) { fail error.not_found() }
-    state.check_no_backlog(before.identities[0])
-    outcome = splits.split(edit state, edit tx, id)
+    outcome = unless_waiting.split(edit state, edit tx, id)
     own = accounts.of_session(state, tx.user_id)
     asked = outcome.opened.filter(open => {
       open.decision.question is :setting(_) and own.identities.has(open.decision.identity)
@@ -40,8 +39,7 @@ fn split_own(customer: Customer, request: Request, id: Text) -> Response {
 fn split(staff: Staff, request: Request, id: Text) -> Response {
   room.write(request, staff, :adds_and_ends_access, (state, tx) => {
     check_role(tx, staff_role)
-    state.check_no_backlog(error.found(state.links.get(id)).first.identity)
-    outcome = splits.split(edit state, edit tx, id)
+    outcome = unless_waiting.split(edit state, edit tx, id)
     http.json_of(200, Parts.of(state, outcome))
   })
 }
