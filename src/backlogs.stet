@@ -6,6 +6,7 @@ import server/saved_state { Tx }
 import ./accounts
 import ./decisions { Open }
 import ./decisions/heirs
+import ./decisions/offers
 import ./events { Event }
 import ./history
 import ./keepers
@@ -84,7 +85,7 @@ fn ask_next(edit state: State, edit tx: Tx, key: Stamp, backlog: Backlog) {
 
   (merge, link) = backlog.undone[backlog.asked]
   end = link.across_from(backlog.identity)
-  for open in decisions.ask_about_settings(edit after, edit tx, merge, whole, merged, end) {
+  for open in offers.ask_about_settings(edit after, edit tx, merge, whole, merged, end) {
     state.decisions.insert(open.id, open.decision)
   }
 

@@ -4,7 +4,7 @@ import error
 import json { Json }
 import server/saved_state { Tx }
 import ./accounts
-import ./decisions
+import ./decisions/answers
 import ./memberships
 import ./state { check_role, Owner, staff_role, State }
 import ./values { IdentityId, Label, Name, Role }
@@ -105,8 +105,7 @@ pub fn set_owner(
   }
 
   claim if succeeds and (old state).owners.row(group) is none {
-    state.is_only_for(group, employer)
-      and decisions.closes_just_those_about(group, old state, state)
+    state.is_only_for(group, employer) and answers.closes_just_those_about(group, old state, state)
   }
 
   claim if succeeds { only_raises(group, result.moved, old state, state) }
@@ -144,7 +143,7 @@ pub fn set_owner(
     make_move(edit state, edit tx, group, employer, move)
   }
 
-  decisions.decline_all_about(edit state, edit tx, group)
+  answers.decline_all_about(edit state, edit tx, group)
   state.owners.put(group, Owner { employer })
   plan
 }

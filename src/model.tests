@@ -8,6 +8,7 @@ import server/store { Page }
 import ./accounts
 import ./backlogs
 import ./decisions
+import ./decisions/answers
 import ./events {
   Answer, Candidate, Decided, Event, MembershipChange, MembershipClash, Merged, MovedMembership,
   Question, Reclaimed, SettingChange, SettingClash, SettingQuestion, Side, SplitReason, Undone,
@@ -579,7 +580,7 @@ fn World.notice_of(self, transfer: Transfer) -> Question {
 
 fn World.answer_notice(edit self, at: Int, answer: Answer) {
   Notice { id, transfer } = @model.notices.remove(at)
-  @as_staff((state, tx) => decisions.answer_as_staff(edit state, edit tx, id, answer))
+  @as_staff((state, tx) => answers.answer_as_staff(edit state, edit tx, id, answer))
   decided = Decided { decision: id, question: @notice_of(transfer), answer }
   @note([transfer.giver, transfer.receiver], sam, :decided(decided))
 }
@@ -609,7 +610,7 @@ fn World.answer_as_staff(edit self, at: Int, wanted: Answer) {
   move = @model.moves.remove(at)
   if not @model.can_make(move) {
     var trial = copy @state, tx = @new_tx(sam, staff_role)
-    expect decisions.answer_as_staff(edit trial, edit tx, move.id, :accept) fails error.Error {
+    expect answers.answer_as_staff(edit trial, edit tx, move.id, :accept) fails error.Error {
       status: 409,
       ..,
     }
@@ -624,7 +625,7 @@ fn World.answer_as_staff(edit self, at: Int, wanted: Answer) {
 }
 
 fn World.answer(edit self, move: Move, answer: Answer) {
-  @as_staff((state, tx) => decisions.answer_as_staff(edit state, edit tx, move.id, answer))
+  @as_staff((state, tx) => answers.answer_as_staff(edit state, edit tx, move.id, answer))
   @note_staff_answer(move, answer)
 }
 
@@ -743,7 +744,7 @@ fn World.answer_offer(edit self, who: Who, offer: Offer, answer: Answer) {
   was = @value(who, key)
   var expected = @values()
   @change(session, customer_role, (state, tx) => {
-    decisions.answer_as_customer(edit state, edit tx, id, offer.id, answer)
+    answers.answer_as_customer(edit state, edit tx, id, offer.id, answer)
   })
 
   @model.offers.retain(open => open.id != offer.id)
@@ -1066,6 +1067,6 @@ test "a decision from before they showed a role takes the one that its grant has
 
   expect json.encode(world.state.decisions.get(id)?.question).contains("\"role\":{role},")
   world.expect_conflict("out_of_date", (state, tx) => {
-    decisions.answer_as_staff(edit state, edit tx, id, :accept)
+    answers.answer_as_staff(edit state, edit tx, id, :accept)
   })
 }

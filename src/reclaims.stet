@@ -6,6 +6,7 @@ import ./accounts { Account }
 import ./backlogs
 import ./decisions { Open }
 import ./decisions/heirs
+import ./decisions/offers
 import ./events { Reclaimed }
 import ./history
 import ./proposals
@@ -54,12 +55,12 @@ pub fn reclaim(
           and (link.first.identity == id or link.second.identity == id) {
         end = link.across_from(id)
         side = accounts.of_identity(left, end)
-        decisions.offers_what_is_lost(state, end, merge, had, settings.of_account(left, side))
+        offers.offers_what_is_lost(state, end, merge, had, settings.of_account(left, side))
       }
     }
   }
 
-  claim decisions.asks_only_who_merged(old state, state)
+  claim offers.asks_only_who_merged(old state, state)
 
   identity = claimed(state, tx, id, employer)
   before = copy state
@@ -168,13 +169,13 @@ fn ask_the_others(
   claim every (merge, link) in links {
     end = link.across_from(id)
     side = accounts.of_identity(old state, end)
-    decisions.offers_what_is_lost(state, end, merge, merged, settings.of_account(old state, side))
+    offers.offers_what_is_lost(state, end, merge, merged, settings.of_account(old state, side))
   }
 
   var opened = List<Open>()
   for (merge, link) in links {
     neighbor = link.across_from(id)
-    opened += decisions.ask_about_settings(edit state, edit tx, merge, whole, merged, neighbor)
+    opened += offers.ask_about_settings(edit state, edit tx, merge, whole, merged, neighbor)
   }
 
   opened

@@ -3,6 +3,9 @@ import error
 import server/saved_state { Tx }
 import ./accounts { Account }
 import ./decisions { Open }
+import ./decisions/notices
+import ./decisions/offers
+import ./decisions/questions
 import ./events { SplitReason, Undone }
 import ./history
 import ./proposals
@@ -29,14 +32,14 @@ pub fn split(edit state: State, edit tx: Tx, merge: Stamp) -> Outcome {
     }
   }
 
-  claim decisions.asks_only_who_merged(old state, state)
+  claim offers.asks_only_who_merged(old state, state)
 
   // Each side is offered what it loses of the settings that were changed while merged.
   claim if (old state).links.row(merge) is some(undone) {
     had = settings.of_account(old state, accounts.of_identity(old state, undone.first.identity))
     every end in [undone.first.identity, undone.second.identity] {
       side = accounts.of_identity(state, end)
-      decisions.offers_what_is_lost(state, end, merge, had, settings.of_account(state, side))
+      offers.offers_what_is_lost(state, end, merge, had, settings.of_account(state, side))
     }
   }
 
@@ -44,8 +47,8 @@ pub fn split(edit state: State, edit tx: Tx, merge: Stamp) -> Outcome {
   claim if succeeds and (old state).links.row(merge) is some(undone) {
     a = accounts.of_identity(state, undone.first.identity)
     b = accounts.of_identity(state, undone.second.identity)
-    decisions.tells_of_each(state, merge, a, b, result.opened, result.opened)
-      and decisions.tells_of_each(state, merge, b, a, result.opened, result.opened)
+    notices.tells_of_each(state, merge, a, b, result.opened, result.opened)
+      and notices.tells_of_each(state, merge, b, a, result.opened, result.opened)
   }
 
   link = error.found(state.links.get(merge))
@@ -58,12 +61,12 @@ pub fn split(edit state: State, edit tx: Tx, merge: Stamp) -> Outcome {
   second = accounts.of_identity(state, second_end)
   proposals.keep_apart(edit state, first, second)
 
-  var opened = decisions.ask_about_settings(edit state, edit tx, merge, whole, merged, first_end)
-  opened += decisions.ask_about_memberships(edit state, edit tx, merge, first, second_end)
-  opened += decisions.ask_about_settings(edit state, edit tx, merge, whole, merged, second_end)
-  opened += decisions.ask_about_memberships(edit state, edit tx, merge, second, first_end)
-  opened += decisions.tell_of_moves(edit state, edit tx, merge, first, second, opened)
-  opened += decisions.tell_of_moves(edit state, edit tx, merge, second, first, opened)
+  var opened = offers.ask_about_settings(edit state, edit tx, merge, whole, merged, first_end)
+  opened += questions.ask_about_memberships(edit state, edit tx, merge, first, second_end)
+  opened += offers.ask_about_settings(edit state, edit tx, merge, whole, merged, second_end)
+  opened += questions.ask_about_memberships(edit state, edit tx, merge, second, first_end)
+  opened += notices.tell_of_moves(edit state, edit tx, merge, first, second, opened)
+  opened += notices.tell_of_moves(edit state, edit tx, merge, second, first, opened)
   Outcome { parts: [first, second], opened }
 }
 

@@ -4,7 +4,7 @@
 // them.
 import error
 import server/saved_state { Tx }
-import ./decisions
+import ./decisions/answers
 import ./events { Answer, Side }
 import ./merges { Merge }
 import ./reclaims { Pace }
@@ -29,7 +29,7 @@ pub fn change_setting(edit state: State, edit tx: Tx, name: Name, value: Value?)
 pub fn answer_as_customer(edit state: State, edit tx: Tx, id: Stamp, answer: Answer) {
   identity = state.session(tx.user_id).identity
   check_no_backlog(state, identity)
-  decisions.answer_as_customer(edit state, edit tx, identity, id, answer)
+  answers.answer_as_customer(edit state, edit tx, identity, id, answer)
 }
 
 pub fn merge(

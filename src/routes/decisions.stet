@@ -5,6 +5,7 @@ import server/verbs { Verbs }
 import ../access { Customer, Staff }
 import ../accounts
 import ../decisions { Open }
+import ../decisions/answers
 import ../events { Answer }
 import ../room
 import ../state { database }
@@ -48,7 +49,7 @@ fn answer_own(customer: Customer, request: Request, id: Text, given: Given) -> R
 
 fn answer(staff: Staff, request: Request, id: Text, given: Given) -> Response {
   room.write(request, staff, :adds, (state, tx) => {
-    decisions.answer_as_staff(edit state, edit tx, id, given.answer)
+    answers.answer_as_staff(edit state, edit tx, id, given.answer)
     http.empty(204)
   })
 }
