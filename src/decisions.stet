@@ -5,8 +5,7 @@
 import server/saved_state { Tx }
 import server/store { Page }
 import ./accounts { Account }
-import ./decisions/answers
-import ./events { MembershipQuestion, Question }
+import ./events { Question }
 import ./pages
 import ./state { Decision, State }
 import ./values { IdentityId, PageSize, Stamp }
@@ -50,17 +49,6 @@ spec fn is_open_for(state: State, account: Account, it: Open) -> Bool {
   identical(state.decisions.row(it.id), some(it.decision))
     and it.decision.question is :setting(_)
     and account.identities.has(it.decision.identity)
-}
-
-// Upgrades some of the decisions that were opened before they showed a role.
-pub fn add_missing_roles(edit state: State) {
-  claim identical(state, State { ..old state, decisions: state.decisions })
-
-  for (id, decision) in state.decisions.all_by(it => it.lacks_role).limit(500).to_list() {
-    :membership(asked) = decision.question else panic("only those have a role")
-    with_role = MembershipQuestion { ..asked, role: some(answers.role_now(state, asked)) }
-    state.decisions.put(id, Decision { ..decision, question: :membership(with_role) })
-  }
 }
 
 // Whether the decisions differ only by new ones for staff, about `holder`'s memberships.

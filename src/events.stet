@@ -94,9 +94,8 @@ pub SettingQuestion is Json { writes_null = true }
 pub type Why = changed_while_merged | clash_reopened
 
 // A membership was granted while two accounts were merged. Was it meant for the other one?
-// `first_granted` tells it from one that has been revoked and granted again. `role` is all that
-// accepting can give. Older data leaves it out, and an open decision then gets its grant's role, or
-// null if that has gone.
+// `first_granted` tells it from one that has been revoked and granted again. Older data leaves
+// out `role`, and src/upgrades.stet may make it null, so read it with `shown_role`.
 pub data MembershipQuestion {
   group: Name,
   role: Role?? = none,
@@ -106,6 +105,23 @@ pub data MembershipQuestion {
 }
 
 pub MembershipQuestion is Json { writes_null = true }
+
+pub fn MembershipQuestion.new(
+  group: Name,
+  role: Role,
+  first_granted: Stamp,
+  held_by: IdentityId,
+  move_to: IdentityId,
+) -> MembershipQuestion {
+  MembershipQuestion { group, role: some(some(role)), first_granted, held_by, move_to }
+}
+
+// The only role that accepting can give. A question that has none can only be declined.
+pub fn MembershipQuestion.shown_role(self) -> Role? {
+  claim every role: Role { (result == role) == (@role == some(some(role))) }
+
+  try @role
+}
 
 // A move or settling took a grant from one side of a split to the other. It's only a notice for
 // staff, so neither answer changes anything.

@@ -5,10 +5,8 @@ import settings
 import system
 import server/config
 import server/http
-import server/rules
 import server/saved_state
 import ./access
-import ./decisions
 import ./new_owner
 import ./next_holder
 import ./room
@@ -27,6 +25,7 @@ import ./routes/settings as setting_routes
 import ./routes/sign_ins
 import ./routes/splits
 import ./state { database, staff_role }
+import ./upgrades
 
 fn add_routes(edit router: http.Router<Text>) {
   sign_ins.add_routes(edit router)
@@ -44,15 +43,6 @@ fn add_routes(edit router: http.Router<Text>) {
   router.health("/healthz", () => true)
 }
 
-fn upgrade_decisions() {
-  while database.state().decisions.all_by(it => it.lacks_role).count() > 0 {
-    database.change(rules.no_caller(), (state, tx) => {
-      tx.allow_when_full()
-      decisions.add_missing_roles(edit state)
-    })
-  }
-}
-
 fn main() {
   system.private_file_modes()  // This keeps the machine's other users from reading what's saved.
   host = settings.host("HOST") else "127.0.0.1"
@@ -67,7 +57,7 @@ fn main() {
   http_config.validate(host)
   with saved_state.Store = database.open() {
     // The server starts even if there's no room for these, so that reclaims still work.
-    upgrade_decisions() catch e { Log.line("some older decisions can't be accepted yet: {e}") }
+    upgrades.run() catch e { Log.line("some older decisions can't be accepted yet: {e}") }
     room.catch_up() catch e { Log.line("some reclaims' decisions are still waiting: {e}") }
     cores.each(config.core_count(port), _ => {
       http.serve(

@@ -25,6 +25,7 @@ import ./settings
 import ./sign_ins { Report }
 import ./splits { Outcome }
 import ./state { customer_role, Decision, front_end_role, staff_role, State }
+import ./upgrades
 import ./values { AccountId, IdentityId, Label, Role, Stamp }
 
 // Even numbers are an employer's identities. There are few of everything, so that steps overlap.
@@ -1054,11 +1055,11 @@ test "a decision from before they showed a role takes the one that its grant has
   fate = each(Fate.all)
   if fate is :revoked | :granted_again { world.grant(1, :a, none) }
   if fate is :raised | :granted_again { world.grant(1, :a, :admin) }
-  world.change("", customer_role, (state, _) => decisions.add_missing_roles(edit state))
+  world.change("", customer_role, (state, _) => upgrades.add_missing_roles(edit state))
 
   // A later start leaves it as it is.
   world.grant(1, :a, :owner)
-  world.change("", customer_role, (state, _) => decisions.add_missing_roles(edit state))
+  world.change("", customer_role, (state, _) => upgrades.add_missing_roles(edit state))
   role = match fate {
     :unchanged => `"viewer"`
     :raised => `"admin"`

@@ -93,7 +93,7 @@ spec fn was_moved(asked: MembershipQuestion, before: State, after: State) -> Boo
   (source, target) = ((asked.held_by, asked.group), (asked.move_to, asked.group))
   before.is_personal(asked.held_by)
     and before.memberships.row(source) is some(held)
-    and asked.role == some(some(held.role))
+    and asked.shown_role() == held.role
     and before.memberships.row(target) is none
     and after.memberships.row(source) is none
     and after.memberships.row(target)?.role == held.role
@@ -115,7 +115,7 @@ fn role_to_move(state: State, asked: Stamp, merge: Stamp, question: MembershipQu
 
   if state.memberships.has((question.move_to, question.group)) { return none }
   role = try role_now(state, question)
-  if question.role == some(some(role)) { role } else { none }
+  if question.shown_role() == role { role } else { none }
 }
 
 // The role of the grant that the question is about, unless that has gone.

@@ -33,9 +33,8 @@ pub fn tell_of_moves(
     invariant every i in 0..done { is_asked(asked, moves[i]) or is_told(opened, moves[i]) }
 
     if in_question.has((moved.moved_to, moved.group)) { continue }
-    opened.push(
-      decisions.open(edit state, edit tx, moved.moved_to, merge, :moved_membership(moved))
-    )
+    notice = decisions.open(edit state, edit tx, moved.moved_to, merge, :moved_membership(moved))
+    opened.push(notice)
   }
 
   opened

@@ -30,14 +30,8 @@ pub fn ask_about_memberships(
       first_granted = membership.first_granted
       is_missing = not other.identities.any(id => state.memberships.has((id, group)))
       if first_granted > merge and is_missing {
-        question = MembershipQuestion {
-          group,
-          role: some(some(membership.role)),
-          first_granted,
-          held_by: identity,
-          move_to,
-        }
-
+        question =
+          MembershipQuestion(group, membership.role, first_granted, held_by: identity, move_to)
         opened.push(decisions.open(edit state, edit tx, identity, merge, :membership(question)))
       }
     }
