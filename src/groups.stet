@@ -5,7 +5,7 @@ import json { Json }
 import server/saved_state { Tx }
 import ./accounts
 import ./decisions/answers
-import ./memberships
+import ./memberships { Cause, changes_only, records_grants }
 import ./state { check_role, Owner, staff_role, State }
 import ./values { IdentityId, Label, Name, Role }
 
@@ -117,6 +117,7 @@ pub fn set_owner(
   plan = plan_for(state, group, employer, settle)
   if state.owners.has(group) { return plan }
 
+  cause = Cause { settled_for: employer }
   for done, grant in plan.revoked {
     invariant changes_only(group, old state, state) and identical(state.owners, old state.owners)
     invariant state.keeps_history_of(old state) and records_grants(group, old state, state)
@@ -125,7 +126,7 @@ pub fn set_owner(
       state.memberships.row((plan.revoked[i].identity, group)) is none
     }
 
-    memberships.revoke(edit state, edit tx, grant.identity, group, owner: employer)
+    memberships.revoke(edit state, edit tx, grant.identity, group, cause)
   }
 
   // The highest go first, so that a receiver's role changes only once.
@@ -140,19 +141,12 @@ pub fn set_owner(
         and has_at_least(state, moves[i].to, group, moves[i].role)
     }
 
-    make_move(edit state, edit tx, group, employer, move)
+    memberships.transfer(edit state, edit tx, move.identity, group, move.to, cause)
   }
 
   answers.decline_all_about(edit state, edit tx, group)
   state.owners.put(group, Owner { employer })
   plan
-}
-
-fn make_move(edit state: State, edit tx: Tx, group: Name, owner: Label, move: Moved) {
-  claim changes_only(group, old state, state) and identical(state.owners, old state.owners)
-  claim state.keeps_history_of(old state) and records_grants(group, old state, state)
-
-  memberships.transfer(edit state, edit tx, move.identity, group, move.to, owner)
 }
 
 // Fails with 404 if the group has no owner.
@@ -211,27 +205,6 @@ spec fn is_personal_grant(state: State, id: IdentityId, group: Name, role: Role)
 
 spec fn has_at_least(state: State, id: IdentityId, group: Name, role: Role) -> Bool {
   state.memberships.row((id, group)) is some(held) and held.role.rank >= role.rank
-}
-
-// Whether every account has the identities and settings that it had, and the same other groups.
-spec fn changes_only(group: Name, before: State, after: State) -> Bool {
-  identical(after, State {
-    ..before,
-    memberships: after.memberships,
-    owners: after.owners,
-    decisions: after.decisions,
-    history: after.history,
-  })
-    and every key: (IdentityId, Name) {
-      key.1 == group or identical(after.memberships.row(key), before.memberships.row(key))
-    }
-}
-
-spec fn records_grants(group: Name, before: State, after: State) -> Bool {
-  every id: IdentityId {
-    identical(after.memberships.row((id, group)), before.memberships.row((id, group)))
-      or after.has_more_history(before, id)
-  }
 }
 
 // Whether each new role is one that was moved there, and no employer's identity has a lower one.

@@ -3,33 +3,31 @@
 import error
 import server/saved_state { Tx }
 import ./accounts { Account }
-import ./events { MembershipChange }
+import ./events { MembershipChange, What }
 import ./history
 import ./state { check_role, Membership, staff_role, State }
 import ./values { IdentityId, Label, Name, Role }
 
 pub const max_per_identity = 500
 
-// `owner` is the employer that the group is being settled for, if it is. The history says so.
+// Why a role changed, if staff didn't simply grant or revoke it. This only goes in the history.
+pub data Cause {
+  settled_for: Label? = none,    // The employer that the group is being given to.
+  moved_to: IdentityId? = none,  // The identity that `transfer` gives the role to.
+}
+
 pub fn grant(
   edit state: State,
   edit tx: Tx,
   identity: IdentityId,
   group: Name,
   role: Role,
-  owner: Label? = none,
+  cause: Cause = Cause {},
 ) {
   claim state.memberships.differs_only_at(old state.memberships, (identity, group))
   claim if succeeds { state.memberships.row((identity, group))?.role == role }
   claim if succeeds and (old state).memberships.row((identity, group))?.role != role {
-    granted = MembershipChange {
-      group,
-      was: (old state).memberships.row((identity, group))?.role,
-      now: role,
-      owner: owner.map(it => some(it)),
-    }
-
-    history.was_recorded(old state, state, identity, :membership_changed(granted))
+    records(old state, state, identity, group, role, cause)
   }
 
   check_role(tx, staff_role)
@@ -43,8 +41,7 @@ pub fn grant(
   first_granted = earlier?.first_granted else tx.new_id()
   membership = Membership { role, granted_by: history.actor(tx), granted_at: tx.now, first_granted }
   state.memberships.put((identity, group), membership)
-  change = MembershipChange { group, was, now: role, owner: owner.map(it => some(it)) }
-  history.record(edit state, edit tx, identity, :membership_changed(change))
+  history.record(edit state, edit tx, identity, cause.entry(group, was, role))
 }
 
 // Fails with 404 if there's no such identity, and with 409 if the group's owner isn't its employer.
@@ -66,43 +63,52 @@ pub fn check_room(state: State, identity: IdentityId, group: Name) {
   }
 }
 
-// `owner` is as in `grant`, and `moved_to` is the identity that `transfer` gives the role to.
 pub fn revoke(
   edit state: State,
   edit tx: Tx,
   identity: IdentityId,
   group: Name,
-  owner: Label? = none,
-  moved_to: IdentityId? = none,
+  cause: Cause = Cause {},
 ) {
   claim state.memberships.differs_only_at(old state.memberships, (identity, group))
   claim if (old tx).role == staff_role
-      and (old state).memberships.row((identity, group)) is some(held) {
-    revoked = MembershipChange {
-      group,
-      was: held.role,
-      now: none,
-      owner: owner.map(it => some(it)),
-      moved_to: moved_to.map(it => some(it)),
-    }
-
+      and (old state).memberships.row((identity, group)) is not none {
     succeeds
       and state.memberships.row((identity, group)) is none
-      and history.was_recorded(old state, state, identity, :membership_changed(revoked))
+      and records(old state, state, identity, group, none, cause)
   }
 
   check_role(tx, staff_role)
   was = error.found(state.memberships.get((identity, group))).role
   state.memberships.remove((identity, group))
+  history.record(edit state, edit tx, identity, cause.entry(group, was, none))
+}
+
+// An entry leaves out the parts of its cause that are none, and never has them as null.
+fn Cause.entry(self, group: Name, was: Role?, now: Role?) -> What {
+  owner = @settled_for.map(it => some(it))
+  moved_to = @moved_to.map(it => some(it))
+  :membership_changed(MembershipChange { group, was, now, owner, moved_to })
+}
+
+// Whether the identity's history has a new entry with the role that it had, `now` and the cause.
+spec fn records(
+  before: State,
+  after: State,
+  identity: IdentityId,
+  group: Name,
+  now: Role?,
+  cause: Cause,
+) -> Bool {
   change = MembershipChange {
     group,
-    was,
-    now: none,
-    owner: owner.map(it => some(it)),
-    moved_to: moved_to.map(it => some(it)),
+    was: before.memberships.row((identity, group))?.role,
+    now,
+    owner: cause.settled_for.map(it => some(it)),
+    moved_to: cause.moved_to.map(it => some(it)),
   }
 
-  history.record(edit state, edit tx, identity, :membership_changed(change))
+  history.was_recorded(before, after, identity, :membership_changed(change))
 }
 
 // Moves a grant to another identity in its account. Callers rely on the order of the refusals.
@@ -177,19 +183,42 @@ spec fn was_moved(
     }
 }
 
-// Revokes `identity`'s grant, and gives its role to `to` unless that has as high a one. `owner` is
-// as in `grant`.
+// Revokes `identity`'s grant, and gives its role to `to` unless that has as high a one.
 pub fn transfer(
   edit state: State,
   edit tx: Tx,
   identity: IdentityId,
   group: Name,
   to: IdentityId,
-  owner: Label? = none,
+  cause: Cause = Cause {},
 ) {
+  claim changes_only(group, old state, state) and identical(state.owners, old state.owners)
+  claim state.keeps_history_of(old state) and records_grants(group, old state, state)
+
   role = error.found(state.memberships.get((identity, group))).role
-  revoke(edit state, edit tx, identity, group, owner, moved_to: to)
-  if would_raise(state, to, group, role) { grant(edit state, edit tx, to, group, role, owner) }
+  revoke(edit state, edit tx, identity, group, Cause { ..cause, moved_to: to })
+  if would_raise(state, to, group, role) { grant(edit state, edit tx, to, group, role, cause) }
+}
+
+// Whether every account has the identities and settings that it had, and the same other groups.
+pub spec fn changes_only(group: Name, before: State, after: State) -> Bool {
+  identical(after, State {
+    ..before,
+    memberships: after.memberships,
+    owners: after.owners,
+    decisions: after.decisions,
+    history: after.history,
+  })
+    and every key: (IdentityId, Name) {
+      key.1 == group or identical(after.memberships.row(key), before.memberships.row(key))
+    }
+}
+
+pub spec fn records_grants(group: Name, before: State, after: State) -> Bool {
+  every id: IdentityId {
+    identical(after.memberships.row((id, group)), before.memberships.row((id, group)))
+      or after.has_more_history(before, id)
+  }
 }
 
 fn would_raise(state: State, identity: IdentityId, group: Name, role: Role) -> Bool {
