@@ -4,8 +4,9 @@ import server/auth
 import server/config
 import server/http { SignedIn }
 import server/verbs { NoDatabase }
+import ./callers { customer_role, front_end_role, staff_role }
 import ./sign_ins
-import ./state { customer_role, database, front_end_role, staff_role }
+import ./state { database }
 
 pub type Tokens { front_ends: config.Tokens, staff: config.Tokens }
 

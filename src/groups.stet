@@ -4,9 +4,10 @@ import error
 import json { Json }
 import server/saved_state { Tx }
 import ./accounts
+import ./callers { check_role, staff_role }
 import ./decisions/answers
 import ./memberships { Cause, changes_only, records_grants }
-import ./state { check_role, Owner, staff_role, State }
+import ./state { Owner, State }
 import ./values { IdentityId, Label, Name, Role }
 
 // What becomes of a group's personal grants when it gets an owner, oldest identity first.

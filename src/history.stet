@@ -2,9 +2,10 @@
 import server/saved_state { Tx }
 import server/store { Page }
 import ./accounts { Account }
+import ./callers { customer_role }
 import ./events { Event, MovedMembership, What }
 import ./pages
-import ./state { customer_role, State }
+import ./state { State }
 import ./values { IdentityId, PageSize, Stamp }
 
 pub fn actor(tx: Tx) -> Text {

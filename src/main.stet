@@ -7,11 +7,11 @@ import server/config
 import server/http
 import server/saved_state
 import ./access
+import ./callers { staff_role }
 import ./new_owner
 import ./next_holder
 import ./room
 import ./round_trip
-import ./same_roles
 import ./routes/accounts
 import ./routes/decisions as decision_routes
 import ./routes/groups
@@ -24,7 +24,8 @@ import ./routes/reclaims
 import ./routes/settings as setting_routes
 import ./routes/sign_ins
 import ./routes/splits
-import ./state { database, staff_role }
+import ./same_roles
+import ./state { database }
 import ./upgrades
 
 fn add_routes(edit router: http.Router<Text>) {

@@ -3,9 +3,10 @@
 import error
 import server/saved_state { Tx }
 import ./accounts { Account }
+import ./callers { check_role, staff_role }
 import ./events { MembershipChange, What }
 import ./history
-import ./state { check_role, Membership, staff_role, State }
+import ./state { Membership, State }
 import ./values { IdentityId, Label, Name, Role }
 
 pub const max_per_identity = 500

@@ -7,6 +7,7 @@ import server/saved_state { Tx }
 import server/store { Page }
 import ./accounts
 import ./backlogs
+import ./callers { customer_role, front_end_role, staff_role }
 import ./decisions
 import ./decisions/answers
 import ./events {
@@ -24,7 +25,7 @@ import ./routes/views { AccountView }
 import ./settings
 import ./sign_ins { Report }
 import ./splits { Outcome }
-import ./state { customer_role, Decision, front_end_role, staff_role, State }
+import ./state { Decision, State }
 import ./upgrades
 import ./values { AccountId, IdentityId, Label, Role, Stamp }
 

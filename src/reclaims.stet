@@ -4,6 +4,7 @@ import error
 import server/saved_state { Tx }
 import ./accounts { Account }
 import ./backlogs
+import ./callers { check_role, staff_role }
 import ./decisions { Open }
 import ./decisions/heirs
 import ./decisions/offers
@@ -12,7 +13,7 @@ import ./history
 import ./proposals
 import ./settings { Resolved }
 import ./splits { Outcome }
-import ./state { check_role, Identity, Link, links_stay_recorded, staff_role, State }
+import ./state { Identity, Link, links_stay_recorded, State }
 import ./values { IdentityId, Label, Name, Stamp }
 
 // Ending the leaver's access is always small, but the decisions and dismissals can take megabytes.

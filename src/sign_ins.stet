@@ -3,7 +3,8 @@ import codec
 import error
 import json { Json }
 import server/saved_state { Tx }
-import ./state { check_role, front_end_role, Identity, Session, State }
+import ./callers { check_role, front_end_role }
+import ./state { Identity, Session, State }
 import ./values { AccountId, Address, IdentityId, Label }
 
 pub type Addresses = List<Address> where it.size <= 10, "can have at most 10 addresses"

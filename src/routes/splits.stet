@@ -5,8 +5,9 @@ import server/http { Request, Response }
 import server/verbs { Verbs }
 import ../access { Customer, Staff }
 import ../accounts
+import ../callers { check_role, staff_role }
 import ../room
-import ../state { check_role, database, staff_role }
+import ../state { database }
 import ../unless_waiting
 import ../values { AccountId }
 import ./views { DecisionView, Parts }
