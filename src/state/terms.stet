@@ -21,19 +21,6 @@ pub spec fn State.is_only_for(self, group: Name, employer: Label) -> Bool {
   }
 }
 
-// Whether nobody is in an employer's group except through one of that employer's identities.
-spec fn State.keeps_outsiders_out(self) -> Bool {
-  every group: Name {
-    if @owners.row(group) is some(owner) { @is_only_for(group, owner.employer) }
-  }
-}
-
-// That's true of a new store, and of one from before groups had owners. `State.rules` keeps it so.
-pub proof fn starts_without_outsiders(state: State) {
-  require identical(state.owners, State {}.owners)
-  claim state.keeps_outsiders_out()
-}
-
 pub spec fn State.is_unlinked(self, identity: IdentityId) -> Bool {
   every id: Stamp {
     if @links.row(id) is some(link) {
