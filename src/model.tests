@@ -507,15 +507,16 @@ fn World.expect_round_trip(self, a: Who, b: Who, choice: Side?) {
 fn World.expect_nothing_lost(self, before: World, edge: Edge, who: Who, outcome: Outcome) {
   part = @model.account(who).map(peer => copy @ids[peer])
   for key in Key.all {
-    // If a setting comes back, they're asked about a removal that hid it, whatever came after that.
+    // If a setting comes back, they're asked about the latest removal that hid it.
     if before.value(who, key) is none and @candidate(who, key) is some(back) {
       removers = before.model.removers(@number_of(back.identity), key)
+      remover = removers.max_by(peer => before.model.writes.get((peer, key))?.time else 0)
       expect outcome.opened.any(open => {
         part.has(open.decision.identity)
           and open.decision.question is :setting(asked)
           and asked.name == key.name
           and asked.offered is none
-          and removers.has(@number_of(asked.offered_from))
+          and remover == @number_of(asked.offered_from)
       })
     }
 

@@ -49,14 +49,15 @@ pub fn reclaim(
   // Each account that's left is offered what it loses of the settings that were changed while
   // merged.
   claim if succeeds and pace is :at_once {
-    had = settings.of_account(old state, accounts.of_identity(old state, id))
+    account = accounts.of_identity(old state, id)
+    had = settings.of_account(old state, account)
     left = State { ..state, identities: (old state).identities }
     every merge: Stamp {
       if (old state).links.row(merge) is some(link)
           and (link.first.identity == id or link.second.identity == id) {
         end = link.across_from(id)
         side = accounts.of_identity(left, end)
-        offers.offers_what_is_lost(state, end, merge, had, settings.of_account(left, side))
+        offers.offers_what_is_lost(state, end, merge, account, had, settings.of_account(left, side))
       }
     }
   }
@@ -170,7 +171,8 @@ fn ask_the_others(
   claim every (merge, link) in links {
     end = link.across_from(id)
     side = accounts.of_identity(old state, end)
-    offers.offers_what_is_lost(state, end, merge, merged, settings.of_account(old state, side))
+    own = settings.of_account(old state, side)
+    offers.offers_what_is_lost(state, end, merge, whole, merged, own)
   }
 
   var opened = List<Open>()

@@ -25,7 +25,7 @@ pub fn Resolved.value(self) -> Value? { @in_use.setting.value }
 // Whose value or removal it is that overrides `own`, which is what part of the account has once
 // it's split off. The account may also have removals that never reached that part.
 pub fn Resolved.source(self, account: Account, own: Resolved?) -> IdentityId {
-  claim is_source(self, result)
+  claim is_source(self, account, own?.in_use.identity, result)
 
   if @value() is none and own is some(back) {
     removals = (@set_aside + [@in_use]).filter(held => {
@@ -33,18 +33,54 @@ pub fn Resolved.source(self, account: Account, own: Resolved?) -> IdentityId {
         and account.joined_to(held.identity, held.setting.stamp).has(back.in_use.identity)
     })
 
-    if removals.max_by(held => held.setting.stamp) is some(latest) { return latest.identity }
+    spec all = @set_aside + [@in_use]
+    prove every held in removals {
+      reaches(account, held, back.in_use.identity) and any other in all { identical(other, held) }
+    }
+
+    prove every held in all {
+      not reaches(account, held, back.in_use.identity)
+        or any other in removals { identical(other, held) }
+    }
+
+    if removals.max_by(held => held.setting.stamp) is some(latest) {
+      prove every held in removals { held.setting.stamp <= latest.setting.stamp }
+      prove any held in removals { identical(held, latest) }
+      return latest.identity
+    }
   }
 
   @in_use.identity
 }
 
-// Whether `identity` has the value that's in use, or else one of the removals.
-pub spec fn is_source(resolved: Resolved, identity: IdentityId) -> Bool {
-  identity == resolved.in_use.identity
-    or (resolved.in_use.setting.value is none and any held in resolved.set_aside {
-      held.identity == identity and held.setting.value is none
-    })
+// Whether `source` is the identity that an offer has to name. If the setting had been removed, and
+// `holder`'s value comes back, that's who made the latest removal to reach it. Otherwise it's who
+// has the value that was in use.
+pub spec fn is_source(
+  was: Resolved,
+  account: Account,
+  holder: IdentityId?,
+  source: IdentityId,
+) -> Bool {
+  opaque
+  all = was.set_aside + [was.in_use]
+  if was.in_use.setting.value is none
+      and holder is some(back)
+      and (any held in all { reaches(account, held, back) }) {
+    any latest in all {
+      latest.identity == source and reaches(account, latest, back) and every held in all {
+        not reaches(account, held, back) or held.setting.stamp <= latest.setting.stamp
+      }
+    }
+  } else {
+    source == was.in_use.identity
+  }
+}
+
+// Whether `removal` is one, and was made in an account that had `holder`.
+spec fn reaches(account: Account, removal: Held, holder: IdentityId) -> Bool {
+  removal.setting.value is none
+    and account.were_joined(removal.identity, holder, removal.setting.stamp)
 }
 
 // A copy's value and a removal's name came through other identities. So when an identity changes

@@ -36,10 +36,11 @@ pub fn split(edit state: State, edit tx: Tx, merge: Stamp) -> Outcome {
 
   // Each side is offered what it loses of the settings that were changed while merged.
   claim if (old state).links.row(merge) is some(undone) {
-    had = settings.of_account(old state, accounts.of_identity(old state, undone.first.identity))
+    account = accounts.of_identity(old state, undone.first.identity)
+    had = settings.of_account(old state, account)
     every end in [undone.first.identity, undone.second.identity] {
       side = accounts.of_identity(state, end)
-      offers.offers_what_is_lost(state, end, merge, had, settings.of_account(state, side))
+      offers.offers_what_is_lost(state, end, merge, account, had, settings.of_account(state, side))
     }
   }
 

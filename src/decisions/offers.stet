@@ -23,6 +23,7 @@ pub fn ask_about_settings(
     state,
     end,
     merge,
+    whole,
     merged,
     settings.of_account(old state, accounts.of_identity(old state, end)),
   )
@@ -32,7 +33,9 @@ pub fn ask_about_settings(
   own = settings.of_account(state, part)
   for name, was in merged {
     invariant every key, value in merged {
-      _rest.has(key) or not is_lost(merge, value, own.get(key)) or offers(state, end, key, value)
+      _rest.has(key)
+        or not is_lost(merge, value, own.get(key))
+        or offers(state, end, key, whole, value, own.get(key)?.in_use.identity)
     }
 
     why = reason_to_ask(merge, was, own.get(name), part) else continue
@@ -74,16 +77,19 @@ pub spec fn asks_only_who_merged(before: State, after: State) -> Bool {
 }
 
 // Whether `end`, whose account now has `own`, is offered each value that was written since the
-// merge and that it no longer has, and the removal of each setting that it has back.
+// merge and that it no longer has, and the removal of each setting that it has back. Each
+// offer says whose value or removal it is.
 pub spec fn offers_what_is_lost(
   state: State,
   end: IdentityId,
   merge: Stamp,
+  whole: Account,
   merged: Map<Name, Resolved>,
   own: Map<Name, Resolved>,
 ) -> Bool {
   every name, was in merged {
-    not is_lost(merge, was, own.get(name)) or offers(state, end, name, was)
+    not is_lost(merge, was, own.get(name))
+      or offers(state, end, name, whole, was, own.get(name)?.in_use.identity)
   }
 }
 
@@ -92,14 +98,21 @@ spec fn is_lost(merge: Stamp, was: Resolved, own: Resolved?) -> Bool {
     and own?.in_use.setting.value != was.in_use.setting.value
 }
 
-spec fn offers(state: State, end: IdentityId, name: Name, was: Resolved) -> Bool {
+spec fn offers(
+  state: State,
+  end: IdentityId,
+  name: Name,
+  whole: Account,
+  was: Resolved,
+  holder: IdentityId?,
+) -> Bool {
   any id: Stamp {
     state.decisions.row(id) is some(decision)
       and decision.identity == end
       and decision.question is :setting(asked)
       and asked.name == name
       and asked.offered == was.in_use.setting.value
-      and settings.is_source(was, asked.offered_from)
+      and settings.is_source(was, whole, holder, asked.offered_from)
   }
 }
 
