@@ -9,7 +9,8 @@ from pathlib import Path
 
 sys.path.insert(0, str(Path(__file__).parent.parent / "test"))
 
-from full_store import at_home, at_work, expect_same_as_with_room, fill, merge, stop
+from full_store import at_home, at_work, expect_same_as_with_room, stop
+from people import fill, merge
 from service import STAFF, call, for_each
 
 
@@ -19,7 +20,7 @@ def most_removals():
 
     def remove_most(person):
         helpers = [at_home() for _ in range(9)]
-        merges = [merge(person, helper) for helper in helpers]
+        merges = [merge(person, helper)["id"] for helper in helpers]
         for helper in helpers:
             for name in fill(helper, ""):
                 call(person["token"], "DELETE /me/settings/{}", name)

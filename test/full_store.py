@@ -6,22 +6,13 @@ import shutil
 import time
 from functools import partial
 
-from service import FRONT_END, STAFF, all_pages, call, for_each, send, start
+from people import again, fill, merge, name, put, sign_in
+from service import STAFF, all_pages, call, for_each, send, start
 
 EMPLOYER = "e" * 255
 
 numbers = itertools.count()
 server = None
-
-
-def sign_in(subject, employer=None, addresses=()):
-    report = {"issuer": "sso", "subject": subject, "employer": employer, "addresses": addresses}
-    return {**call(FRONT_END, "POST /sign-ins", body=report), "report": report}
-
-
-def again(person):
-    report = person["report"]
-    return sign_in(report["subject"], report["employer"], report["addresses"])
 
 
 def at_home(addresses=()):
@@ -30,22 +21,6 @@ def at_home(addresses=()):
 
 def at_work(addresses=()):
     return sign_in(f"work-{next(numbers)}", EMPLOYER, addresses)
-
-
-def merge(mine, other):
-    return call(again(mine)["token"], "POST /me/merges", body={"other_token": again(other)["token"]})["id"]
-
-
-def put(person, name, value):
-    call(person["token"], "PUT /me/settings/{}", name, body={"value": value})
-
-
-def fill(person, value="\x01" * 1000):
-    """Gives it the most settings, and returns their names. JSON takes six bytes for each \\x01."""
-    names = [f"{person['identity']}-{i}".rjust(100, "n") for i in range(100)]
-    for name in names:
-        put(person, name, value)
-    return names
 
 
 def reclaim(person):
@@ -92,8 +67,8 @@ def test_five_hundred_settings():
         merge(work, person)
     names = [[f"s{who}-{i}" for i in range(100)] for who in range(5)]
     for person, own in zip(five, names):
-        for name in own:
-            put(person, name, "short")
+        for setting in own:
+            put(person, setting, "short")
 
     def expect_no_access():
         call(work["token"], "GET /me", status=401)
@@ -130,13 +105,13 @@ def largest_merges(is_at_center):
     for_each(fill, [work] + others)
     for other in rest:
         merge(center, other)
-    put(others[1], f"{others[1]['identity']}-0".rjust(100, "n"), "later")
+    put(others[1], name(others[1]["identity"], 0), "later")
     return [work], others
 
 
 def most_open_decisions(has_heir):
     work, others = at_work(), [at_home() for _ in range(9)]
-    merges = [merge(work, other) for other in others]
+    merges = [merge(work, other)["id"] for other in others]
     for_each(fill, others)
     for made in merges[has_heir:]:
         call(STAFF, "POST /merges/{}/split", made)
@@ -177,7 +152,7 @@ def seen_by(person):
         return sorted(json.dumps(item) for item in items)
 
     account = call(person["token"], "GET /me")
-    lists = [listed(f"GET /me/{name}?") for name in ["decisions", "proposals", "history"]]
+    lists = [listed(f"GET /me/{kind}?") for kind in ["decisions", "proposals", "history"]]
     return account, lists, listed("GET /accounts/{}/history?", account["id"], token=STAFF)
 
 

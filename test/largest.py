@@ -1,68 +1,58 @@
 #!/usr/bin/env python3
 """Takes the largest account that the limits allow, and a large group, through the built server."""
-from service import FRONT_END, STAFF, all_pages, call, for_each, slowest, start
+from people import SETTINGS, again, fill, longest_value, merge, name, sign_in
+from service import STAFF, all_pages, call, for_each, slowest, start
 
-IDENTITIES, SETTINGS, MEMBERSHIPS, ADDRESSES = 10, 100, 500, 10
+IDENTITIES, MEMBERSHIPS, ADDRESSES = 10, 500, 10
 GRANTS = 10_000
 
 
-def sign_in(who, issuer="sso"):
-    """Identity 0 is an employer's. The same number at another issuer has the same addresses."""
+def numbered(who, issuer="sso"):
+    """Signs in. Identity 0 is an employer's. The same number at another issuer has the same addresses."""
     addresses = [f"{'a' * 60}{who % IDENTITIES}-{i}@mail.test" for i in range(ADDRESSES)]
-    report = {
-        "issuer": issuer,
-        "subject": str(who).rjust(255, "s"),
-        "employer": "acme" if who == 0 else None,
-        "addresses": addresses,
-    }
-    return call(FRONT_END, "POST /sign-ins", body=report)
+    return sign_in(str(who).rjust(255, "s"), "acme" if who == 0 else None, addresses, issuer)
 
 
-def merge(a, b, status=None, **body):
-    body["other_token"] = sign_in(b)["token"]
-    return call(sign_in(a)["token"], "POST /me/merges", body=body, status=status)
-
-
-def name(owner, i):
-    return f"{owner}-{i}".rjust(100, "n")
-
-
-def fill(who, names_of, value, role):
-    person = sign_in(who)
-    for i in range(SETTINGS):
-        # JSON takes six bytes for each of these.
-        body = {"value": value.rjust(1000, "\x01")}
-        call(person["token"], "PUT /me/settings/{}", name(names_of, i), body=body)
+def fill_and_grant(who, names_of, value, role):
+    person = numbered(who)
+    fill(person, longest_value(value), names_of)
     for i in range(MEMBERSHIPS):
         route = "PUT /identities/{}/memberships/{}"
         call(STAFF, route, person["identity"], name(names_of, i), body={"role": role})
 
 
 def me(who):
-    return call(sign_in(who)["token"], "GET /me")
+    return call(numbered(who)["token"], "GET /me")
+
+
+def clashing_accounts(first):
+    """Returns ten identities from number `first` on. Each five are an account, and everything clashes."""
+    for_each(lambda i: fill_and_grant(first + i, i % 5, str(i), "viewer" if i < 5 else "owner"), range(IDENTITIES))
+    people = [numbered(first + i) for i in range(IDENTITIES)]
+    for i in [1, 2, 3, 4, 6, 7, 8, 9]:
+        merge(people[i - 1], people[i])
+    return people
 
 
 def test_most_clashes():
-    """Two accounts of five identities each, in which everything clashes."""
-    for_each(lambda i: fill(10 + i, i % 5, str(i), "viewer" if i < 5 else "owner"), range(IDENTITIES))
-    for who in [11, 12, 13, 14, 16, 17, 18, 19]:
-        merge(who - 1, who)
+    people = clashing_accounts(10)
+    mine, other = people[0], people[5]
     originals = me(10), me(15)
 
-    body = {"other_token": sign_in(15)["token"]}
-    clashes = call(sign_in(10)["token"], "POST /me/merges/preview", body=body)
+    clashes = call(again(mine)["token"], "POST /me/merges/preview", body={"other_token": again(other)["token"]})
     assert len(clashes["settings"]) == 5 * SETTINGS and len(clashes["memberships"]) == 5 * MEMBERSHIPS
-    merged = merge(10, 15, choices={clash["name"]: "other" for clash in clashes["settings"]})
+    merged = merge(mine, other, choices={clash["name"]: "other" for clash in clashes["settings"]})
     assert len(call(STAFF, "GET /accounts/{}/history?limit=200", merged["account"])["items"]) == 200
 
-    assert call(sign_in(10)["token"], "POST /me/merges/{}/split", merged["id"])["decisions"] == []
+    assert call(mine["token"], "POST /me/merges/{}/split", merged["id"])["decisions"] == []
     assert (me(10), me(15)) == originals
 
 
 def test_most_notices():
-    """Every grant of one of those accounts is moved to the other, which already has a higher role."""
-    merged = merge(10, 15)
-    ids = [sign_in(10 + i)["identity"] for i in range(IDENTITIES)]
+    """Every grant of one account is moved to the other, which already has a higher role."""
+    people = clashing_accounts(30)
+    merged = merge(people[0], people[5])
+    ids = [person["identity"] for person in people]
     moves = [(ids[who], name(who, i), ids[who + 5]) for who in range(5) for i in range(MEMBERSHIPS)]
     route = "POST /identities/{}/memberships/{}/move"
     for_each(lambda move: call(STAFF, route, move[0], move[1], body={"to": move[2]}), moves)
@@ -73,9 +63,9 @@ def test_most_notices():
 
 def test_most_decisions():
     """Nine identities join an employer's, and then everything is set and granted while merged."""
-    merges = [merge(0, who)["id"] for who in range(1, IDENTITIES)]
-    for_each(lambda who: fill(who, who, "later", "member"), range(IDENTITIES))
-    person = sign_in(0)
+    merges = [merge(numbered(0), numbered(who))["id"] for who in range(1, IDENTITIES)]
+    for_each(lambda who: fill_and_grant(who, who, "later", "member"), range(IDENTITIES))
+    person = numbered(0)
     whole = call(STAFF, "GET /accounts/{}", person["account"])
     assert len(whole["settings"]) == 1000 and len(whole["memberships"]) == 5000
 
@@ -85,7 +75,7 @@ def test_most_decisions():
     call(person["token"], "DELETE /me/settings/{}", name(1, 0))
 
     # Every identity is full, so a grant can only move once another has made room.
-    route, first, second = "POST /identities/{}/memberships/{}/move", sign_in(1)["identity"], sign_in(9)["identity"]
+    route, first, second = "POST /identities/{}/memberships/{}/move", numbered(1)["identity"], numbered(9)["identity"]
     refused = call(STAFF, route, first, name(1, 0), body={"to": second}, status=409)
     assert refused["error"] == "too_many_memberships"
     call(STAFF, "DELETE /identities/{}/memberships/{}", second, name(9, 0))
@@ -93,7 +83,7 @@ def test_most_decisions():
     assert [grant["identity"] for grant in me(1)["memberships"][name(1, 0)]["grants"]] == [second]
     call(STAFF, "PUT /identities/{}/memberships/{}", first, name(9, 0), body={"role": "member"})
 
-    for_each(lambda i: sign_in(1 + i % 9, f"issuer-{i}"), range(2000))
+    for_each(lambda i: numbered(1 + i % 9, f"issuer-{i}"), range(2000))
     for route in ["GET /me/proposals?limit=200", "GET /me/history?limit=200"]:
         assert len(call(person["token"], route)["items"]) == 200
 
@@ -106,8 +96,8 @@ def test_most_decisions():
     reclaimed = call(STAFF, "POST /identities/{}/reclaim", person["identity"], body={"employer": "acme"})
     assert len(reclaimed["accounts"]) == 9 and len(reclaimed["decisions"]) == 7 * 799 + 801
     assert len(me(1)["memberships"]) == MEMBERSHIPS
-    assert len(call(sign_in(1)["token"], "GET /me/decisions?limit=200")["items"]) == 200
-    assert merge(1, 2, status=409)["error"] == "too_many_decisions"
+    assert len(call(numbered(1)["token"], "GET /me/decisions?limit=200")["items"]) == 200
+    assert merge(numbered(1), numbered(2), status=409)["error"] == "too_many_decisions"
 
 
 def test_large_group():
@@ -115,17 +105,9 @@ def test_large_group():
     group, employer = name("large", 0), "e" * 255
 
     def join(who):
-        def sign_in_at(issuer, employer=None):
-            report = {"issuer": issuer, "subject": str(who), "employer": employer, "addresses": []}
-            return call(FRONT_END, "POST /sign-ins", body=report)
-
-        def merge_home_with(other):
-            home = sign_in_at("home")
-            return home, call(home["token"], "POST /me/merges", body={"other_token": other["token"]})
-
-        work = sign_in_at("work", employer)
-        merge_home_with(work)
-        home, mistake = merge_home_with(sign_in_at("stranger"))
+        home, work = sign_in(str(who), issuer="home"), sign_in(str(who), employer, issuer="work")
+        merge(home, work)
+        mistake = merge(home, sign_in(str(who), issuer="stranger"))
         call(STAFF, "PUT /identities/{}/memberships/{}", home["identity"], group, body={"role": "admin"})
         assert len(call(STAFF, "POST /merges/{}/split", mistake["id"])["decisions"]) == 1
         moved.append({"identity": home["identity"], "role": "admin", "to": work["identity"]})
@@ -144,9 +126,9 @@ def test_large_group():
 
 
 def test_rate_limit():
-    token = sign_in(20)["token"]
+    token = numbered(20)["token"]
     for_each(lambda _: call(token, "DELETE /me/settings/unset"), range(1000))
-    call(sign_in(20)["token"], "DELETE /me/settings/unset", status=429)
+    call(numbered(20)["token"], "DELETE /me/settings/unset", status=429)
 
 
 server = start()
@@ -157,7 +139,7 @@ try:
     test_large_group()
     test_rate_limit()
 
-    saved = me(1)
+    saved = me(1)  # test_most_decisions has filled this account.
     server.kill()
     server.wait()
     server = start()
