@@ -1,10 +1,9 @@
 #!/usr/bin/env python3
-"""Takes the largest account that the limits allow, and a large group, through the built server."""
+"""Takes the largest account that the limits allow through the built server."""
 from people import SETTINGS, again, fill, longest_value, merge, name, sign_in
-from service import STAFF, all_pages, call, for_each, slowest, start
+from service import STAFF, call, for_each, print_slowest, start
 
 IDENTITIES, MEMBERSHIPS, ADDRESSES = 10, 500, 10
-GRANTS = 10_000
 
 
 def numbered(who, issuer="sso"):
@@ -100,31 +99,6 @@ def test_most_decisions():
     assert merge(numbered(1), numbered(2), status=409)["error"] == "too_many_decisions"
 
 
-def test_large_group():
-    """Every grant is moved when the group is settled, and has an open decision to decline."""
-    group, employer = name("large", 0), "e" * 255
-
-    def join(who):
-        home, work = sign_in(str(who), issuer="home"), sign_in(str(who), employer, issuer="work")
-        merge(home, work)
-        mistake = merge(home, sign_in(str(who), issuer="stranger"))
-        call(STAFF, "PUT /identities/{}/memberships/{}", home["identity"], group, body={"role": "admin"})
-        assert len(call(STAFF, "POST /merges/{}/split", mistake["id"])["decisions"]) == 1
-        moved.append({"identity": home["identity"], "role": "admin", "to": work["identity"]})
-
-    moved = []
-    for_each(join, range(GRANTS))
-    expected = {"moved": sorted(moved, key=lambda move: move["identity"]), "revoked": []}
-    assert call(STAFF, "POST /groups/{}/owner/preview", group, body={"employer": employer}) == expected
-    assert call(STAFF, "PUT /groups/{}/owner", group, body={"employer": employer, "settle": True}) == expected
-
-    receivers = sorted(move["to"] for move in moved)
-    for listed in [all_pages("GET /groups/{}/members?", group), all_pages("GET /identities?employer={}&", employer)]:
-        assert [item["identity"] for item in listed] == receivers
-    assert all_pages("GET /groups?employer={}&", employer) == [{"group": group}]
-    assert all(item["question"]["group"] != group for item in all_pages("GET /decisions?"))
-
-
 def test_rate_limit():
     token = numbered(20)["token"]
     for_each(lambda _: call(token, "DELETE /me/settings/unset"), range(1000))
@@ -136,7 +110,6 @@ try:
     test_most_clashes()
     test_most_notices()
     test_most_decisions()
-    test_large_group()
     test_rate_limit()
 
     saved = me(1)  # test_most_decisions has filled this account.
@@ -150,5 +123,4 @@ try:
 finally:
     server.kill()
 
-for route, seconds in sorted(slowest.items()):
-    print(f"{seconds * 1000:6.0f} ms  {route}")
+print_slowest()

@@ -15,9 +15,15 @@ def again(person):
 
 
 def merge(mine, other, status=None, **body):
-    """Both sign in again, since a sign-in proves only one merge."""
-    body["other_token"] = again(other)["token"]
-    return call(again(mine)["token"], "POST /me/merges", body=body, status=status)
+    body["other_token"] = use_for_merge(other)
+    return call(use_for_merge(mine), "POST /me/merges", body=body, status=status)
+
+
+def use_for_merge(person):
+    """Returns a token. A sign-in proves only one merge, so a person signs in again for later ones."""
+    proof = again(person) if person.get("has_merged") else person
+    person["has_merged"] = True
+    return proof["token"]
 
 
 def name(owner, i):

@@ -59,3 +59,8 @@ def all_pages(route, *parts, token=STAFF):
         items += page["items"]
         cursor = page["next"]
     return items
+
+
+def print_slowest():
+    for route, seconds in sorted(slowest.items()):
+        print(f"{seconds * 1000:6.0f} ms  {route}")
