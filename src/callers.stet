@@ -1,4 +1,4 @@
-// The kinds of caller, as `tx.role` has them. They aren't ranks.
+// The kinds of caller in src/access.stet, as a change's `tx.role` has them. They aren't ranks.
 import error
 import server/saved_state { Tx }
 
