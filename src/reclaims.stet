@@ -66,7 +66,7 @@ pub fn reclaim(
 
   identity = claimed(state, tx, id, employer)
   before = copy state
-  began = tx.new_id()
+  began = tx.new_id()  // A backlog's key has to sort before the reclaim's entries in the history.
   undone = undo_merges(edit state, edit tx, id)
   spec unlinked = state
   end_sessions(edit state, id)

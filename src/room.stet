@@ -16,7 +16,7 @@ const only_reclaims_from = 77
 
 // What one of staff's writes does, which decides how it fares in a full store. One that adds data
 // stops short of what's kept for reclaims. One that ends someone's access has to work even then, so
-// it asks for the reserve, which the store only lets most of staff's others use. The history of a
+// it asks for the reserve. The others leave that to the store, which refuses some. The history of a
 // revocation or a reclaim doesn't count as added data, since it mustn't keep access from ending.
 pub table Effect       | adds_data: Bool | ends_access: Bool {
   adds                 | true            | false  // Granting, moving, or answering.
