@@ -82,6 +82,8 @@ pub fn moves_between(
   var found = List<MovedMembership>()
   for done, identity in givers.identities {
     invariant every moved in found { receivers.identities.has(moved.moved_to) }
+
+    // Every grant that crossed from one of the identities so far has been found.
     invariant every key: (IdentityId, Stamp) {
       if crossing(state, key, givers, receivers, stamp) is some(moved)
           and (any i in 0..done { givers.identities[i] == key.0 }) {
