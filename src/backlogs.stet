@@ -3,7 +3,7 @@
 // Its decisions are worked out late, from the account's settings and merges. So until they're open,
 // those may only be changed by another reclaim, whose backlog says how they were.
 import server/saved_state { Tx }
-import ./accounts
+import ./accounts { Account }
 import ./decisions { Open }
 import ./decisions/heirs
 import ./decisions/offers
@@ -15,9 +15,16 @@ import ./settings
 import ./state { Backlog, Identity, Link, State }
 import ./values { IdentityId, Stamp }
 
-// The backlog for a reclaim of `id` that has undone those merges. `state` is from before it began.
-pub fn of_reclaim(state: State, tx: Tx, id: IdentityId, undone: [(Stamp, Link)]) -> Backlog {
-  account = identities_to_cover(state, id)
+// The backlog for a reclaim of `id` that has undone those merges of the `whole` account, but hasn't
+// yet marked it.
+pub fn of_reclaim(
+  state: State,
+  tx: Tx,
+  id: IdentityId,
+  whole: Account,
+  undone: [(Stamp, Link)],
+) -> Backlog {
+  account = identities_to_cover(state, id, whole)
   Backlog {
     identity: id,
     at: tx.now,
@@ -31,9 +38,9 @@ pub fn of_reclaim(state: State, tx: Tx, id: IdentityId, undone: [(Stamp, Link)])
 
 // Those that an earlier backlog cut off from `id`'s account count too, since that one will need to
 // know which of their values `id`'s merges kept.
-fn identities_to_cover(state: State, id: IdentityId) -> List<IdentityId> {
+fn identities_to_cover(state: State, id: IdentityId, whole: Account) -> List<IdentityId> {
   earlier = state.backlogs.all_with_key(it => it.account, id).limit(1).values()
-  earlier.first()?.account else accounts.of_identity(state, id).identities
+  earlier.first()?.account else whole.identities
 }
 
 // The most rows that a step forgets or hands over. One that opens decisions has about as many.

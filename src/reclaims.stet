@@ -65,7 +65,11 @@ pub fn reclaim(
   claim offers.asks_only_who_merged(old state, state)
 
   identity = claimed(state, tx, id, employer)
-  before = copy state
+  whole = accounts.of_identity(state, id)
+
+  // A backlog works these out later, when there's room for them.
+  merged = if pace is :at_once { settings.of_account(state, whole) } else { Map<Name, Resolved>() }
+
   began = tx.new_id()  // A backlog's key has to sort before the reclaim's entries in the history.
   undone = undo_merges(edit state, edit tx, id)
   spec unlinked = state
@@ -78,11 +82,9 @@ pub fn reclaim(
     :at_once => {
       proposals.forget(edit state, id)
       heirs.hand_over_all(edit state, edit tx, id, undone)
-      whole = accounts.of_identity(before, id)
-      merged = settings.of_account(before, whole)
       opened = ask_the_others(edit state, edit tx, id, undone, whole, merged)
     }
-    :by_backlog => state.backlogs.insert(began, backlogs.of_reclaim(before, tx, id, undone))
+    :by_backlog => state.backlogs.insert(began, backlogs.of_reclaim(state, tx, id, whole, undone))
   }
 
   mark_reclaimed(edit state, edit tx, id, identity, employer)
